@@ -1,0 +1,108 @@
+// Solves a cave as a person would, a row at a time and without guessing. Nothing here ever rules
+// out a cavern that fits the surveys, so whatever it settles is the only answer.
+import ./ice { Column, Length, Shaft, Spike, max_rate }
+import ./options { covers, may_have_ice, must_have_ice, tally, tally_bounds }
+import ./surveys { Reading, Surveys, fits, suits }
+
+// Every pair of spikes that could stand in the shaft.
+fn all_columns(shaft: Shaft) -> List<Column> {
+  claim every column: Column {
+    if suits(shaft, column) { result.has(column) }
+  }
+
+  spikes = all_spikes(shaft.height)
+  var columns = List<Column>()
+  for i, hanging in spikes {
+    invariant every column: Column {
+      if suits(shaft, column) and spikes[..i].has(column.hanging) { columns.has(column) }
+    }
+
+    for j, rising in spikes {
+      invariant every column: Column {
+        is_passed = spikes[..i].has(column.hanging)
+          or (column.hanging == hanging and spikes[..j].has(column.rising))
+        if suits(shaft, column) and is_passed { columns.has(column) }
+      }
+
+      if hanging.start + rising.start > shaft.height { continue }
+      column = Column { shaft, hanging, rising }
+      if suits(shaft, column) { columns.push(column) }
+    }
+  }
+
+  columns
+}
+
+fn all_spikes(longest: Length) -> List<Spike> {
+  claim every spike: Spike {
+    if spike.start <= longest { result.has(spike) }
+  }
+
+  var spikes = List<Spike>()
+  for start in 1..=longest {
+    for rate in 1..=max_rate { spikes.push(Spike { start, rate }) }
+  }
+
+  spikes
+}
+
+// What's possible before any total has been read.
+pub fn first_options(surveys: Surveys) -> List<List<Column>> {
+  claim every cavern: List<Column> {
+    if fits(surveys, cavern) { covers(result, cavern) }
+  }
+
+  surveys.shafts.map(shaft => all_columns(shaft))
+}
+
+// A row is `full` when its sure ice is already its whole total, and `stretched` when it needs ice
+// in every column that could have some.
+pub type Insight = full | stretched
+
+pub fn insight(options: [List<Column>], reading: Reading) -> Insight? {
+  counted = tally(options, reading.winter, reading.row)
+  if counted.least == counted.most { return none }
+  if counted.least == reading.total { return :full }
+  if counted.most == reading.total { return :stretched }
+  none
+}
+
+// Drops the options that one reading rules out, and returns whether there were any.
+pub fn narrow(edit options: List<List<Column>>, reading: Reading) -> Bool {
+  claim every cavern: List<Column> {
+    if covers(old options, cavern)
+        and cavern.count(column => column.has_ice(reading.winter, reading.row)) == reading.total {
+      covers(options, cavern)
+    }
+  }
+
+  Reading { winter, row, .. } = reading
+  seen = insight(options, reading) else return false
+  for edit choices in options {
+    has_ice = match seen {
+      :full => must_have_ice(choices, winter, row)
+      :stretched => may_have_ice(choices, winter, row)
+    }
+
+    choices.retain(column => column.has_ice(winter, row) == has_ice)
+  }
+
+  true
+}
+
+// Reads the surveys over and over, until they rule out nothing more.
+pub fn deduce(surveys: Surveys) -> List<List<Column>> {
+  claim every cavern: List<Column> {
+    if fits(surveys, cavern) { covers(result, cavern) }
+  }
+
+  var options = first_options(surveys), is_stuck = false
+  while not is_stuck {
+    is_stuck = true
+    for reading in surveys.readings {
+      if narrow(edit options, reading) { is_stuck = false }
+    }
+  }
+
+  options
+}
