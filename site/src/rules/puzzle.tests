@@ -1,0 +1,21 @@
+import ./samples { column, two_columns }
+
+test "a cavern that can be deduced is a puzzle" { expect Puzzle.of(two_columns()) is not none }
+
+test "two columns whose ice could be swapped aren't a puzzle" {
+  expect Puzzle.of([column(0, 12, (2, 1), (1, 1)), column(0, 12, (1, 1), (1, 1))]) is none
+}
+
+test "a pillar that hides its rates has to be known, so that they aren't asked for" {
+  expect Puzzle.of([column(0, 5, (1, 2), (1, 1))]) is none
+  expect Puzzle.of([column(0, 5, (1, 2), (1, 1), known_pillar: :second)]) is not none
+}
+
+test "a pillar that hides its starts has to be known too" {
+  expect Puzzle.of([column(0, 5, (3, 2), (2, 1))]) is none
+  expect Puzzle.of([column(0, 5, (3, 2), (2, 1), known_pillar: :first)]) is not none
+}
+
+test "a pillar that's noted in the wrong winter isn't a puzzle" {
+  expect Puzzle.of([column(0, 5, (1, 2), (1, 1), known_pillar: :third)]) is none
+}
