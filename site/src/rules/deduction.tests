@@ -1,4 +1,5 @@
-import ./samples { column, two_columns }
+import ./charts { column }
+import ./samples { two_columns }
 
 test "a row with no ice rules out every spike that would reach it" {
   var options = first_options(Surveys.of([column(0, 8, (2, 1), (1, 1))]))

@@ -1,4 +1,5 @@
-import ./samples { column, two_columns }
+import ./charts { column }
+import ./samples { two_columns }
 
 test "a cavern that can be deduced is a puzzle" { expect Puzzle.of(two_columns()) is not none }
 

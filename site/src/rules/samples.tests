@@ -1,20 +1,6 @@
-// Small caverns that the tests of the rules share.
-import ./ice { Column, Length, Rate, Row, Shaft, Spike, Winter }
-
-// Each spike is written as its start and its rate.
-pub fn column(
-  top: Row,
-  height: Length,
-  hanging: (Length, Rate),
-  rising: (Length, Rate),
-  known_pillar: Winter? = none,
-) -> Column {
-  Column {
-    shaft: Shaft { top, height, known_pillar },
-    hanging: Spike { start: hanging.0, rate: hanging.1 },
-    rising: Spike { start: rising.0, rate: rising.1 },
-  }
-}
+// A small cavern that the tests of the rules share.
+import ./charts { column }
+import ./ice { Column }
 
 // The first column is still open in the third winter, and the second joins in the second.
 //

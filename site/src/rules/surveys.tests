@@ -1,4 +1,5 @@
-import ./samples { column, two_columns }
+import ./charts { column }
+import ./samples { two_columns }
 
 fn totals(surveys: Surveys, winter: Winter) -> List<Int> {
   surveys.readings.filter(reading => reading.winter == winter).map(reading => reading.total)
