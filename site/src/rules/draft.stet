@@ -54,6 +54,10 @@ pub fn Draft.fastest(self) -> Column {
 
 // A column for each pair of rates that's left.
 pub fn Draft.choices(self) -> List<Column> {
+  claim every hanging in @hanging.rates {
+    every rising in @rising.rates { result.has(@with_rates(hanging, rising)) }
+  }
+
   @hanging.rates.flat_map(hanging => @rising.rates.map(rising => @with_rates(hanging, rising)))
 }
 

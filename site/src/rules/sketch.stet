@@ -1,0 +1,63 @@
+// The player's sketch of the whole cave, and how it compares with the surveys.
+import ./draft { Draft }
+import ./ice { Column }
+import ./options { covers, tally, tally_bounds }
+import ./puzzle { Puzzle, answers_alike }
+import ./surveys { Reading, Surveys, fits, suits }
+
+pub data Sketch { drafts: List<Draft> }
+
+pub fn Sketch.blank(surveys: Surveys) -> Sketch {
+  Sketch { drafts: surveys.shafts.map(shaft => Draft.blank(shaft)) }
+}
+
+pub fn Sketch.options(self) -> List<List<Column>> { @drafts.map(draft => draft.choices()) }
+
+// How a row of the sketch stands against its total. It's `open` while that depends on rates that
+// are still undecided, and otherwise `short` or `over` by at least so many cells.
+pub type Verdict = matched | open | short(Int) | over(Int)
+
+pub fn judge_row(options: [List<Column>], reading: Reading) -> Verdict {
+  // The verdict holds whichever of the remaining rates the player goes on to pick.
+  claim every cavern: List<Column> {
+    ice = cavern.count(column => column.has_ice(reading.winter, reading.row))
+    if covers(options, cavern) {
+      match result {
+        :matched => ice == reading.total
+        :open => true
+        :short(cells) => cells > 0 and ice <= reading.total - cells
+        :over(cells) => cells > 0 and ice >= reading.total + cells
+      }
+    }
+  }
+
+  counted = tally(options, reading.winter, reading.row)
+  if counted.most < reading.total { return :short(reading.total - counted.most) }
+  if counted.least > reading.total { return :over(counted.least - reading.total) }
+  if counted.least == counted.most { :matched } else { :open }
+}
+
+// How a draft stands against what's known of its pillar.
+pub type PillarVerdict = kept | open | broken
+
+pub fn judge_pillar(draft: Draft) -> PillarVerdict {
+  choices = draft.choices()
+  suited = choices.count(column => suits(draft.shaft, column))
+  if suited == choices.size { :kept } else if suited > 0 { :open } else { :broken }
+}
+
+pub fn Sketch.solves(self, puzzle: Puzzle) -> Bool {
+  // A right answer always wins, and nothing else does.
+  claim result == is_right(self, puzzle.answer)
+
+  @drafts.all(draft => draft.is_settled())
+    and puzzle.surveys.allow(@drafts.map(draft => draft.slowest()))
+}
+
+spec fn is_right(sketch: Sketch, answer: [Column]) -> Bool {
+  sketch.drafts.size == answer.size and every at, draft in sketch.drafts {
+    draft.shaft == answer[at].shaft
+      and draft.is_settled()
+      and answers_alike(answer[at], draft.slowest())
+  }
+}
