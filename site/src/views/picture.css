@@ -1,0 +1,22 @@
+.picture { position: absolute; inset: 0; width: 100%; height: 100%; overflow: visible; pointer-events: none }
+path, rect { vector-effect: non-scaling-stroke; stroke-linejoin: round }
+
+.stratum { fill: none; stroke-linejoin: bevel }
+.stratum.outer { stroke: #ffffff06; stroke-width: calc(var(--rim) * 6) }
+.stratum.middle { stroke: #ffffff0a; stroke-width: calc(var(--rim) * 3) }
+.stratum.inner { stroke: #39425c; stroke-width: var(--rim) }
+
+.air-middle { stop-color: var(--air-middle, #0d2440); transition: stop-color 2s }
+.air-edge { stop-color: var(--air-edge, #050b18); transition: stop-color 2s }
+
+.cell { fill: #9fd8ff; fill-opacity: 0.045; opacity: var(--cell-opacity, 1); transition: fill-opacity 0.15s, opacity 1s }
+.cell.ice { fill-opacity: 0.24 }
+.cell.maybe { fill-opacity: 0.1; stroke: #9fd8ff55; stroke-dasharray: 3 4 }
+
+.layer, .ghost-spike { transition: scale var(--growth-time, 0.18s) ease-out }
+.body { fill: var(--winter); stroke: #ffffff80; stroke-width: 0.75 }
+.facet { fill: #1b4f9c; opacity: 0.3 }
+.ghost-spike { fill: #9fd8ff14; stroke: #bfe6ffa0; stroke-dasharray: 4 4 }
+
+.pillar { fill: var(--winter); stroke: #ffffffb0; opacity: 0; scale: 0.3 1; transition: opacity 0.3s, scale 0.4s }
+.pillar.joined { opacity: 0.62; scale: 1 1 }

@@ -1,0 +1,104 @@
+// Draws a sketch of the cave at one moment. Nothing here can be pressed.
+import ../rules/draft { Draft }
+import ../rules/ice { Column, Side, Tick, Winter }
+import ../rules/sketch { Sketch }
+import ../rules/surveys { count_rows }
+import ./shapes { cell_height, cell_width }
+
+pub view Picture(sketch: Sketch, tick: Tick) {
+  live shafts = sketch.drafts.map(draft => draft.shaft)
+  live hollow = shapes.hollow(@shafts)
+
+  <svg
+    class="picture"
+    viewBox="0 0 {@shafts.size * cell_width} {count_rows(@shafts) * cell_height}"
+    preserveAspectRatio="none"
+    aria-hidden="true"
+  >
+    <defs>
+      <clipPath id="hollow"><path d={@hollow}/></clipPath>
+      <radialGradient id="air" r="0.7">
+        <stop class="air-middle" offset="0"/>
+        <stop class="air-edge" offset="1"/>
+      </radialGradient>
+    </defs>
+    <path class="stratum outer" d={@hollow}/>
+    <path class="stratum middle" d={@hollow}/>
+    <path class="stratum inner" d={@hollow}/>
+    <path fill="url(#air)" d={@hollow}/>
+    <g clip-path="url(#hollow)">
+      for at, draft in sketch.drafts key at {
+        <g class="ice-column" transform="translate({at * cell_width + cell_width / 2} 0)">
+          <Cells draft={draft} tick={tick}/>
+          <Ice draft={draft} tick={tick} seed={at}/>
+        </g>
+      }
+    </g>
+  </svg>
+}
+
+// The cells are tinted, since a tapering spike is hard to count by eye.
+view Cells(draft: Draft, tick: Tick) {
+  for row in draft.shaft.top..draft.shaft.bottom() {
+    is_ice = covers_row(draft.slowest(), tick, row)
+    <rect
+      class="cell"
+      class.ice={is_ice}
+      class.maybe={not is_ice and covers_row(draft.fastest(), tick, row)}
+      data-row={row + 1}
+      x={2 - cell_width / 2}
+      y={row * cell_height + 2}
+      width={cell_width - 4}
+      height={cell_height - 4}
+      rx="5"
+    />
+  }
+}
+
+fn covers_row(column: Column, tick: Tick, row: Int) -> Bool {
+  row < column.shaft.top + column.length(:hanging, tick)
+    or row >= column.shaft.bottom() - column.length(:rising, tick)
+}
+
+// Each winter's ice is a layer around the last, like the rings of a tree. Where a rate is still
+// undecided, a dashed outline shows how far the spike might reach.
+view Ice(draft: Draft, tick: Tick, seed: Int) {
+  live column = draft.slowest()
+  live hanging = @column.length(:hanging, tick)
+  live is_joined = @hanging + @column.length(:rising, tick) == draft.shaft.height
+
+  <path
+    class="pillar winter-{(@column.joins_in() else Winter.third).name}"
+    class.joined={@is_joined}
+    d={shapes.pillar(draft.shaft, @hanging)}
+  />
+  for side in Side.all {
+    shape = shapes.spike(2 * seed + Int(side))
+    base = if side == :hanging { draft.shaft.top } else { draft.shaft.bottom() }
+    flip = if side == :hanging { 1 } else { -1 }
+    <g class="spike {side.name}" transform="translate(0 {base * cell_height}) scale(1 {flip})">
+      if not draft.guess(side).is_settled() and tick > 0 {
+        <g class="ghost-spike" style.scale="{girth(tick)} {stretch(draft.fastest(), side, tick)}">
+          <path d={shape.outline}/>
+        </g>
+      }
+      for winter in Winter.all.reversed() {
+        until = min(tick, winter.tick)
+        <g
+          class="layer winter-{winter.name}"
+          style.scale="{girth(until)} {stretch(@column, side, until)}"
+        >
+          <path class="body" d={shape.outline}/>
+          <path class="facet" d={shape.facet}/>
+        </g>
+      }
+    </g>
+  }
+}
+
+// A spike's shape is 100 units long and reaches 100 to each side, so these scale it into place.
+fn girth(tick: Tick) -> F64 { F64(26 + tick) / 100.0 }
+
+fn stretch(column: Column, side: Side, tick: Tick) -> F64 {
+  F64(column.length(side, tick) * cell_height) / 100.0
+}
