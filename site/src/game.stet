@@ -1,16 +1,67 @@
 // The cave that's being played, and what the player has made of it.
 import router
 import ./rules/cave { Cave }
-import ./rules/ice { Tick, Winter, ticks_per_winter }
+import ./rules/grip { Grip, nudge }
+import ./rules/ice { Side, Tick, Winter, ticks_per_winter }
 import ./rules/sketch { Sketch }
 
 pub live cave = Cave.parse(router.query("cave") else "") else Cave.charted(1)
 pub live puzzle = @cave.puzzle()
-pub live sketch = Sketch.blank(@puzzle.surveys)
+
+var sketches = Map<Text, Sketch>()
+live kept = @sketches.get(@cave.id()) else Sketch.blank(@puzzle.surveys)
+
+// A drag is only a preview until it's let go, so one that's interrupted changes nothing.
+data Drag { pointer: Int, column: Int, grip: Grip, depth: F64 }
+
+var drag: Drag? = none
+
+pub live sketch = if @drag is some(drag) { preview(@kept, drag) } else { @kept }
 
 pub var tick: Tick = 0
 
 // The latest survey that has been made by the time that's showing.
 pub live winter = Winter.all[@tick / ticks_per_winter]
 
-pub fn show_time(time: Tick) { @tick = time }
+task enter_cave {
+  restart on @cave
+
+  show_time(0)
+}
+
+pub fn show_time(time: Tick) {
+  cancel_drag()
+  @tick = time
+}
+
+fn preview(take sketch: Sketch, drag: Drag) -> Sketch {
+  drag.grip.pull(edit sketch.drafts[drag.column], drag.depth)
+  sketch
+}
+
+pub fn start_drag(pointer: Int, column: Int, depth: F64) {
+  if @drag is not none { return }
+  grip = Grip.at(@kept.drafts[column], @winter, depth) else return
+  @drag = Drag { pointer, column, grip, depth }
+}
+
+pub fn move_drag(pointer: Int, depth: F64) {
+  if @drag is some(drag) and drag.pointer == pointer { @drag = Drag { ..drag, depth } }
+}
+
+pub fn finish_drag(pointer: Int) {
+  if @drag?.pointer == pointer { commit(@sketch) }
+}
+
+pub fn cancel_drag() { @drag = none }
+
+pub fn nudge_tip(column: Int, side: Side, down: Int) {
+  var changed = @kept
+  nudge(edit changed.drafts[column], side, @winter, down)
+  commit(changed)
+}
+
+fn commit(take changed: Sketch) {
+  cancel_drag()
+  @sketches[@cave.id()] = changed
+}

@@ -1,4 +1,4 @@
-// Helpers for the page tests, which read the board back as text.
+// Helpers for the page tests, which read the board back as text and point at its cells.
 import test_tabs { BrowserTab, css }
 
 // A survey's totals from top to bottom, each with its mark.
@@ -25,4 +25,24 @@ pub fn cells(tab: BrowserTab, column: Int) -> Text {
   }
 
   drawn
+}
+
+// Finds the middle of a row, counted from 1, in a column's shaft. The point may be outside it.
+pub fn place(tab: BrowserTab, letter: Str, row: Int) -> (Text, F64, F64) {
+  shaft = css("[aria-label='Column {letter}'] .shaft")
+  box = tab.bounding_box(shaft)
+  line = tab.bounding_box(css(".row-lines div:nth-child({row})"))
+  (shaft, box.width / 2.0, line.y + line.height / 2.0 - box.y)
+}
+
+pub fn point_at_row(tab: BrowserTab, letter: Str, row: Int) {
+  (shaft, x, y) = place(tab, letter, row)
+  tab.point_at(shaft, x, y)
+}
+
+pub fn drag_rows(tab: BrowserTab, letter: Str, from: Int, to: Int) {
+  point_at_row(tab, letter, from)
+  tab.pointer_down()
+  point_at_row(tab, letter, to)
+  tab.pointer_up()
 }

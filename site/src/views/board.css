@@ -10,3 +10,4 @@
 
 .row-lines { position: absolute; inset: 0; z-index: 1; display: grid; grid-template-rows: repeat(var(--rows), minmax(0, 1fr)); pointer-events: none }
 .row-lines div { display: flex; align-items: center; padding-left: 4px; color: #7f8aa6; font-size: 0.72rem; border-bottom: 1px solid #ffffff09 }
+.row-lines .pointed { background: #ffffff0d; color: #fff; border-radius: 6px }

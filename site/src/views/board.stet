@@ -1,18 +1,29 @@
 // The cave, with its row numbers on one side and the surveys on the other.
 import ../game
 import ../rules/surveys { count_rows }
+import ./controls { ColumnControls }
 import ./picture { Picture }
 import ./totals { Totals }
 
 pub view Board() {
   live shafts = game.puzzle.surveys.shafts
   live rows = count_rows(@shafts)
+  var pointed_row: Int? = none
 
-  <div class="board" style.--columns={@shafts.size} style.--rows={@rows}>
+  <div
+    class="board"
+    style.--columns={@shafts.size}
+    style.--rows={@rows}
+    on.pointermove={@pointed_row = (event.y / event.height * F64(@rows)).floor().to_int()}
+    on.pointerleave={@pointed_row = none}
+  >
     <div class="row-lines" aria-hidden="true">
-      for row in 0..@rows { <div>"{row + 1}"</div> }
+      for row in 0..@rows { <div class.pointed={@pointed_row == row}>"{row + 1}"</div> }
     </div>
-    <div class="cave"><Picture sketch={game.sketch} tick={game.tick}/></div>
+    <div class="cave">
+      <Picture sketch={game.sketch} tick={game.tick}/>
+      for at, draft in game.sketch.drafts key at { <ColumnControls at={at} draft={draft}/> }
+    </div>
     <Totals/>
   </div>
 }

@@ -1,0 +1,59 @@
+// What can be pressed in one column. It's HTML, laid over the picture.
+import ../game
+import ../rules/draft { Draft }
+import ../rules/grip { tip_depth }
+import ../rules/ice { Side }
+import ./words { letter, spike_name }
+
+pub view ColumnControls(at: Int, draft: Draft) {
+  live can_move = draft.can_move(game.winter)
+
+  fn depth(event: PointerEvent) -> F64 { event.y / event.height * F64(draft.shaft.height) }
+
+  <div
+    class="column"
+    role="group"
+    aria-label="Column {letter(at)}"
+    style.--at={at}
+    style.--top={draft.shaft.top}
+    style.--height={draft.shaft.height}
+  >
+    <div class="above"><b class="letter">{letter(at)}</b></div>
+    <div
+      class="shaft"
+      class.movable={@can_move}
+      on.pointerdown={if event.button == 0 { game.start_drag(event.id, at, depth(event)) }}
+      on.pointermove={game.move_drag(event.id, depth(event))}
+      on.pointerup={game.finish_drag(event.id)}
+      on.pointercancel={game.cancel_drag()}
+    >
+      if @can_move {
+        for side in Side.all { <Tip at={at} draft={draft} side={side}/> }
+      }
+    </div>
+  </div>
+}
+
+view Tip(at: Int, draft: Draft, side: Side) {
+  live length = draft.slowest().length(side, game.tick)
+  live is_sure = game.winter == :first or draft.guess(side).is_settled()
+
+  <div
+    class="tip winter-{game.winter.name}"
+    role="slider"
+    tabindex="0"
+    aria-label="{spike_name(at, side)} tip"
+    aria-orientation="vertical"
+    aria-valuemin="1"
+    aria-valuemax={draft.shaft.height - 1}
+    aria-valuenow={@length}
+    aria-valuetext="{if @is_sure { "" } else { "at least " }}{@length.with_noun("cell", "cells")}"
+    style.--depth={tip_depth(draft, side, game.winter)}
+    on.keydown.up.prevent={game.nudge_tip(at, side, -1)}
+    on.keydown.down.prevent={game.nudge_tip(at, side, 1)}
+  >
+    <span class.unsure={not @is_sure}>
+      if @is_sure { "{@length}" } else { "?" }
+    </span>
+  </div>
+}
