@@ -2,7 +2,7 @@
 import router
 import ./rules/cave { Cave }
 import ./rules/grip { Grip, nudge }
-import ./rules/ice { Side, Tick, Winter, ticks_per_winter }
+import ./rules/ice { Rate, Side, Tick, Winter, ticks_per_winter }
 import ./rules/sketch { Sketch }
 
 pub live cave = Cave.parse(router.query("cave") else "") else Cave.charted(1)
@@ -58,6 +58,12 @@ pub fn cancel_drag() { @drag = none }
 pub fn nudge_tip(column: Int, side: Side, down: Int) {
   var changed = @kept
   nudge(edit changed.drafts[column], side, @winter, down)
+  commit(changed)
+}
+
+pub fn toggle_rate(column: Int, side: Side, rate: Rate) {
+  var changed = @kept
+  changed.drafts[column].toggle_rate(side, rate)
   commit(changed)
 }
 

@@ -1,6 +1,6 @@
 // Moves in the first cave, whose answer is at the top of app.tests.
 import test_tabs { css, open_tab }
-import ./reading { cells, drag_rows, place, point_at_row, survey }
+import ./reading { cells, drag_rows, place, point_at_row, rates, survey }
 
 with test_tabs
 
@@ -33,7 +33,7 @@ test "dragging a tip in a later winter sets its rate and leaves its start" {
   tab = open_tab("/")
   tab.click("Winter 2")
   drag_rows(tab, "A", 9, 8)
-  expect cells(tab, 1) == "##??...###_"
+  expect cells(tab, 1) == "##??...###_" and rates(tab, "A rising") == "+2"
   tab.click("Winter 3")
   expect cells(tab, 1) == "###??#####_"
   tab.click("Winter 1")
@@ -84,4 +84,39 @@ test "an early pillar has tips only in the winters before it joined" {
   tab.click("Winter 2")
   expect tab.count("A hanging tip") == 0 and tab.count("B hanging tip") == 1
   expect cells(tab, 7) == "____########____"
+}
+
+test "crossing out rates narrows the ice and decides the totals" {
+  tab = open_tab("/")
+  tab.click("Winter 2")
+  tab.click("A hanging rate 1")
+  expect rates(tab, "A hanging") == "+2 +3" and rates(tab, "A rising") == "+1 +2 +3"
+  expect cells(tab, 1) == "###?..??##_"
+  tab.click("A hanging rate 2")
+  expect survey(tab, "second") == "1✓ 2✓ 2✓ 1? 1? 0✓ 1? 2? 2? 2✓ 1✓"
+  tab.click("B hanging rate 1")
+  expect survey(tab, "second") == "1✓ 2✓ 2✓ 1+1 1? 0✓ 1? 2? 2? 2✓ 1✓"
+  tab.click("A hanging rate 3")
+  expect rates(tab, "A hanging") == "+1 +2 +3"
+}
+
+test "rates aren't asked of a pillar that stood by the second winter" {
+  tab = open_tab("/?cave=9")
+  expect tab.texts(css(".heading"))
+    == ["A Winter 2", "B", "C Winter 3", "D", "E", "F", "G Winter 1"]
+  asked =
+    "ABCDEFG".chars.list().map(it => tab.count(css("[aria-label='Column {it}'] .rates button")))
+  expect asked == [0, 6, 6, 6, 6, 6, 0]
+}
+
+test "a known pillar's tag says when the sketch joins it in the wrong winter" {
+  tab = open_tab("/")
+  tag = css(".pillar-tag")
+  expect tab.attribute(tag, "data-verdict") == "open"
+  drag_rows(tab, "B", 2, 8)
+  expect tab.name_of(tag)
+    == "Still open in winter 2, and a pillar in winter 3. Yours doesn't join then."
+  drag_rows(tab, "B", 8, 6)
+  for rate in ["hanging rate 2", "hanging rate 3", "rising rate 3"] { tab.click("B {rate}") }
+  expect tab.attribute(tag, "data-verdict") == "kept"
 }

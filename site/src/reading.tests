@@ -46,3 +46,8 @@ pub fn drag_rows(tab: BrowserTab, letter: Str, from: Int, to: Int) {
   point_at_row(tab, letter, to)
   tab.pointer_up()
 }
+
+// The rates that aren't crossed out for a spike, such as "A hanging".
+pub fn rates(tab: BrowserTab, spike: Str) -> Text {
+  tab.texts(css("[aria-label^='{spike} rate'][aria-pressed=true]")).join(" ")
+}

@@ -1,8 +1,11 @@
 // What can be pressed in one column. It's HTML, laid over the picture.
+import icons { Icon }
 import ../game
 import ../rules/draft { Draft }
 import ../rules/grip { tip_depth }
-import ../rules/ice { Side }
+import ../rules/ice { Side, Winter, all_rates }
+import ../rules/sketch { PillarVerdict, judge_pillar }
+import ../rules/surveys { asks_for_rates }
 import ./words { letter, spike_name }
 
 pub view ColumnControls(at: Int, draft: Draft) {
@@ -18,7 +21,15 @@ pub view ColumnControls(at: Int, draft: Draft) {
     style.--top={draft.shaft.top}
     style.--height={draft.shaft.height}
   >
-    <div class="above"><b class="letter">{letter(at)}</b></div>
+    <div class="above">
+      <div class="heading">
+        <b class="letter">{letter(at)}</b>
+        if draft.shaft.known_pillar is some(winter) {
+          <PillarTag winter={winter} verdict={judge_pillar(draft)}/>
+        }
+      </div>
+      <Rates at={at} draft={draft} side={:hanging}/>
+    </div>
     <div
       class="shaft"
       class.movable={@can_move}
@@ -31,6 +42,48 @@ pub view ColumnControls(at: Int, draft: Draft) {
         for side in Side.all { <Tip at={at} draft={draft} side={side}/> }
       }
     </div>
+    <div class="below"><Rates at={at} draft={draft} side={:rising}/></div>
+  </div>
+}
+
+view PillarTag(winter: Winter, verdict: PillarVerdict) {
+  live fact = match winter {
+    :first => "Already a pillar in winter 1, so there's nothing to find here."
+    :second => "First a pillar in winter 2. Find its starts, but not its rates."
+    :third => "Still open in winter 2, and a pillar in winter 3."
+  }
+
+  live meaning = if verdict == :broken { "{@fact} Yours doesn't join then." } else { @fact }
+
+  <span
+    class="pillar-tag winter-{winter.name}"
+    data-verdict={verdict.name}
+    role="img"
+    tabindex="0"
+    aria-label={@meaning}
+    data-tip={@meaning}
+  >
+    <Icon name={if verdict == :broken { icons.triangle_alert } else { icons.hourglass }}/>
+    <span><span class="word">"Winter "</span>"{winter.number}"</span>
+  </span>
+}
+
+view Rates(at: Int, draft: Draft, side: Side) {
+  if not asks_for_rates(draft.shaft) { return }
+
+  guess = draft.guess(side)
+
+  <div class="rates" class.settled={guess.is_settled()}>
+    for rate in all_rates {
+      <button
+        class="plain"
+        aria-label="{spike_name(at, side)} rate {rate}"
+        aria-pressed={guess.rates.has(rate)}
+        on.click={game.toggle_rate(at, side, rate)}
+      >
+        "+{rate}"
+      </button>
+    }
   </div>
 }
 

@@ -20,3 +20,7 @@ path, rect { vector-effect: non-scaling-stroke; stroke-linejoin: round }
 
 .pillar { fill: var(--winter); stroke: #ffffffb0; opacity: 0; scale: 0.3 1; transition: opacity 0.3s, scale 0.4s }
 .pillar.joined { opacity: 0.62; scale: 1 1 }
+
+.known-pillar { fill: var(--winter); fill-opacity: 0.04; stroke: var(--winter); stroke-dasharray: 2 5; opacity: 0.55; transition: opacity 0.3s }
+.known-pillar.due { fill-opacity: 0.1; opacity: 1 }
+.known-pillar.joined { opacity: 0 }

@@ -67,6 +67,14 @@ view Ice(draft: Draft, tick: Tick, seed: Int) {
   live hanging = @column.length(:hanging, tick)
   live is_joined = @hanging + @column.length(:rising, tick) == draft.shaft.height
 
+  if draft.shaft.known_pillar is some(winter) {
+    <path
+      class="known-pillar winter-{winter.name}"
+      class.due={tick >= winter.tick}
+      class.joined={@is_joined}
+      d={shapes.pillar(draft.shaft, draft.shaft.height / 2)}
+    />
+  }
   <path
     class="pillar winter-{(@column.joins_in() else Winter.third).name}"
     class.joined={@is_joined}
