@@ -11,7 +11,14 @@
 }
 
 html, body, main.dark { background: var(--rock); color: #e9f1fb }
-main { min-height: 100dvh }
+
+main {
+  display: grid; min-height: 100dvh;
+  grid-template: "masthead stage" auto "notebook stage" 1fr / 330px minmax(0, 1fr);
+}
+main.dark { background: linear-gradient(90deg, #10131e 329px, #262d44 0 330px, var(--rock) 0) }
+
+.stage { grid-area: stage; display: flex; flex-direction: column; justify-content: center; padding: 0 20px 16px }
 
 /* Each winter has one color, for its layer of ice, its survey and its pillars. */
 .winter-first { --winter: #e8f7ff }

@@ -2,13 +2,21 @@ import site
 import widgets/tooltips
 import ./game
 import ./views/board { Board }
+import ./views/masthead { Masthead }
+import ./views/notebook { Notebook }
+import ./views/timeline { Timeline }
 
 const config = site.Config { base: "./" }
 
 view Page() {
   <main class="dark" on.keydown.escape={game.cancel_drag()}>
     <title>"{game.cave.name()} · Three Winters in the Cave"</title>
-    <div class="stage"><Board key={game.cave.id()}/></div>
+    <Masthead/>
+    <div class="stage">
+      <Board key={game.cave.id()}/>
+      <Timeline/>
+    </div>
+    <Notebook/>
     <tooltips.Tooltips/>
   </main>
 }

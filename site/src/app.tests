@@ -3,8 +3,8 @@
 //     column   rows   hanging   rising
 //       A      1-10    2 + 1     1 + 2
 //       B      2-11    3 + 1     3 + 2    known to join in winter 3
-import test_tabs { css, open_tab }
-import ./reading { cells, survey }
+import test_tabs { css, open_tab, role, wait }
+import ./reading { cells, drag_rows, place_starts, solve, survey }
 
 with test_tabs
 
@@ -28,4 +28,60 @@ test "a link names a cave, and a broken one leads to the first" {
   expect open_tab("/?cave=5").title() == "The Old King · Three Winters in the Cave"
   expect open_tab("/?cave=large-7").count(css(".cave .ice-column")) == 8
   expect open_tab("/?cave=99", browser: "other").title() == "The Porch · Three Winters in the Cave"
+}
+
+test "the notebook counts the rows that match, and says what to do next" {
+  tab = open_tab("/")
+  expect tab.texts(css(".matched dd")) == ["6 of 11 rows", "5 of 11 rows", "6 of 11 rows"]
+  expect tab.has_text(role(:status), "Drag the tips")
+  place_starts(tab)
+  expect tab.texts(css(".matched dd"))[0] == "11 of 11 rows"
+  expect tab.has_text(
+    role(:status),
+    "Winter 1 fits, though other sketches might too. Try it against winter 2.",
+  )
+  tab.type("Time", "6")
+  expect tab.has_text(role(:status), "cross out the rates")
+}
+
+test "a solved cave grows through the winters by itself" {
+  tab = open_tab("/")
+  solve(tab)
+  expect tab.is_visible("Solved") and cells(tab, 1) == "##.......#_"
+  wait(1400ms)
+  expect tab.attribute("Time", "aria-valuetext") == "Between winters 1 and 2"
+  expect cells(tab, 1) == "##......##_"
+  tab.click("Pause")
+  wait(5s)
+  expect tab.value("Time") == "3"
+  tab.click("Play")
+  wait(5s)
+  expect cells(tab, 1) == "####.#####_" and cells(tab, 2) == "_##########"
+  expect survey(tab, "third") == "1✓ 2✓ 2✓ 2✓ 1✓ 2✓ 2✓ 2✓ 2✓ 2✓ 1✓"
+  tab.click("Play")
+  expect tab.value("Time") == "0"
+}
+
+test "the slider takes over from the growth, and draws each spike at its length" {
+  tab = open_tab("/")
+  solve(tab)
+  tab.type("Time", "6")
+  wait(5s)
+  expect cells(tab, 1) == "###....###_" and cells(tab, 2) == "_####.#####"
+  expect tab.count(css(".cave .pillar.joined")) == 0
+  tab.type("Time", "12")
+  expect tab.count(css(".cave .pillar.joined")) == 1
+
+  // A layer's height in the picture is 0.4 for each cell.
+  layer = ".cave .ice-column:nth-child(1) .rising .layer.winter"
+  expect tab.attribute(css("{layer}-first"), "style") == "scale: 0.26 0.4;"
+  expect tab.attribute(css("{layer}-second"), "style") == "scale: 0.32 1.2;"
+  expect tab.attribute(css("{layer}-third"), "style") == "scale: 0.38 2;"
+}
+
+test "a solved cave can't be spoiled by a stray press" {
+  tab = open_tab("/")
+  solve(tab)
+  drag_rows(tab, "A", 2, 5)
+  expect tab.is_visible("Solved") and tab.is_disabled("A hanging rate 2")
 }

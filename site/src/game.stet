@@ -2,7 +2,7 @@
 import router
 import ./rules/cave { Cave }
 import ./rules/grip { Grip, nudge }
-import ./rules/ice { Rate, Side, Tick, Winter, ticks_per_winter }
+import ./rules/ice { Rate, Side, Tick, Winter, last_tick, ticks_per_winter }
 import ./rules/sketch { Sketch }
 
 pub live cave = Cave.parse(router.query("cave") else "") else Cave.charted(1)
@@ -18,7 +18,12 @@ var drag: Drag? = none
 
 pub live sketch = if @drag is some(drag) { preview(@kept, drag) } else { @kept }
 
-pub var tick: Tick = 0
+pub live is_solved = @kept.solves(@puzzle)
+
+var time: Tick = 0
+
+// Only a solved cave shows the time between surveys.
+pub live tick: Tick = if @is_solved { @time } else { @time - @time % ticks_per_winter }
 
 // The latest survey that has been made by the time that's showing.
 pub live winter = Winter.all[@tick / ticks_per_winter]
@@ -29,9 +34,29 @@ task enter_cave {
   show_time(0)
 }
 
-pub fn show_time(time: Tick) {
+pub fn show_time(moment: Tick) {
   cancel_drag()
-  @tick = time
+  grow.stop()
+  @time = moment
+}
+
+// Plays the winters through, and lingers at the start and at each survey.
+pub action grow(from: Tick) {
+  restart if running
+
+  @time = from
+  while @time < last_tick {
+    await sleep(if @time % ticks_per_winter == 0 { 800ms } else { 250ms })
+    @time += 1
+  }
+}
+
+pub fn toggle_growth() {
+  if grow.running {
+    grow.stop()
+  } else {
+    grow(if @time == last_tick { 0 } else { @time })
+  }
 }
 
 fn preview(take sketch: Sketch, drag: Drag) -> Sketch {
@@ -40,7 +65,7 @@ fn preview(take sketch: Sketch, drag: Drag) -> Sketch {
 }
 
 pub fn start_drag(pointer: Int, column: Int, depth: F64) {
-  if @drag is not none { return }
+  if @drag is not none or @is_solved { return }
   grip = Grip.at(@kept.drafts[column], @winter, depth) else return
   @drag = Drag { pointer, column, grip, depth }
 }
@@ -70,4 +95,5 @@ pub fn toggle_rate(column: Int, side: Side, rate: Rate) {
 fn commit(take changed: Sketch) {
   cancel_drag()
   @sketches[@cave.id()] = changed
+  if @is_solved and not Window.matches_media("(prefers-reduced-motion: reduce)") { grow(0) }
 }

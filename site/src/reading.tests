@@ -51,3 +51,22 @@ pub fn drag_rows(tab: BrowserTab, letter: Str, from: Int, to: Int) {
 pub fn rates(tab: BrowserTab, spike: Str) -> Text {
   tab.texts(css("[aria-label^='{spike} rate'][aria-pressed=true]")).join(" ")
 }
+
+// Puts the first cave's starts right, with the keyboard.
+pub fn place_starts(tab: BrowserTab) {
+  tab.press_in("A hanging tip", "down")
+  for _ in 0..2 {
+    tab.press_in("B hanging tip", "down")
+    tab.press_in("B rising tip", "up")
+  }
+}
+
+// Solves the first cave.
+pub fn solve(tab: BrowserTab) {
+  place_starts(tab)
+  for letter in ["A", "B"] {
+    for rate in ["hanging rate 2", "hanging rate 3", "rising rate 1", "rising rate 3"] {
+      tab.click("{letter} {rate}")
+    }
+  }
+}

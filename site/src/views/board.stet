@@ -12,6 +12,7 @@ pub view Board() {
 
   <div
     class="board"
+    class.solved={game.is_solved}
     style.--columns={@shafts.size}
     style.--rows={@rows}
     on.pointermove={@pointed_row = (event.y / event.height * F64(@rows)).floor().to_int()}
@@ -21,7 +22,7 @@ pub view Board() {
       for row in 0..@rows { <div class.pointed={@pointed_row == row}>"{row + 1}"</div> }
     </div>
     <div class="cave">
-      <Picture sketch={game.sketch} tick={game.tick}/>
+      <Picture sketch={game.sketch} tick={game.tick} is_lit={game.is_solved}/>
       for at, draft in game.sketch.drafts key at { <ColumnControls at={at} draft={draft}/> }
     </div>
     <Totals/>

@@ -42,6 +42,7 @@
   display: grid; place-content: center; background: #2c3550; color: #dbe6fa;
   font-size: 0.72rem; font-weight: 650; touch-action: manipulation; transition: background 0.12s;
 }
-.rates button:hover { outline: 1px solid #9fd8ff80 }
+.rates button:disabled { opacity: 1 }
+.rates button:enabled:hover { outline: 1px solid #9fd8ff80 }
 .rates button[aria-pressed=false] { background: #1b2031; color: #6a7590; text-decoration: line-through }
 .rates.settled button[aria-pressed=true] { background: #bfe9ff; color: #0b1424 }

@@ -9,7 +9,7 @@ import ../rules/surveys { asks_for_rates }
 import ./words { letter, spike_name }
 
 pub view ColumnControls(at: Int, draft: Draft) {
-  live can_move = draft.can_move(game.winter)
+  live can_move = draft.can_move(game.winter) and not game.is_solved
 
   fn depth(event: PointerEvent) -> F64 { event.y / event.height * F64(draft.shaft.height) }
 
@@ -79,6 +79,7 @@ view Rates(at: Int, draft: Draft, side: Side) {
         class="plain"
         aria-label="{spike_name(at, side)} rate {rate}"
         aria-pressed={guess.rates.has(rate)}
+        disabled={game.is_solved}
         on.click={game.toggle_rate(at, side, rate)}
       >
         "+{rate}"

@@ -1,15 +1,15 @@
 .picture { position: absolute; inset: 0; width: 100%; height: 100%; overflow: visible; pointer-events: none }
 path, rect { vector-effect: non-scaling-stroke; stroke-linejoin: round }
 
-.stratum { fill: none; stroke-linejoin: bevel }
+.stratum { fill: none; stroke-linejoin: bevel; transition: stroke 2s }
 .stratum.outer { stroke: #ffffff06; stroke-width: calc(var(--rim) * 6) }
 .stratum.middle { stroke: #ffffff0a; stroke-width: calc(var(--rim) * 3) }
 .stratum.inner { stroke: #39425c; stroke-width: var(--rim) }
 
-.air-middle { stop-color: var(--air-middle, #0d2440); transition: stop-color 2s }
-.air-edge { stop-color: var(--air-edge, #050b18); transition: stop-color 2s }
+.air-middle { stop-color: #0d2440; transition: stop-color 2s }
+.air-edge { stop-color: #050b18; transition: stop-color 2s }
 
-.cell { fill: #9fd8ff; fill-opacity: 0.045; opacity: var(--cell-opacity, 1); transition: fill-opacity 0.15s, opacity 1s }
+.cell { fill: #9fd8ff; fill-opacity: 0.045; transition: fill-opacity 0.15s, opacity 1s }
 .cell.ice { fill-opacity: 0.24 }
 .cell.maybe { fill-opacity: 0.1; stroke: #9fd8ff55; stroke-dasharray: 3 4 }
 
@@ -24,3 +24,20 @@ path, rect { vector-effect: non-scaling-stroke; stroke-linejoin: round }
 .known-pillar { fill: var(--winter); fill-opacity: 0.04; stroke: var(--winter); stroke-dasharray: 2 5; opacity: 0.55; transition: opacity 0.3s }
 .known-pillar.due { fill-opacity: 0.1; opacity: 1 }
 .known-pillar.joined { opacity: 0 }
+
+/* A solved cave lights up, and its cells fade so that the ice stands alone. */
+.lit { --growth-time: 0.55s }
+.lit .air-middle { stop-color: #1a7f9c }
+.lit .air-edge { stop-color: #171a55 }
+.lit .stratum.inner { stroke: #6a86c0 }
+.lit .stratum.middle { stroke: #6fd3f51c }
+.lit .stratum.outer { stroke: #a59bff12 }
+.lit .cell { opacity: 0.22 }
+.lit .known-pillar { opacity: 0 }
+
+.speck { stroke: #fff; stroke-linecap: round; opacity: 0.5; animation: drift 6s linear infinite }
+@keyframes drift {
+  from { opacity: 0; translate: 0 -30px }
+  50% { opacity: 0.9 }
+  to { opacity: 0; translate: 10px 40px }
+}

@@ -1,16 +1,17 @@
 // Draws a sketch of the cave at one moment. Nothing here can be pressed.
 import ../rules/draft { Draft }
-import ../rules/ice { Column, Side, Tick, Winter }
+import ../rules/ice { Column, Shaft, Side, Tick, Winter }
 import ../rules/sketch { Sketch }
 import ../rules/surveys { count_rows }
 import ./shapes { cell_height, cell_width }
 
-pub view Picture(sketch: Sketch, tick: Tick) {
+pub view Picture(sketch: Sketch, tick: Tick, is_lit: Bool = false) {
   live shafts = sketch.drafts.map(draft => draft.shaft)
   live hollow = shapes.hollow(@shafts)
 
   <svg
     class="picture"
+    class.lit={is_lit}
     viewBox="0 0 {@shafts.size * cell_width} {count_rows(@shafts) * cell_height}"
     preserveAspectRatio="none"
     aria-hidden="true"
@@ -34,7 +35,23 @@ pub view Picture(sketch: Sketch, tick: Tick) {
         </g>
       }
     </g>
+    if is_lit { <Glitter shafts={@shafts}/> }
   </svg>
+}
+
+// Specks of frost drift through a solved cave. Each is a line of no length, which stays round
+// however the picture is stretched.
+view Glitter(shafts: List<Shaft>) {
+  <g clip-path="url(#hollow)">
+    for at, (x, y) in shapes.scatter(shafts) key at {
+      <path
+        class="speck"
+        d="M{x},{y}h0"
+        style.animation-delay="{-at * 370}ms"
+        stroke-width={2 + at % 3}
+      />
+    }
+  </g>
 }
 
 // The cells are tinted, since a tapering spike is hard to count by eye.

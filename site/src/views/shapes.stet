@@ -61,3 +61,18 @@ pub fn pillar(shaft: Shaft, hanging_length: Int) -> Text {
   "M-49,{top} Q-20,{above} -19,{waist} Q-20,{below} -49,{bottom} "
     + "H49 Q20,{below} 19,{waist} Q20,{above} 49,{top}Z"
 }
+
+// A few points in the air of each shaft.
+pub fn scatter(shafts: [Shaft]) -> List<(Int, Int)> {
+  var rng = random.new(shafts.size)
+  var points = List<(Int, Int)>()
+  for at, shaft in shafts {
+    for row in shaft.top..shaft.bottom() by 2 {
+      points.push(
+        (at * cell_width + rng.below(cell_width), row * cell_height + rng.below(2 * cell_height))
+      )
+    }
+  }
+
+  points
+}

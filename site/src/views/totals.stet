@@ -7,11 +7,11 @@ pub view Totals() {
   live options = game.sketch.options()
 
   for winter in Winter.all {
-    <section class="survey winter-{winter.name}" class.current={winter == game.winter}>
+    <section class="survey winter-{winter.name}" class.current={winter.tick == game.tick}>
       <button
         class="plain"
         aria-label="Winter {winter.number}"
-        aria-pressed={winter == game.winter}
+        aria-pressed={winter.tick == game.tick}
         on.click={game.show_time(winter.tick)}
       >
         <small>"Winter"</small>

@@ -1,0 +1,17 @@
+aside { grid-area: notebook; display: flex; flex-direction: column; gap: 18px; padding: 0 24px 20px }
+
+.coach { display: grid; gap: 8px; align-content: start; min-height: 6.6rem; padding: 14px 16px; border-radius: 12px; background: #1d2438; border: 1px solid #2c3550 }
+.coach p, .coach h3 { margin: 0 }
+.coach h3 { font-size: 1.2rem }
+.coach.solved { border-color: #6fe3b080; background: linear-gradient(140deg, #123a42, #1d2450) }
+.coach.solved h3 { color: var(--good) }
+
+.matched { display: grid; gap: 8px; margin: 0; font-size: 0.82rem }
+.matched div { display: flex; flex-wrap: wrap; justify-content: space-between; gap: 3px }
+.matched div::after {
+  content: ""; width: 100%; height: 4px; border-radius: 2px;
+  background: linear-gradient(var(--winter) 0 0) 0 / calc(100% * var(--share)) no-repeat #2c3550;
+  transition: background-size 0.25s;
+}
+.matched dt { color: var(--winter) }
+.matched dd { margin: 0; color: #9aa7c2; font-variant-numeric: tabular-nums }

@@ -1,0 +1,50 @@
+// The panel beside the cave, which says what to do next and how far the player has got.
+import ../game
+import ../rules/ice { Winter }
+import ../rules/sketch { judge_row }
+import ../rules/surveys { count_rows }
+
+pub view Notebook() {
+  live rows = count_rows(game.puzzle.surveys.shafts)
+  live matched = Winter.all.map(winter => count_matched(winter))
+
+  <aside>
+    <section class="coach" class.solved={game.is_solved} role="status">
+      if game.is_solved {
+        <h3>"Solved"</h3>
+        <p>"Your cavern fits all three surveys. Slide through time to watch it grow."</p>
+      } else {
+        <p>{advice(game.winter, @matched.map(count => count == @rows))}</p>
+      }
+    </section>
+    <dl class="matched" aria-label="Rows that match">
+      for winter in Winter.all {
+        count = @matched[Int(winter)]
+        <div class="winter-{winter.name}" style.--share={F64(count) / F64(@rows)}>
+          <dt>"Winter {winter.number}"</dt>
+          <dd>"{count} of {@rows} rows"</dd>
+        </div>
+      }
+    </dl>
+  </aside>
+}
+
+fn count_matched(winter: Winter) -> Int {
+  options = game.sketch.options()
+  game.puzzle.surveys.readings.count(
+    it => it.winter == winter and judge_row(options, it) == :matched
+  )
+}
+
+// `fitting` says, for each winter, whether all its rows match.
+fn advice(showing: Winter, fitting: [Bool]) -> Text {
+  unfit = Winter.all.first_where(winter => not fitting[Int(winter)])
+    else return "Every total matches. Now check that each known pillar joins in its own winter."
+  if fitting[Int(showing)] {
+    "Winter {showing.number} fits, though other sketches might too. Try it against winter {unfit.number}."
+  } else if showing == :first {
+    "Drag the tips until each row holds as many cells of ice as the survey of winter 1 counted."
+  } else {
+    "Drag a tip to set how fast its spike grows, or cross out the rates that it can't have."
+  }
+}

@@ -1,0 +1,49 @@
+// The time slider. It stops only at the surveys until the cave is solved, and then shows the growth
+// between them.
+import icons { Icon }
+import ../game
+import ../rules/ice { Winter, last_tick, ticks_per_winter }
+
+pub view Timeline() {
+  live number = game.winter.number
+  live moment = if game.tick == game.winter.tick {
+    "Winter {@number}"
+  } else {
+    "Between winters {@number} and {@number + 1}"
+  }
+
+  <div class="timeline">
+    if game.is_solved {
+      <button
+        class="icon"
+        aria-label={if game.grow.running { "Pause" } else { "Play" }}
+        on.click={game.toggle_growth()}
+      >
+        <Icon name={if game.grow.running { icons.pause } else { icons.play }}/>
+      </button>
+    }
+    <div class="track">
+      <input
+        type="range"
+        aria-label="Time"
+        aria-valuetext={@moment}
+        min="0"
+        max={last_tick}
+        step={if game.is_solved { 1 } else { ticks_per_winter }}
+        value={game.tick}
+        on.input={game.show_time(value)}
+      />
+      <div class="stops" aria-hidden="true">
+        for winter in Winter.all {
+          <span
+            class="winter-{winter.name}"
+            class.now={game.tick == winter.tick}
+            on.click={game.show_time(winter.tick)}
+          >
+            "Winter {winter.number}"
+          </span>
+        }
+      </div>
+    </div>
+  </div>
+}
