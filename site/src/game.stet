@@ -1,15 +1,28 @@
 // The cave that's being played, and what the player has made of it.
 import router
+import storage
+import extra/undo { History }
 import ./rules/cave { Cave }
 import ./rules/grip { Grip, nudge }
 import ./rules/ice { Rate, Side, Tick, Winter, last_tick, ticks_per_winter }
+import ./rules/progress { Progress }
 import ./rules/sketch { Sketch }
 
-pub live cave = Cave.parse(router.query("cave") else "") else Cave.charted(1)
+// Undo would erase what another tab has done, so it forgets its steps when that one saves.
+live saved = storage.slot("three-winters.progress", Progress {}, on.outside_change: forget_moves())
+live last_visited = storage.slot("three-winters.cave", "")
+
+pub live progress = @saved.value
+
+// An address that names no cave leads to wherever the player was when the page opened.
+var resumed = Cave.parse(@last_visited.value) else Cave.charted(1)
+
+pub live cave = Cave.parse(router.query("cave") else "") else @resumed
 pub live puzzle = @cave.puzzle()
 
-var sketches = Map<Text, Sketch>()
-live kept = @sketches.get(@cave.id()) else Sketch.blank(@puzzle.surveys)
+live kept = @progress.sketch(@cave, @puzzle.surveys)
+pub live is_blank = @kept == Sketch.blank(@puzzle.surveys)
+pub var history = History<Sketch>.new()
 
 // A drag is only a preview until it's let go, so one that's interrupted changes nothing.
 data Drag { pointer: Int, column: Int, grip: Grip, depth: F64 }
@@ -31,7 +44,14 @@ pub live winter = Winter.all[@tick / ticks_per_winter]
 task enter_cave {
   restart on @cave
 
+  @last_visited.set(@cave.id())
+  forget_moves()
   show_time(0)
+}
+
+fn forget_moves() {
+  cancel_drag()
+  @history.clear()
 }
 
 pub fn show_time(moment: Tick) {
@@ -92,8 +112,32 @@ pub fn toggle_rate(column: Int, side: Side, rate: Rate) {
   commit(changed)
 }
 
+pub fn start_over() {
+  commit(Sketch.blank(@puzzle.surveys))
+  show_time(0)
+}
+
+pub fn undo_move() {
+  var earlier = copy @kept
+  if @history.undo(edit earlier) { save(earlier) }
+}
+
+pub fn redo_move() {
+  var later = copy @kept
+  if @history.redo(edit later) { save(later) }
+}
+
 fn commit(take changed: Sketch) {
   cancel_drag()
-  @sketches[@cave.id()] = changed
-  if @is_solved and not Window.matches_media("(prefers-reduced-motion: reduce)") { grow(0) }
+  if changed == @kept { return }
+  @history.record(@kept)
+  save(changed)
+}
+
+fn save(changed: Sketch) {
+  cancel_drag()
+  grow.stop()
+  (here, has_won) = (@cave, changed.solves(@puzzle))
+  @saved.change(it => it.record(here, changed, has_won))
+  if has_won and not Window.matches_media("(prefers-reduced-motion: reduce)") { grow(0) }
 }

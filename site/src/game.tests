@@ -1,6 +1,6 @@
 // Moves in the first cave, whose answer is at the top of app.tests.
-import test_tabs { css, open_tab }
-import ./reading { cells, drag_rows, place, point_at_row, rates, survey }
+import test_tabs { css, open_tab, wait }
+import ./reading { cells, drag_rows, place, point_at_row, rates, solve, survey }
 
 with test_tabs
 
@@ -119,4 +119,63 @@ test "a known pillar's tag says when the sketch joins it in the wrong winter" {
   drag_rows(tab, "B", 8, 6)
   for rate in ["hanging rate 2", "hanging rate 3", "rising rate 3"] { tab.click("B {rate}") }
   expect tab.attribute(tag, "data-verdict") == "kept"
+}
+
+test "a whole drag is one step to undo, and one that goes nowhere is none" {
+  tab = open_tab("/")
+  drag_rows(tab, "A", 1, 1)
+  expect tab.is_disabled("Undo") and tab.is_disabled("Clear")
+  drag_rows(tab, "A", 2, 4)
+  tab.click("Undo")
+  expect cells(tab, 1) == "#........#_" and tab.is_disabled("Undo")
+  tab.click("Redo")
+  expect cells(tab, 1) == "####.....#_" and tab.is_disabled("Redo")
+}
+
+test "undoing the winning move stops the growth at a survey" {
+  tab = open_tab("/")
+  solve(tab)
+  wait(1400ms)
+  tab.click("Undo")
+  wait(5s)
+  expect not tab.is_visible("Solved") and tab.attribute("Time", "aria-valuetext") == "Winter 1"
+  tab.click("Redo")
+  expect tab.is_visible("Solved")
+}
+
+test "Clear starts again from the first winter, and can be undone" {
+  tab = open_tab("/")
+  solve(tab)
+  wait(5s)
+  tab.click("Clear")
+  expect cells(tab, 1) == "#........#_" and rates(tab, "B rising") == "+1 +2 +3"
+  tab.click("Undo")
+  expect tab.is_visible("Solved")
+}
+
+test "each cave's sketch is kept, and the page opens where it was left" {
+  tab = open_tab("/")
+  tab.press_in("A hanging tip", "down")
+  tab.visit("/?cave=3")
+  tab.click("A rising rate 2")
+  tab.visit("/")
+  expect tab.is_visible("The Early Guest") and rates(tab, "A rising") == "+1 +3"
+  tab.visit("/?cave=1")
+  expect cells(tab, 1) == "##.......#_" and rates(tab, "A rising") == "+1 +2 +3"
+}
+
+test "two tabs build on each other's moves, and neither can undo the other's" {
+  (one, two) = (open_tab("/"), open_tab("/"))
+  one.click("A rising rate 1")
+  two.click("A rising rate 2")
+  expect rates(one, "A rising") == "+3" and one.is_disabled("Undo")
+  two.click("Undo")
+  expect rates(one, "A rising") == "+2 +3"
+}
+
+test "a cave can be solved even when nothing can be saved" {
+  tab = open_tab("/")
+  tab.set_storage_full(true)
+  solve(tab)
+  expect tab.is_visible("Solved")
 }

@@ -3,6 +3,7 @@ import ../game
 import ../rules/ice { Winter }
 import ../rules/sketch { judge_row }
 import ../rules/surveys { count_rows }
+import ./tools { Tools }
 
 pub view Notebook() {
   live rows = count_rows(game.puzzle.surveys.shafts)
@@ -17,6 +18,7 @@ pub view Notebook() {
         <p>{advice(game.winter, @matched.map(count => count == @rows))}</p>
       }
     </section>
+    <Tools/>
     <dl class="matched" aria-label="Rows that match">
       for winter in Winter.all {
         count = @matched[Int(winter)]

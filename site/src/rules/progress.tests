@@ -1,0 +1,24 @@
+import ./ice { Rate, Side, Winter }
+import ./samples { two_columns }
+
+test "any sketch comes back as it was saved" (moves: List<(Bool, Side, Winter, i8, Rate)>) {
+  surveys = Surveys.of(two_columns())
+  var sketch = Sketch.blank(surveys)
+  for (is_second, side, winter, length, rate) in moves {
+    sketch.drafts[Int(is_second)].move_tip(side, winter, length % 12)
+    sketch.drafts[Int(is_second)].toggle_rate(side, rate)
+  }
+
+  var progress = Progress {}
+  progress.record(:charted(1), sketch, false)
+  loaded = json.decode<Progress>(json.encode(progress))
+  expect loaded.sketch(:charted(1), surveys) == sketch
+  expect loaded.sketch(:charted(2), surveys) == Sketch.blank(surveys)
+}
+
+test "a damaged save still gives a sketch of the right cave" (saved: List<SavedDraft>) {
+  surveys = Surveys.of(two_columns())
+  var progress = Progress {}
+  progress.sketches["1"] = saved
+  expect progress.sketch(:charted(1), surveys).drafts.map(draft => draft.shaft) == surveys.shafts
+}

@@ -1,0 +1,17 @@
+// The buttons that act on the whole sketch.
+import icons { Icon }
+import ../game
+
+pub view Tools() {
+  <div class="tools">
+    <button disabled={not game.history.can_undo()} on.click={game.undo_move()}>
+      <Icon name={icons.undo_2}/>"Undo"
+    </button>
+    <button disabled={not game.history.can_redo()} on.click={game.redo_move()}>
+      <Icon name={icons.redo_2}/>"Redo"
+    </button>
+    <button disabled={game.is_blank} on.click={game.start_over()}>
+      <Icon name={icons.eraser}/>"Clear"
+    </button>
+  </div>
+}
