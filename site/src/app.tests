@@ -85,3 +85,37 @@ test "a solved cave can't be spoiled by a stray press" {
   drag_rows(tab, "A", 2, 5)
   expect tab.is_visible("Solved") and tab.is_disabled("A hanging rate 2")
 }
+
+test "a hint lights its row and its spike, and makes the move only when asked" {
+  tab = open_tab("/")
+  tab.click("Winter 3")
+  tab.click("Hint")
+  expect tab.texts(css(".coach p")) == [
+    "In winter 1, row 2 has 2 cells of ice. Given the rock and the other clues, only A and B can have ice there.",
+    "So the hanging spike in A starts at least 2 cells long.",
+  ]
+  expect tab.texts(css(".row-lines .hinted")) == ["2"]
+  expect tab.name_of(css(".tip.hinted")) == "A hanging tip" and cells(tab, 1) == "#........#_"
+  tab.click("Make that move")
+  expect cells(tab, 1) == "##.......#_" and tab.count(css(".hinted")) == 0
+  tab.click("Undo")
+  expect cells(tab, 1) == "#........#_"
+}
+
+test "a hint is put away once the player makes a move of their own" {
+  tab = open_tab("/")
+  tab.click("Hint")
+  tab.click("B rising rate 1")
+  expect tab.is_visible("Hint") and tab.count(css(".hinted")) == 0
+}
+
+test "hints can finish a new cave" {
+  tab = open_tab("/?cave=small-1")
+  for _ in 0..100 {
+    if tab.is_visible("Solved") { break }
+    tab.click("Hint")
+    tab.click("Make that move")
+  }
+
+  expect tab.is_visible("Solved")
+}

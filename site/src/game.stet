@@ -4,6 +4,7 @@ import storage
 import extra/undo { History }
 import ./rules/cave { Cave }
 import ./rules/grip { Grip, nudge }
+import ./rules/hint { Hint, find_hint }
 import ./rules/ice { Rate, Side, Tick, Winter, last_tick, ticks_per_winter }
 import ./rules/progress { Progress }
 import ./rules/sketch { Sketch }
@@ -33,6 +34,9 @@ pub live sketch = if @drag is some(drag) { preview(@kept, drag) } else { @kept }
 
 pub live is_solved = @kept.solves(@puzzle)
 
+// A hint is about one sketch, so any change to that puts it away.
+pub var hint: Hint? = none
+
 var time: Tick = 0
 
 // Only a solved cave shows the time between surveys.
@@ -52,6 +56,7 @@ task enter_cave {
 fn forget_moves() {
   cancel_drag()
   @history.clear()
+  @hint = none
 }
 
 pub fn show_time(moment: Tick) {
@@ -112,6 +117,23 @@ pub fn toggle_rate(column: Int, side: Side, rate: Rate) {
   commit(changed)
 }
 
+// The first press explains a move, and the second makes it.
+pub fn ask_for_help() {
+  if @hint is some(shown) { apply_hint(shown) } else { show_hint() }
+}
+
+fn show_hint() {
+  found = find_hint(@puzzle, @kept) else return
+  show_time(found.reason.winter().tick)
+  @hint = found
+}
+
+fn apply_hint(shown: Hint) {
+  var changed = @kept
+  shown.apply(@puzzle, edit changed)
+  commit(changed)
+}
+
 pub fn start_over() {
   commit(Sketch.blank(@puzzle.surveys))
   show_time(0)
@@ -137,6 +159,7 @@ fn commit(take changed: Sketch) {
 fn save(changed: Sketch) {
   cancel_drag()
   grow.stop()
+  @hint = none
   (here, has_won) = (@cave, changed.solves(@puzzle))
   @saved.change(it => it.record(here, changed, has_won))
   if has_won and not Window.matches_media("(prefers-reduced-motion: reduce)") { grow(0) }

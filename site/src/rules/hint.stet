@@ -10,6 +10,13 @@ import ./surveys { Reading, asks_for_rates, asks_for_starts }
 // `icy` lists the columns that turn out to have ice in the row.
 pub type Reason = pillar(Winter) | row(reading: Reading, seen: Insight, icy: List<Int>)
 
+pub fn Reason.winter(self) -> Winter {
+  match self {
+    :pillar(winter) => winter
+    :row(reading, _, _) => reading.winter
+  }
+}
+
 // The values that are still possible for a spike, in order. The sketch has one that isn't.
 pub type Finding = starts(List<Int>) | rates(List<Rate>)
 

@@ -12,3 +12,4 @@
 .row-lines div { display: flex; align-items: center; padding-left: 4px; color: #7f8aa6; font-size: 0.72rem; border-bottom: 1px solid #ffffff09 }
 .row-lines .pointed { background: #ffffff0d; color: #fff; border-radius: 6px }
 .solved .row-lines div { border-color: transparent }
+.row-lines .hinted { background: #ffc46b1c; color: var(--lamp); border-radius: 6px; box-shadow: 0 0 0 1.5px var(--lamp) }

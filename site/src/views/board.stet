@@ -8,6 +8,12 @@ import ./totals { Totals }
 pub view Board() {
   live shafts = game.puzzle.surveys.shafts
   live rows = count_rows(@shafts)
+  live hinted_row = if game.hint?.reason is some(:row(reading, _, _)) {
+    some(reading.row)
+  } else {
+    none
+  }
+
   var pointed_row: Int? = none
 
   <div
@@ -19,7 +25,9 @@ pub view Board() {
     on.pointerleave={@pointed_row = none}
   >
     <div class="row-lines" aria-hidden="true">
-      for row in 0..@rows { <div class.pointed={@pointed_row == row}>"{row + 1}"</div> }
+      for row in 0..@rows {
+        <div class.pointed={@pointed_row == row} class.hinted={@hinted_row == row}>"{row + 1}"</div>
+      }
     </div>
     <div class="cave">
       <Picture sketch={game.sketch} tick={game.tick} is_lit={game.is_solved}/>

@@ -46,3 +46,6 @@
 .rates button:enabled:hover { outline: 1px solid #9fd8ff80 }
 .rates button[aria-pressed=false] { background: #1b2031; color: #6a7590; text-decoration: line-through }
 .rates.settled button[aria-pressed=true] { background: #bfe9ff; color: #0b1424 }
+
+.tip.hinted span { background: var(--lamp); border-color: var(--lamp); color: #0b1424; box-shadow: 0 0 16px 3px #ffc46baa }
+.rates.hinted { border-radius: 6px; outline: 2px solid var(--lamp); outline-offset: 1px }

@@ -6,7 +6,7 @@ import ../rules/grip { tip_depth }
 import ../rules/ice { Side, Winter, all_rates }
 import ../rules/sketch { PillarVerdict, judge_pillar }
 import ../rules/surveys { asks_for_rates }
-import ./words { letter, spike_name }
+import ./words { cells, letter, spike_name }
 
 pub view ColumnControls(at: Int, draft: Draft) {
   live can_move = draft.can_move(game.winter) and not game.is_solved
@@ -73,7 +73,11 @@ view Rates(at: Int, draft: Draft, side: Side) {
 
   guess = draft.guess(side)
 
-  <div class="rates" class.settled={guess.is_settled()}>
+  <div
+    class="rates"
+    class.settled={guess.is_settled()}
+    class.hinted={is_hinted(at, side) and game.hint?.finding is some(:rates(_))}
+  >
     for rate in all_rates {
       <button
         class="plain"
@@ -94,6 +98,7 @@ view Tip(at: Int, draft: Draft, side: Side) {
 
   <div
     class="tip winter-{game.winter.name}"
+    class.hinted={is_hinted(at, side)}
     role="slider"
     tabindex="0"
     aria-label="{spike_name(at, side)} tip"
@@ -101,7 +106,7 @@ view Tip(at: Int, draft: Draft, side: Side) {
     aria-valuemin="1"
     aria-valuemax={draft.shaft.height - 1}
     aria-valuenow={@length}
-    aria-valuetext="{if @is_sure { "" } else { "at least " }}{@length.with_noun("cell", "cells")}"
+    aria-valuetext="{if @is_sure { "" } else { "at least " }}{cells(@length)}"
     style.--depth={tip_depth(draft, side, game.winter)}
     on.keydown.up.prevent={game.nudge_tip(at, side, -1)}
     on.keydown.down.prevent={game.nudge_tip(at, side, 1)}
@@ -110,4 +115,8 @@ view Tip(at: Int, draft: Draft, side: Side) {
       if @is_sure { "{@length}" } else { "?" }
     </span>
   </div>
+}
+
+fn is_hinted(at: Int, side: Side) -> Bool {
+  game.hint is some(hint) and hint.column == at and hint.side == side
 }

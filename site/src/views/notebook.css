@@ -15,3 +15,6 @@ aside { grid-area: notebook; display: flex; flex-direction: column; gap: 18px; p
 }
 .matched dt { color: var(--winter) }
 .matched dd { margin: 0; color: #9aa7c2; font-variant-numeric: tabular-nums }
+
+.coach.hint { border-color: #ffc46b80; background: #2a2630 }
+.coach strong { color: var(--lamp); font-weight: 600 }

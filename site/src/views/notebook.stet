@@ -4,16 +4,29 @@ import ../rules/ice { Winter }
 import ../rules/sketch { judge_row }
 import ../rules/surveys { count_rows }
 import ./tools { Tools }
+import ./words { explain_finding, explain_reason }
 
 pub view Notebook() {
   live rows = count_rows(game.puzzle.surveys.shafts)
   live matched = Winter.all.map(winter => count_matched(winter))
 
   <aside>
-    <section class="coach" class.solved={game.is_solved} role="status">
+    <section
+      class="coach"
+      class.solved={game.is_solved}
+      class.hint={game.hint is not none}
+      role="status"
+    >
       if game.is_solved {
         <h3>"Solved"</h3>
         <p>"Your cavern fits all three surveys. Slide through time to watch it grow."</p>
+      } else if game.hint is some(hint) {
+        <p>{explain_reason(hint)}</p>
+        <p>
+          <strong>
+            {explain_finding(hint, game.sketch.drafts[hint.column].guess(hint.side).start)}
+          </strong>
+        </p>
       } else {
         <p>{advice(game.winter, @matched.map(count => count == @rows))}</p>
       }

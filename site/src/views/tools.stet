@@ -4,6 +4,12 @@ import ../game
 
 pub view Tools() {
   <div class="tools">
+    if not game.is_solved {
+      <button class="lead lamp" on.click={game.ask_for_help()}>
+        <Icon name={icons.lightbulb}/>
+        if game.hint is none { "Hint" } else { "Make that move" }
+      </button>
+    }
     <button disabled={not game.history.can_undo()} on.click={game.undo_move()}>
       <Icon name={icons.undo_2}/>"Undo"
     </button>

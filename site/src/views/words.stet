@@ -1,6 +1,57 @@
 // How the page names things, so that its labels and its hints agree.
+import ../rules/deduction { Insight }
+import ../rules/hint { Hint }
 import ../rules/ice { Side }
+import ../rules/surveys { Reading }
 
 pub fn letter(column: Int) -> Text { "ABCDEFGHIJKL"[column..column + 1] }
 
 pub fn spike_name(column: Int, side: Side) -> Text { "{letter(column)} {side.name}" }
+
+// Joins items as a sentence would, as in "A, B and D".
+fn list(items: [Text], conjunction: Str) -> Text {
+  last = items.last() else return ""
+  if items.size == 1 { last } else { "{items[..items.size - 1].join(", ")} {conjunction} {last}" }
+}
+
+pub fn explain_reason(hint: Hint) -> Text {
+  match hint.reason {
+    :pillar(winter) =>
+      "Column {letter(hint.column)} first becomes a pillar in winter {winter.number}."
+    :row(reading, seen, icy) => explain_row(reading, seen, list(icy.map(at => letter(at)), "and"))
+  }
+}
+
+fn explain_row(reading: Reading, seen: Insight, icy: Str) -> Text {
+  opening = "In winter {reading.winter.number}, row {reading.row + 1}"
+  if reading.total == 0 { return "{opening} has no ice at all." }
+  deduction = match seen {
+    :full => "{icy} must have ice there, which leaves none for any other column."
+    :stretched => "Given the rock and the other clues, only {icy} can have ice there."
+  }
+
+  "{opening} has {cells(reading.total)} of ice. {deduction}"
+}
+
+// `start` is the spike's start in the player's sketch.
+pub fn explain_finding(hint: Hint, start: Int) -> Text {
+  conclusion = match hint.finding {
+    :starts(starts) => explain_starts(starts, start)
+    :rates(rates) => "grows by {list(rates.map(rate => "{rate}"), "or")} each winter"
+  }
+
+  // The first winter speaks of starts and the later ones of rates. Anything else is roundabout.
+  is_direct = (hint.reason.winter() == :first) == (hint.finding is :starts(_))
+  link = if is_direct { "So" } else { "With the other clues, that means" }
+  "{link} the {hint.side.name} spike in {letter(hint.column)} {conclusion}."
+}
+
+fn explain_starts(starts: [Int], sketched: Int) -> Text {
+  (shortest, longest) = (starts[0], starts[starts.size - 1])
+  if shortest == longest { return "starts {cells(shortest)} long" }
+  if sketched < shortest { return "starts at least {cells(shortest)} long" }
+  if sketched > longest { return "starts at most {cells(longest)} long" }
+  "can't start {cells(sketched)} long"
+}
+
+pub fn cells(count: Int) -> Text { count.with_noun("cell", "cells") }
