@@ -20,6 +20,9 @@ main.dark { background: linear-gradient(90deg, #10131e 329px, #262d44 0 330px, v
 
 .stage { grid-area: stage; display: flex; flex-direction: column; justify-content: center; padding: 0 20px 16px }
 
+/* The look's grays are tinted to match the rock. */
+main.dark { --background: #10131e; --card: #141827; --popover: #141827; --secondary: #222a40; --muted: #222a40; --accent: #2c3550; --border: #2c3550 }
+
 /* Each winter has one color, for its layer of ice, its survey and its pillars. */
 .winter-first { --winter: #e8f7ff }
 .winter-second { --winter: #6fd3f5 }

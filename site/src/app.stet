@@ -1,4 +1,5 @@
 import site
+import widgets/toasts
 import widgets/tooltips
 import ./game
 import ./views/board { Board }
@@ -17,6 +18,7 @@ view Page() {
       <Timeline/>
     </div>
     <Notebook/>
+    <toasts.ToastList/>
     <tooltips.Tooltips/>
   </main>
 }

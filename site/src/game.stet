@@ -2,7 +2,8 @@
 import router
 import storage
 import extra/undo { History }
-import ./rules/cave { Cave }
+import ./rules/cave { Cave, seed_count }
+import ./rules/generator { CaveSize }
 import ./rules/grip { Grip, nudge }
 import ./rules/hint { Hint, find_hint }
 import ./rules/ice { Rate, Side, Tick, Winter, last_tick, ticks_per_winter }
@@ -51,6 +52,22 @@ task enter_cave {
   @last_visited.set(@cave.id())
   forget_moves()
   show_time(0)
+}
+
+fn visit(destination: Cave) { router.push("?cave={destination.id()}") }
+
+pub fn explore(size: CaveSize) { visit(:uncharted(size, Random.below(seed_count))) }
+
+// After the last charted cave come large uncharted ones.
+pub fn visit_next() {
+  match @cave {
+    :charted(number) => if @progress.next_charted(number) is some(next) {
+      visit(:charted(next))
+    } else {
+      explore(:large)
+    }
+    :uncharted(size, _) => explore(size)
+  }
 }
 
 fn forget_moves() {

@@ -1,6 +1,7 @@
 // What's kept in the browser between visits.
 import json { Json }
-import ./cave { Cave }
+import ./cave { Cave, CaveNumber }
+import ./charts { charted_count }
 import ./draft { Guess }
 import ./sketch { Sketch }
 import ./surveys { Surveys }
@@ -13,6 +14,18 @@ pub data Progress { sketches: Map<Text, List<SavedDraft>> = Map(), solved: List<
 Progress is Json
 
 pub fn Progress.has_solved(self, cave: Cave) -> Bool { @solved.has(cave.id()) }
+
+const charted_numbers: List<CaveNumber> = List.filled_by(charted_count, at => at + 1)
+
+pub fn Progress.count_charted_solved(self) -> Int {
+  charted_numbers.count(number => @has_solved(:charted(number)))
+}
+
+// The next charted cave that's unsolved, going round to the first after the last.
+pub fn Progress.next_charted(self, after: CaveNumber) -> CaveNumber? {
+  unsolved = charted_numbers.filter(number => not @has_solved(:charted(number)))
+  unsolved.first_where(number => number > after) else try unsolved.first()
+}
 
 pub fn Progress.record(edit self, cave: Cave, sketch: Sketch, is_solved: Bool) {
   @sketches[cave.id()] =

@@ -22,3 +22,10 @@ test "a damaged save still gives a sketch of the right cave" (saved: List<SavedD
   progress.sketches["1"] = saved
   expect progress.sketch(:charted(1), surveys).drafts.map(draft => draft.shaft) == surveys.shafts
 }
+
+test "the next cave skips those that are solved, and goes round to any that were left" {
+  progress = Progress { solved: ["1", "3", "small-2", "12"] }
+  expect progress.count_charted_solved() == 3
+  expect progress.next_charted(2) == 4 and progress.next_charted(11) == 2
+  expect Progress { solved: charted_numbers.map(it => "{it}") }.next_charted(5) is none
+}

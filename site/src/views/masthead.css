@@ -7,3 +7,6 @@ hgroup { display: grid; gap: 2px }
 small { color: var(--lamp); font-size: 0.7rem; font-weight: 600; letter-spacing: 0.09em; text-transform: uppercase }
 h2 { margin: 0; font-size: 1.35rem }
 p { margin: 0; color: #9aa7c2; font-size: 0.88rem }
+
+nav { display: grid; grid-auto-flow: column; grid-auto-columns: 1fr; gap: 8px }
+nav button { padding-inline: 0 }

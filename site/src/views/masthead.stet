@@ -1,8 +1,14 @@
 // The top of the page, with the name of the cave.
+import browser
+import icons { Icon }
+import widgets/toasts
 import ../game
 import ../rules/charts { charted_count }
+import ./atlas { Atlas }
 
 pub view Masthead() {
+  var shows_atlas = false
+
   <header>
     <h1>"Three Winters " <span>"in the Cave"</span></h1>
     <hgroup>
@@ -12,5 +18,29 @@ pub view Masthead() {
       <h2>{game.cave.name()}</h2>
       <p>{game.cave.remark()}</p>
     </hgroup>
+    <nav>
+      <button aria-label="Caves" on.click={@shows_atlas = true}>
+        <Icon name={icons.map}/><span>"Caves"</span>
+      </button>
+      <button aria-label="Share" on.click={copy_link()}>
+        <Icon name={icons.link}/><span>"Share"</span>
+      </button>
+    </nav>
   </header>
+  if @shows_atlas { <Atlas on.close={@shows_atlas = false}/> }
+}
+
+action copy_link() {
+  skip if running
+
+  link = "{window.origin}{window.location.pathname}?cave={game.cave.id()}"
+  if await Clipboard.write(link) {
+    toasts.show("Copied a link to this cave.", kind: :success)
+  } else {
+    toasts.show(
+      "This browser wouldn't copy the link, which is {link}",
+      kind: :warning,
+      duration: 0s,
+    )
+  }
 }

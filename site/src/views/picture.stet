@@ -5,7 +5,8 @@ import ../rules/sketch { Sketch }
 import ../rules/surveys { count_rows }
 import ./shapes { cell_height, cell_width }
 
-pub view Picture(sketch: Sketch, tick: Tick, is_lit: Bool = false) {
+// A thumbnail leaves out the fine detail. Its number, from 1, keeps its ids apart from the others'.
+pub view Picture(sketch: Sketch, tick: Tick, is_lit: Bool, thumbnail: Size = 0) {
   live shafts = sketch.drafts.map(draft => draft.shaft)
   live hollow = shapes.hollow(@shafts)
 
@@ -17,8 +18,8 @@ pub view Picture(sketch: Sketch, tick: Tick, is_lit: Bool = false) {
     aria-hidden="true"
   >
     <defs>
-      <clipPath id="hollow"><path d={@hollow}/></clipPath>
-      <radialGradient id="air" r="0.7">
+      <clipPath id="hollow-{thumbnail}"><path d={@hollow}/></clipPath>
+      <radialGradient id="air-{thumbnail}" r="0.7">
         <stop class="air-middle" offset="0"/>
         <stop class="air-edge" offset="1"/>
       </radialGradient>
@@ -26,23 +27,23 @@ pub view Picture(sketch: Sketch, tick: Tick, is_lit: Bool = false) {
     <path class="stratum outer" d={@hollow}/>
     <path class="stratum middle" d={@hollow}/>
     <path class="stratum inner" d={@hollow}/>
-    <path fill="url(#air)" d={@hollow}/>
-    <g clip-path="url(#hollow)">
+    <path fill="url(#air-{thumbnail})" d={@hollow}/>
+    <g clip-path="url(#hollow-{thumbnail})">
       for at, draft in sketch.drafts key at {
         <g class="ice-column" transform="translate({at * cell_width + cell_width / 2} 0)">
-          <Cells draft={draft} tick={tick}/>
+          if thumbnail == 0 { <Cells draft={draft} tick={tick}/> }
           <Ice draft={draft} tick={tick} seed={at}/>
         </g>
       }
+      if is_lit and thumbnail == 0 { <Glitter shafts={@shafts}/> }
     </g>
-    if is_lit { <Glitter shafts={@shafts}/> }
   </svg>
 }
 
 // Specks of frost drift through a solved cave. Each is a line of no length, which stays round
 // however the picture is stretched.
 view Glitter(shafts: List<Shaft>) {
-  <g clip-path="url(#hollow)">
+  <g>
     for at, (x, y) in shapes.scatter(shafts) key at {
       <path
         class="speck"

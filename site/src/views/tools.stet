@@ -4,7 +4,11 @@ import ../game
 
 pub view Tools() {
   <div class="tools">
-    if not game.is_solved {
+    if game.is_solved {
+      <button class="lead primary" on.click={game.visit_next()}>
+        "Next cave"<Icon name={icons.arrow_right}/>
+      </button>
+    } else {
       <button class="lead lamp" on.click={game.ask_for_help()}>
         <Icon name={icons.lightbulb}/>
         if game.hint is none { "Hint" } else { "Make that move" }

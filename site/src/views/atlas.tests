@@ -1,0 +1,47 @@
+import test_tabs { css, open_tab, wait }
+import ../reading { cells, solve }
+
+with test_tabs
+
+test "choosing a cave starts it in the first winter, with nothing left from the last one" {
+  tab = open_tab("/")
+  tab.click("A rising rate 1")
+  tab.click("Hint")
+  tab.click("Winter 3")
+  tab.click("Caves")
+  expect tab.is_visible("0 of 12 solved")
+  tab.click("3. The Early Guest")
+  expect tab.address() == "/?cave=3" and tab.count(css("dialog")) == 0
+  expect tab.is_visible("Cave 3 of 12") and tab.value("Time") == "0"
+  expect tab.is_disabled("Undo") and tab.is_visible("Hint")
+  tab.back()
+  expect tab.is_visible("The Porch")
+}
+
+test "Next cave stops the growth, and the solved cave stays ticked even once it's cleared" {
+  tab = open_tab("/")
+  solve(tab)
+  tab.click("Next cave")
+  wait(5s)
+  expect tab.is_visible("Cave 2 of 12") and tab.value("Time") == "0"
+  tab.back()
+  tab.click("Clear")
+  tab.click("Caves")
+  expect tab.is_visible("1 of 12 solved")
+  expect tab.texts(css("dialog li:has(.tick) span:first-of-type")) == ["1. The Porch"]
+}
+
+test "a shared link brings a friend to the same uncharted cave, without the sketch" {
+  tab = open_tab("/")
+  tab.click("Caves")
+  tab.click("New medium cave")
+  expect tab.count(css(".cave .ice-column")) == 6
+  (blank, totals) = (cells(tab, 1), tab.texts(css(".survey b")))
+  tab.press_in("A hanging tip", "down")
+  tab.click("Share")
+  expect tab.copied()?.ends_with(tab.address()) == true
+
+  friend = open_tab(tab.address(), browser: "friend")
+  expect friend.texts(css(".survey b")) == totals
+  expect cells(friend, 1) == blank and cells(tab, 1) != blank
+}
