@@ -1,6 +1,7 @@
 import site
 import widgets/toasts
 import widgets/tooltips
+import ./commands
 import ./game
 import ./views/board { Board }
 import ./views/masthead { Masthead }
@@ -10,7 +11,7 @@ import ./views/timeline { Timeline }
 const config = site.Config { base: "./" }
 
 view Page() {
-  <main class="dark" on.keydown.escape={game.cancel_drag()}>
+  <main class="dark" on.keydown={commands.press(event)}>
     <title>"{game.cave.name()} · Three Winters in the Cave"</title>
     <Masthead/>
     <div class="stage">

@@ -36,6 +36,17 @@ pub fn Draft.blank(shaft: Shaft) -> Draft {
   Draft { shaft, hanging: Guess { start: hanging, rates }, rising: Guess { start: rising, rates } }
 }
 
+// The draft of a player who has found this column.
+pub fn Draft.of(column: Column) -> Draft {
+  var draft = Draft.blank(column.shaft)
+  for side in Side.all {
+    draft.set_start(side, column.spike(side).start)
+    draft.set_rates(side, [column.spike(side).rate])
+  }
+
+  draft
+}
+
 pub fn Draft.guess(self, side: Side) -> read Guess {
   if side == :hanging { @hanging } else { @rising }
 }

@@ -51,7 +51,8 @@ view Card(number: CaveNumber, on.choose) {
           sketch={@sketch}
           tick={if @is_lit { last_tick } else { 0 }}
           is_lit={@is_lit}
-          thumbnail={number}
+          id={number}
+          is_thumbnail={true}
         />
       </div>
       <span>"{number}. {@cave.name()}"</span>

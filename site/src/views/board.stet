@@ -30,7 +30,7 @@ pub view Board() {
       }
     </div>
     <div class="cave">
-      <Picture sketch={game.sketch} tick={game.tick} is_lit={game.is_solved}/>
+      <Picture sketch={game.sketch} tick={game.tick} id={0} is_lit={game.is_solved}/>
       for at, draft in game.sketch.drafts key at { <ColumnControls at={at} draft={draft}/> }
     </div>
     <Totals/>

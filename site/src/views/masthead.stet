@@ -5,9 +5,11 @@ import widgets/toasts
 import ../game
 import ../rules/charts { charted_count }
 import ./atlas { Atlas }
+import ./help { Help }
 
 pub view Masthead() {
   var shows_atlas = false
+  var shows_help = false
 
   <header>
     <h1>"Three Winters " <span>"in the Cave"</span></h1>
@@ -19,6 +21,9 @@ pub view Masthead() {
       <p>{game.cave.remark()}</p>
     </hgroup>
     <nav>
+      <button aria-label="Help" on.click={@shows_help = true}>
+        <Icon name={icons.book_open}/><span>"Help"</span>
+      </button>
       <button aria-label="Caves" on.click={@shows_atlas = true}>
         <Icon name={icons.map}/><span>"Caves"</span>
       </button>
@@ -27,6 +32,7 @@ pub view Masthead() {
       </button>
     </nav>
   </header>
+  if @shows_help { <Help on.close={@shows_help = false}/> }
   if @shows_atlas { <Atlas on.close={@shows_atlas = false}/> }
 }
 

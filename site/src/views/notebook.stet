@@ -3,6 +3,7 @@ import ../game
 import ../rules/ice { Winter }
 import ../rules/sketch { judge_row }
 import ../rules/surveys { count_rows }
+import ./legend { Legend }
 import ./tools { Tools }
 import ./words { explain_finding, explain_reason }
 
@@ -41,6 +42,7 @@ pub view Notebook() {
         </div>
       }
     </dl>
+    <Legend/>
   </aside>
 }
 

@@ -5,8 +5,15 @@ import ../rules/sketch { Sketch }
 import ../rules/surveys { count_rows }
 import ./shapes { cell_height, cell_width }
 
-// A thumbnail leaves out the fine detail. Its number, from 1, keeps its ids apart from the others'.
-pub view Picture(sketch: Sketch, tick: Tick, is_lit: Bool, thumbnail: Size = 0) {
+// Each picture on the page needs its own `id`, which is 0 for the board and a cave's number for its
+// card. A thumbnail leaves out the fine detail.
+pub view Picture(
+  sketch: Sketch,
+  tick: Tick,
+  id: Size,
+  is_lit: Bool = false,
+  is_thumbnail: Bool = false,
+) {
   live shafts = sketch.drafts.map(draft => draft.shaft)
   live hollow = shapes.hollow(@shafts)
 
@@ -18,8 +25,8 @@ pub view Picture(sketch: Sketch, tick: Tick, is_lit: Bool, thumbnail: Size = 0) 
     aria-hidden="true"
   >
     <defs>
-      <clipPath id="hollow-{thumbnail}"><path d={@hollow}/></clipPath>
-      <radialGradient id="air-{thumbnail}" r="0.7">
+      <clipPath id="hollow-{id}"><path d={@hollow}/></clipPath>
+      <radialGradient id="air-{id}" r="0.7">
         <stop class="air-middle" offset="0"/>
         <stop class="air-edge" offset="1"/>
       </radialGradient>
@@ -27,15 +34,15 @@ pub view Picture(sketch: Sketch, tick: Tick, is_lit: Bool, thumbnail: Size = 0) 
     <path class="stratum outer" d={@hollow}/>
     <path class="stratum middle" d={@hollow}/>
     <path class="stratum inner" d={@hollow}/>
-    <path fill="url(#air-{thumbnail})" d={@hollow}/>
-    <g clip-path="url(#hollow-{thumbnail})">
+    <path fill="url(#air-{id})" d={@hollow}/>
+    <g clip-path="url(#hollow-{id})">
       for at, draft in sketch.drafts key at {
         <g class="ice-column" transform="translate({at * cell_width + cell_width / 2} 0)">
-          if thumbnail == 0 { <Cells draft={draft} tick={tick}/> }
+          if not is_thumbnail { <Cells draft={draft} tick={tick}/> }
           <Ice draft={draft} tick={tick} seed={at}/>
         </g>
       }
-      if is_lit and thumbnail == 0 { <Glitter shafts={@shafts}/> }
+      if is_lit and not is_thumbnail { <Glitter shafts={@shafts}/> }
     </g>
   </svg>
 }

@@ -1,0 +1,28 @@
+// The keyboard shortcuts.
+import widgets/shortcuts { Command }
+import ./game
+import ./rules/ice { Winter }
+
+pub type Order = show(Winter) | hint | undo | redo
+
+pub const all: List<Command<Order>> = [
+  Command { id: :show(:first), label: "Show winter 1", keys: "1" },
+  Command { id: :show(:second), label: "Show winter 2", keys: "2" },
+  Command { id: :show(:third), label: "Show winter 3", keys: "3" },
+  Command { id: :hint, label: "Get a hint, then make its move", keys: "h" },
+  Command { id: :undo, label: "Undo", keys: "mod+z" },
+  Command { id: :redo, label: "Redo", keys: "mod+shift+z" },
+]
+
+var listener = shortcuts.Listener()
+
+pub fn press(key: KeyEvent) {
+  if key.key == "Escape" { game.cancel_drag() }
+  order = @listener.press(key, all) else return
+  match order {
+    :show(winter) => game.show_time(winter.tick)
+    :hint => if not key.repeat { game.ask_for_help() }
+    :undo => game.undo_move()
+    :redo => game.redo_move()
+  }
+}

@@ -1,0 +1,69 @@
+// The rules, with a small cave to show them.
+import icons { Icon }
+import widgets/dialog { Dialog }
+import widgets/shortcuts
+import ../commands
+import ../rules/charts { column }
+import ../rules/draft { Draft }
+import ../rules/ice { Column, Winter }
+import ../rules/sketch { Sketch }
+import ../rules/surveys { Surveys }
+import ./picture { Picture }
+
+const example: List<Column> = [column(0, 8, (1, 1), (2, 1)), column(1, 7, (1, 2), (1, 1))]
+
+pub view Help(on.close) {
+  <Dialog class="help" aria-label="How to play" on.close={on.close()}>
+    <header>
+      <h2>"How to play"</h2>
+      <button class="ghost icon" aria-label="Close" on.click={on.close()}>
+        <Icon name={icons.x}/>
+      </button>
+    </header>
+    <p>
+      "In every column, one spike of ice hangs from the roof and one rises from the floor. Each "
+      "starts at least one cell long, and grows by its own 1, 2 or 3 cells a winter until they join "
+      "in a pillar. For three winters, surveyors counted the cells of ice in each row."
+    </p>
+    <div class="example">
+      for winter in Winter.all { <Example winter={winter}/> }
+    </div>
+    <ol class="steps">
+      <li>
+        <b>"Find the starts. "</b>"In winter 1, drag each tip, or press the cell where it belongs."
+      </li>
+      <li>
+        <b>"Narrow the rates. "</b>
+        "Press +1, +2 or +3 to cross it out or bring it back. Or drag a tip in a later winter. "
+        "Dashed ice depends on rates that you haven't decided."
+      </li>
+      <li>
+        <b>"Use the known pillars. "</b>
+        "An hourglass gives the first winter in which its column was a pillar. Every pillar that "
+        "stood by winter 2 has one, and you aren't asked for its rates. Others may join in winter 3."
+      </li>
+    </ol>
+    <p>"Every cave has just one answer, and none needs a guess."</p>
+    <details>
+      <summary>"Keyboard"</summary>
+      <p>"Tab to a tip, and move it with the up and down arrows. Escape cancels a drag."</p>
+      <shortcuts.Sheet commands={commands.all}/>
+    </details>
+  </Dialog>
+}
+
+view Example(winter: Winter) {
+  <figure class="winter-{winter.name}">
+    <div class="small-cave">
+      <Picture sketch={sketch_of(example)} tick={winter.tick} id={100 + winter.number}/>
+    </div>
+    <div class="totals">
+      for reading in Surveys.of(example).readings if reading.winter == winter key reading.row {
+        <span>"{reading.total}"</span>
+      }
+    </div>
+    <figcaption>"Winter {winter.number}"</figcaption>
+  </figure>
+}
+
+fn sketch_of(cavern: [Column]) -> Sketch { Sketch { drafts: cavern.map(it => Draft.of(it)) } }
