@@ -10,15 +10,18 @@
   --bad: #ff8a8a;
 }
 
-html, body, main.dark { background: var(--rock); color: #e9f1fb }
+html, body, main.dark { background: #10131e; color: #e9f1fb }
 
 main {
   display: grid; min-height: 100dvh;
   grid-template: "masthead stage" auto "notebook stage" 1fr / 330px minmax(0, 1fr);
 }
-main.dark { background: linear-gradient(90deg, #10131e 329px, #262d44 0 330px, var(--rock) 0) }
 
-.stage { grid-area: stage; display: flex; flex-direction: column; justify-content: center; padding: 0 20px 16px }
+.stage {
+  grid-area: stage; display: flex; flex-direction: column; justify-content: center; padding: 0 20px 16px;
+  background: radial-gradient(closest-side, #2a3a6640, transparent), url(./rock.svg), var(--rock);
+  box-shadow: inset 0 0 120px #080a12;
+}
 
 /* The look's grays are tinted to match the rock. */
 main.dark { --background: #10131e; --card: #141827; --popover: #141827; --secondary: #222a40; --muted: #222a40; --accent: #2c3550; --border: #2c3550 }

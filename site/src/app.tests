@@ -33,7 +33,7 @@ test "a link names a cave, and a broken one leads to the first" {
 test "the notebook counts the rows that match, and says what to do next" {
   tab = open_tab("/")
   expect tab.texts(css(".matched dd")) == ["6 of 11 rows", "5 of 11 rows", "6 of 11 rows"]
-  expect tab.has_text(role(:status), "Drag the tips")
+  expect tab.has_text(role(:status), "Drag the round tips")
   place_starts(tab)
   expect tab.texts(css(".matched dd"))[0] == "11 of 11 rows"
   expect tab.has_text(

@@ -2,9 +2,9 @@
   --rim: 9px;
   --survey-width: 54px;
   position: relative; display: flex; box-sizing: content-box;
-  height: clamp(var(--rows) * 25px, 100dvh - 236px, var(--rows) * 52px);
-  width: min(100% - 44px, var(--columns) * 104px + 3 * var(--survey-width) + 28px);
-  margin: 76px auto 62px; padding-left: 44px;
+  height: clamp(var(--rows) * 25px, 100dvh - 232px, var(--rows) * 52px);
+  width: min(100% - 44px, var(--columns) * 116px + 3 * var(--survey-width) + 28px);
+  margin: 80px auto 62px; padding-left: 44px;
 }
 .cave { position: relative; flex: 1; margin-right: 28px }
 

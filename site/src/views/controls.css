@@ -4,8 +4,8 @@
   top: calc(100% * var(--top) / var(--rows)); height: calc(100% * var(--height) / var(--rows));
 }
 
-.above { position: absolute; inset: auto 0 calc(100% + 15px); display: grid; gap: 3px; justify-items: center }
-.below { position: absolute; inset: calc(100% + 15px) 0 auto; display: grid; justify-items: center }
+.above { position: absolute; inset: auto 0 calc(100% + 19px); display: grid; gap: 3px; justify-items: center }
+.below { position: absolute; inset: calc(100% + 19px) 0 auto; display: grid; justify-items: center }
 .heading { display: flex; gap: 2px 6px; align-items: center }
 .letter { color: #b9c6e0; font: 600 1rem/1.2 var(--font-heading) }
 
@@ -36,7 +36,7 @@
 .pillar-tag[data-verdict=kept] { border-style: solid; background: var(--winter); color: #0b1424 }
 .pillar-tag[data-verdict=broken] { border-color: var(--bad); color: var(--bad) }
 
-.rates { display: flex; gap: 2px; width: calc(100% - 10px) }
+.rates { display: flex; gap: 2px; width: min(100% - 14px, 96px) }
 .rates button {
   flex: 1; min-width: 0; min-height: 0; height: 24px; padding: 0; border-radius: 6px;
   display: grid; place-content: center; background: #2c3550; color: #dbe6fa;

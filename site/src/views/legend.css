@@ -1,4 +1,4 @@
-dl { display: grid; grid-template-columns: 2.3rem 1fr; gap: 7px 8px; align-items: baseline; margin: auto 0 0; font-size: 0.8rem; line-height: 1.35 }
+dl { display: grid; grid-template-columns: 2.3rem 1fr; gap: 7px 8px; align-items: center; margin: auto 0 0; font-size: 0.8rem; line-height: 1.35 }
 dt { color: #e9f1fb; font-weight: 650; white-space: nowrap; text-align: center }
 dd { margin: 0; color: #9aa7c2 }
 .short { color: var(--lamp); font-size: 0.8em }

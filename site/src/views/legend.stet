@@ -6,10 +6,10 @@ pub view Legend() {
     <dt>"3 "<span class="short">"−1"</span></dt>
     <dd>"The survey counted 3 cells of ice in this row, and you have 1 too few."</dd>
     <dt>"3 "<span class="open">"?"</span></dt>
-    <dd>"It depends on undecided rates."</dd>
+    <dd>"This row depends on undecided rates."</dd>
     <dt><span class="rate">"+2"</span></dt>
-    <dd>"It may grow 2 cells a winter."</dd>
+    <dd>"The spike may grow 2 cells a winter."</dd>
     <dt><Icon name={icons.hourglass}/></dt>
-    <dd>"It first became a pillar in this winter."</dd>
+    <dd>"When the column became a pillar."</dd>
   </dl>
 }

@@ -1,6 +1,6 @@
-aside { grid-area: notebook; display: flex; flex-direction: column; gap: 18px; padding: 0 24px 20px }
+aside { grid-area: notebook; display: flex; flex-direction: column; gap: 16px; padding: 16px 0 20px; margin: 0 24px; border-top: 1px solid #262d44 }
 
-.coach { display: grid; gap: 8px; align-content: start; min-height: 6.6rem; padding: 14px 16px; border-radius: 12px; background: #1d2438; border: 1px solid #2c3550 }
+.coach { display: grid; gap: 8px; align-content: start; padding: 14px 16px; border-radius: 12px; background: #1d2438; border: 1px solid #2c3550 }
 .coach p, .coach h3 { margin: 0 }
 .coach h3 { font-size: 1.2rem }
 .coach.solved { border-color: #6fe3b080; background: linear-gradient(140deg, #123a42, #1d2450) }

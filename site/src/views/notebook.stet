@@ -12,6 +12,7 @@ pub view Notebook() {
   live matched = Winter.all.map(winter => count_matched(winter))
 
   <aside>
+    <Tools/>
     <section
       class="coach"
       class.solved={game.is_solved}
@@ -32,7 +33,6 @@ pub view Notebook() {
         <p>{advice(game.winter, @matched.map(count => count == @rows))}</p>
       }
     </section>
-    <Tools/>
     <dl class="matched" aria-label="Rows that match">
       for winter in Winter.all {
         count = @matched[Int(winter)]
@@ -60,7 +60,7 @@ fn advice(showing: Winter, fitting: [Bool]) -> Text {
   if fitting[Int(showing)] {
     "Winter {showing.number} fits, though other sketches might too. Try it against winter {unfit.number}."
   } else if showing == :first {
-    "Drag the tips until each row holds as many cells of ice as the survey of winter 1 counted."
+    "Drag the round tips up and down, until each row holds as many cells of ice as the first survey counted."
   } else {
     "Drag a tip to set how fast its spike grows, or cross out the rates that it can't have."
   }

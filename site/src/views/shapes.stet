@@ -13,8 +13,8 @@ pub fn hollow(shafts: [Shaft]) -> Text {
   for at, shaft in shafts {
     for across in [5, 28, 50, 74, 95] {
       x = at * cell_width + across
-      roof.push("{x},{shaft.top * cell_height - rng.below(13)}")
-      floor.push("{x},{shaft.bottom() * cell_height + rng.below(13)}")
+      roof.push("{x},{shaft.top * cell_height - rng.below(11)}")
+      floor.push("{x},{shaft.bottom() * cell_height + rng.below(11)}")
     }
   }
 
