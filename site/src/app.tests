@@ -1,8 +1,10 @@
 // These play the first cave, whose answer is below. Each spike is written as start + rate.
 //
 //     column   rows   hanging   rising
-//       A      1-10    2 + 1     1 + 2
-//       B      2-11    3 + 1     3 + 2    known to join in winter 3
+//       A      3-9                        a pillar from the start
+//       B      1-10    2 + 1     1 + 2
+//       C      2-11    3 + 1     3 + 2    known to join in winter 3
+//       D      4-10                       a pillar from the start
 import test_tabs { css, open_tab, role, wait }
 import ./reading { cells, drag_rows, place_starts, solve, survey }
 
@@ -10,18 +12,18 @@ with test_tabs
 
 test "the surveys show their totals, and how a blank sketch stands against them" {
   tab = open_tab("/")
-  expect survey(tab, "first") == "1✓ 2−1 1−1 1−1 0✓ 0✓ 0✓ 0✓ 1−1 2−1 1✓"
-  expect survey(tab, "second") == "1✓ 2✓ 2? 1? 1? 0✓ 1? 2? 2? 2✓ 1✓"
-  expect survey(tab, "third") == "1✓ 2✓ 2✓ 2? 1? 2? 2? 2? 2✓ 2✓ 1✓"
+  expect survey(tab, "first") == "1✓ 2−1 2−1 3−1 2✓ 2✓ 2✓ 2✓ 3−1 3−1 1✓"
+  expect survey(tab, "second") == "1✓ 2✓ 3? 3? 3? 2✓ 3? 4? 4? 3✓ 1✓"
+  expect survey(tab, "third") == "1✓ 2✓ 3✓ 4? 3? 4? 4? 4? 4✓ 3✓ 1✓"
 }
 
 test "a later winter shows the sure ice, and how far the undecided rates could take it" {
   tab = open_tab("/")
-  expect cells(tab, 1) == "#........#_" and cells(tab, 2) == "_#........#"
+  expect cells(tab, 2) == "#........#_" and cells(tab, 3) == "_#........#"
   tab.click("Winter 2")
-  expect cells(tab, 1) == "##??..??##_"
+  expect cells(tab, 2) == "##??..??##_"
   tab.click("Winter 3")
-  expect cells(tab, 2) == "_###????###"
+  expect cells(tab, 3) == "_###????###"
 }
 
 test "a link names a cave, and a broken one leads to the first" {
@@ -47,17 +49,17 @@ test "the notebook counts the rows that match, and says what to do next" {
 test "a solved cave grows through the winters by itself" {
   tab = open_tab("/")
   solve(tab)
-  expect tab.is_visible("Solved") and cells(tab, 1) == "##.......#_"
+  expect tab.is_visible("Solved") and cells(tab, 2) == "##.......#_"
   wait(1400ms)
   expect tab.attribute("Time", "aria-valuetext") == "Between winters 1 and 2"
-  expect cells(tab, 1) == "##......##_"
+  expect cells(tab, 2) == "##......##_"
   tab.click("Pause")
   wait(5s)
   expect tab.value("Time") == "3"
   tab.click("Play")
   wait(5s)
-  expect cells(tab, 1) == "####.#####_" and cells(tab, 2) == "_##########"
-  expect survey(tab, "third") == "1✓ 2✓ 2✓ 2✓ 1✓ 2✓ 2✓ 2✓ 2✓ 2✓ 1✓"
+  expect cells(tab, 2) == "####.#####_" and cells(tab, 3) == "_##########"
+  expect survey(tab, "third") == "1✓ 2✓ 3✓ 4✓ 3✓ 4✓ 4✓ 4✓ 4✓ 3✓ 1✓"
   tab.click("Play")
   expect tab.value("Time") == "0"
 }
@@ -67,13 +69,13 @@ test "the slider takes over from the growth, and draws each spike at its length"
   solve(tab)
   tab.type("Time", "6")
   wait(5s)
-  expect cells(tab, 1) == "###....###_" and cells(tab, 2) == "_####.#####"
-  expect tab.count(css(".cave .pillar.joined")) == 0
+  expect cells(tab, 2) == "###....###_" and cells(tab, 3) == "_####.#####"
+  expect tab.count(css(".cave .pillar.joined")) == 2
   tab.type("Time", "12")
-  expect tab.count(css(".cave .pillar.joined")) == 1
+  expect tab.count(css(".cave .pillar.joined")) == 3
 
   // A layer's height in the picture is 0.4 for each cell.
-  layer = ".cave .ice-column:nth-child(1) .rising .layer.winter"
+  layer = ".cave .ice-column:nth-child(2) .rising .layer.winter"
   expect tab.attribute(css("{layer}-first"), "style") == "scale: 0.26 0.4;"
   expect tab.attribute(css("{layer}-second"), "style") == "scale: 0.32 1.2;"
   expect tab.attribute(css("{layer}-third"), "style") == "scale: 0.38 2;"
@@ -82,8 +84,8 @@ test "the slider takes over from the growth, and draws each spike at its length"
 test "a solved cave can't be spoiled by a stray press" {
   tab = open_tab("/")
   solve(tab)
-  drag_rows(tab, "A", 2, 5)
-  expect tab.is_visible("Solved") and tab.is_disabled("A hanging rate 2")
+  drag_rows(tab, "B", 2, 5)
+  expect tab.is_visible("Solved") and tab.is_disabled("B hanging rate 2")
 }
 
 test "a hint lights its row and its spike, and makes the move only when asked" {
@@ -91,21 +93,21 @@ test "a hint lights its row and its spike, and makes the move only when asked" {
   tab.click("Winter 3")
   tab.click("Hint")
   expect tab.texts(css(".coach p")) == [
-    "In winter 1, row 2 has 2 cells of ice. Given the rock and the other clues, only A and B can have ice there.",
-    "So the hanging spike in A starts at least 2 cells long.",
+    "In winter 1, row 2 has 2 cells of ice. Given the rock and the other clues, only B and C can have ice there.",
+    "So the hanging spike in B starts at least 2 cells long.",
   ]
   expect tab.texts(css(".row-lines .hinted")) == ["2"]
-  expect tab.name_of(css(".tip.hinted")) == "A hanging tip" and cells(tab, 1) == "#........#_"
+  expect tab.name_of(css(".tip.hinted")) == "B hanging tip" and cells(tab, 2) == "#........#_"
   tab.click("Make that move")
-  expect cells(tab, 1) == "##.......#_" and tab.count(css(".hinted")) == 0
+  expect cells(tab, 2) == "##.......#_" and tab.count(css(".hinted")) == 0
   tab.click("Undo")
-  expect cells(tab, 1) == "#........#_"
+  expect cells(tab, 2) == "#........#_"
 }
 
 test "a hint is put away once the player makes a move of their own" {
   tab = open_tab("/")
   tab.click("Hint")
-  tab.click("B rising rate 1")
+  tab.click("C rising rate 1")
   expect tab.is_visible("Hint") and tab.count(css(".hinted")) == 0
 }
 

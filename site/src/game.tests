@@ -6,76 +6,76 @@ with test_tabs
 
 test "dragging a tip sets its start, and the totals follow before it's let go" {
   tab = open_tab("/")
-  point_at_row(tab, "B", 2)
+  point_at_row(tab, "C", 2)
   tab.pointer_down()
-  point_at_row(tab, "B", 5)
-  expect survey(tab, "first") == "1✓ 2−1 1✓ 1✓ 0+1 0✓ 0✓ 0✓ 1−1 2−1 1✓"
-  point_at_row(tab, "B", 4)
+  point_at_row(tab, "C", 5)
+  expect survey(tab, "first") == "1✓ 2−1 2✓ 3✓ 2+1 2✓ 2✓ 2✓ 3−1 3−1 1✓"
+  point_at_row(tab, "C", 4)
   tab.pointer_up()
-  drag_rows(tab, "B", 11, 9)
-  expect cells(tab, 2) == "_###....###"
+  drag_rows(tab, "C", 11, 9)
+  expect cells(tab, 3) == "_###....###"
   expect tab.texts(css(".tip")) == ["1", "1", "3", "3"]
 }
 
 test "a tip that's dragged through the other pushes it, and lets it back" {
   tab = open_tab("/")
-  drag_rows(tab, "A", 10, 7)
-  point_at_row(tab, "A", 1)
+  drag_rows(tab, "B", 10, 7)
+  point_at_row(tab, "B", 1)
   tab.pointer_down()
-  point_at_row(tab, "A", 11)
+  point_at_row(tab, "B", 11)
   expect tab.texts(css(".tip")) == ["9", "1", "1", "1"]
-  point_at_row(tab, "A", 2)
+  point_at_row(tab, "B", 2)
   tab.pointer_up()
-  expect cells(tab, 1) == "##....####_"
+  expect cells(tab, 2) == "##....####_"
 }
 
 test "dragging a tip in a later winter sets its rate and leaves its start" {
   tab = open_tab("/")
   tab.click("Winter 2")
-  drag_rows(tab, "A", 9, 8)
-  expect cells(tab, 1) == "##??...###_" and rates(tab, "A rising") == "+2"
+  drag_rows(tab, "B", 9, 8)
+  expect cells(tab, 2) == "##??...###_" and rates(tab, "B rising") == "+2"
   tab.click("Winter 3")
-  expect cells(tab, 1) == "###??#####_"
+  expect cells(tab, 2) == "###??#####_"
   tab.click("Winter 1")
-  expect cells(tab, 1) == "#........#_"
+  expect cells(tab, 2) == "#........#_"
 }
 
 test "Escape puts back a tip that's being dragged" {
   tab = open_tab("/")
-  point_at_row(tab, "A", 4)
+  point_at_row(tab, "B", 4)
   tab.pointer_down()
-  expect cells(tab, 1) == "####.....#_"
+  expect cells(tab, 2) == "####.....#_"
   tab.press("escape")
-  point_at_row(tab, "A", 5)
+  point_at_row(tab, "B", 5)
   tab.pointer_up()
-  expect cells(tab, 1) == "#........#_"
+  expect cells(tab, 2) == "#........#_"
 }
 
 test "a second finger doesn't steal a drag, and an interrupted touch changes nothing" {
   tab = open_tab("/")
-  (shaft, x, y) = place(tab, "A", 1)
+  (shaft, x, y) = place(tab, "B", 1)
   tab.finger_down(shaft, x, y)
-  tab.finger_move(shaft, x, place(tab, "A", 3).2)
-  other = place(tab, "B", 11)
+  tab.finger_move(shaft, x, place(tab, "B", 3).2)
+  other = place(tab, "C", 11)
   tab.finger_down(other.0, other.1, other.2, finger: 2)
-  tab.finger_move(other.0, other.1, place(tab, "B", 8).2, finger: 2)
+  tab.finger_move(other.0, other.1, place(tab, "C", 8).2, finger: 2)
   tab.finger_up(finger: 2)
-  expect cells(tab, 1) == "###......#_" and cells(tab, 2) == "_#........#"
+  expect cells(tab, 2) == "###......#_" and cells(tab, 3) == "_#........#"
   tab.cancel_touch()
-  expect cells(tab, 1) == "#........#_"
+  expect cells(tab, 2) == "#........#_"
 }
 
 test "the arrow keys move a tip up and down the screen" {
   tab = open_tab("/")
-  tab.press_in("A hanging tip", "down")
-  tab.press_in("A rising tip", "up")
+  tab.press_in("B hanging tip", "down")
+  tab.press_in("B rising tip", "up")
   tab.press("up")
   tab.press("down")
-  expect cells(tab, 1) == "##......##_"
+  expect cells(tab, 2) == "##......##_"
   tab.click("Winter 3")
-  expect tab.attribute("B hanging tip", "aria-valuetext") == "at least 3 cells"
-  tab.press_in("B hanging tip", "down")
-  expect tab.attribute("B hanging tip", "aria-valuetext") == "5 cells"
+  expect tab.attribute("C hanging tip", "aria-valuetext") == "at least 3 cells"
+  tab.press_in("C hanging tip", "down")
+  expect tab.attribute("C hanging tip", "aria-valuetext") == "5 cells"
 }
 
 test "an early pillar has tips only in the winters before it joined" {
@@ -89,15 +89,15 @@ test "an early pillar has tips only in the winters before it joined" {
 test "crossing out rates narrows the ice and decides the totals" {
   tab = open_tab("/")
   tab.click("Winter 2")
-  tab.click("A hanging rate 1")
-  expect rates(tab, "A hanging") == "+2 +3" and rates(tab, "A rising") == "+1 +2 +3"
-  expect cells(tab, 1) == "###?..??##_"
-  tab.click("A hanging rate 2")
-  expect survey(tab, "second") == "1✓ 2✓ 2✓ 1? 1? 0✓ 1? 2? 2? 2✓ 1✓"
   tab.click("B hanging rate 1")
-  expect survey(tab, "second") == "1✓ 2✓ 2✓ 1+1 1? 0✓ 1? 2? 2? 2✓ 1✓"
-  tab.click("A hanging rate 3")
-  expect rates(tab, "A hanging") == "+1 +2 +3"
+  expect rates(tab, "B hanging") == "+2 +3" and rates(tab, "B rising") == "+1 +2 +3"
+  expect cells(tab, 2) == "###?..??##_"
+  tab.click("B hanging rate 2")
+  expect survey(tab, "second") == "1✓ 2✓ 3✓ 3? 3? 2✓ 3? 4? 4? 3✓ 1✓"
+  tab.click("C hanging rate 1")
+  expect survey(tab, "second") == "1✓ 2✓ 3✓ 3+1 3? 2✓ 3? 4? 4? 3✓ 1✓"
+  tab.click("B hanging rate 3")
+  expect rates(tab, "B hanging") == "+1 +2 +3"
 }
 
 test "rates aren't asked of a pillar that stood by the second winter" {
@@ -111,25 +111,25 @@ test "rates aren't asked of a pillar that stood by the second winter" {
 
 test "a known pillar's tag says when the sketch joins it in the wrong winter" {
   tab = open_tab("/")
-  tag = css(".pillar-tag")
+  tag = css(".pillar-tag.winter-third")
   expect tab.attribute(tag, "data-verdict") == "open"
-  drag_rows(tab, "B", 2, 8)
+  drag_rows(tab, "C", 2, 8)
   expect tab.name_of(tag)
     == "Still open in winter 2, and a pillar in winter 3. Yours doesn't join then."
-  drag_rows(tab, "B", 8, 6)
-  for rate in ["hanging rate 2", "hanging rate 3", "rising rate 3"] { tab.click("B {rate}") }
+  drag_rows(tab, "C", 8, 6)
+  for rate in ["hanging rate 2", "hanging rate 3", "rising rate 3"] { tab.click("C {rate}") }
   expect tab.attribute(tag, "data-verdict") == "kept"
 }
 
 test "a whole drag is one step to undo, and one that goes nowhere is none" {
   tab = open_tab("/")
-  drag_rows(tab, "A", 1, 1)
+  drag_rows(tab, "B", 1, 1)
   expect tab.is_disabled("Undo") and tab.is_disabled("Clear")
-  drag_rows(tab, "A", 2, 4)
+  drag_rows(tab, "B", 2, 4)
   tab.click("Undo")
-  expect cells(tab, 1) == "#........#_" and tab.is_disabled("Undo")
+  expect cells(tab, 2) == "#........#_" and tab.is_disabled("Undo")
   tab.click("Redo")
-  expect cells(tab, 1) == "####.....#_" and tab.is_disabled("Redo")
+  expect cells(tab, 2) == "####.....#_" and tab.is_disabled("Redo")
 }
 
 test "undoing the winning move stops the growth at a survey" {
@@ -148,29 +148,29 @@ test "Clear starts again from the first winter, and can be undone" {
   solve(tab)
   wait(5s)
   tab.click("Clear")
-  expect cells(tab, 1) == "#........#_" and rates(tab, "B rising") == "+1 +2 +3"
+  expect cells(tab, 2) == "#........#_" and rates(tab, "C rising") == "+1 +2 +3"
   tab.click("Undo")
   expect tab.is_visible("Solved")
 }
 
 test "each cave's sketch is kept, and the page opens where it was left" {
   tab = open_tab("/")
-  tab.press_in("A hanging tip", "down")
+  tab.press_in("B hanging tip", "down")
   tab.visit("/?cave=3")
   tab.click("A rising rate 2")
   tab.visit("/")
   expect tab.is_visible("The Early Guest") and rates(tab, "A rising") == "+1 +3"
   tab.visit("/?cave=1")
-  expect cells(tab, 1) == "##.......#_" and rates(tab, "A rising") == "+1 +2 +3"
+  expect cells(tab, 2) == "##.......#_" and rates(tab, "B rising") == "+1 +2 +3"
 }
 
 test "two tabs build on each other's moves, and neither can undo the other's" {
   (one, two) = (open_tab("/"), open_tab("/"))
-  one.click("A rising rate 1")
-  two.click("A rising rate 2")
-  expect rates(one, "A rising") == "+3" and one.is_disabled("Undo")
+  one.click("B rising rate 1")
+  two.click("B rising rate 2")
+  expect rates(one, "B rising") == "+3" and one.is_disabled("Undo")
   two.click("Undo")
-  expect rates(one, "A rising") == "+2 +3"
+  expect rates(one, "B rising") == "+2 +3"
 }
 
 test "a cave can be solved even when nothing can be saved" {

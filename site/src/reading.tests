@@ -54,17 +54,17 @@ pub fn rates(tab: BrowserTab, spike: Str) -> Text {
 
 // Puts the first cave's starts right, with the keyboard.
 pub fn place_starts(tab: BrowserTab) {
-  tab.press_in("A hanging tip", "down")
+  tab.press_in("B hanging tip", "down")
   for _ in 0..2 {
-    tab.press_in("B hanging tip", "down")
-    tab.press_in("B rising tip", "up")
+    tab.press_in("C hanging tip", "down")
+    tab.press_in("C rising tip", "up")
   }
 }
 
 // Solves the first cave.
 pub fn solve(tab: BrowserTab) {
   place_starts(tab)
-  for letter in ["A", "B"] {
+  for letter in ["B", "C"] {
     for rate in ["hanging rate 2", "hanging rate 3", "rising rate 1", "rising rate 3"] {
       tab.click("{letter} {rate}")
     }

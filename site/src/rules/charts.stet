@@ -24,16 +24,21 @@ pub const charted_count = 12
 pub const charts: List<Chart> = [
   Chart {
     name: "The Porch",
-    remark: "Two columns, just out of the wind.",
-    cavern: [column(0, 10, (2, 1), (1, 2)), column(1, 10, (3, 1), (3, 2), known_pillar: :third)],
+    remark: "Four young spikes grow between two old pillars. How long were they, and how fast did they grow?",
+    cavern: [
+      column(2, 7, (3, 1), (4, 1), known_pillar: :first),
+      column(0, 10, (2, 1), (1, 2)),
+      column(1, 10, (3, 1), (3, 2), known_pillar: :third),
+      column(3, 7, (4, 1), (3, 1), known_pillar: :first),
+    ],
   },
   Chart {
     name: "Fox's Larder",
-    remark: "Begin with the rows that only one column reaches.",
+    remark: "Begin at the roof and the floor, and work inward.",
     cavern: [
-      column(0, 11, (1, 3), (1, 2), known_pillar: :third),
-      column(1, 9, (1, 1), (2, 1)),
       column(2, 10, (1, 1), (2, 2)),
+      column(0, 12, (3, 3), (2, 1), known_pillar: :third),
+      column(1, 9, (1, 1), (2, 1)),
     ],
   },
   Chart {
@@ -130,7 +135,7 @@ pub const charts: List<Chart> = [
   },
   Chart {
     name: "Hall of Teeth",
-    remark: "Count the pillars first, since they're in every total.",
+    remark: "Take the pillars out of the totals first.",
     cavern: [
       column(7, 10, (2, 1), (1, 2)),
       column(6, 7, (2, 1), (1, 3), known_pillar: :second),

@@ -5,7 +5,7 @@ with test_tabs
 
 test "choosing a cave starts it in the first winter, with nothing left from the last one" {
   tab = open_tab("/")
-  tab.click("A rising rate 1")
+  tab.click("B rising rate 1")
   tab.click("Hint")
   tab.click("Winter 3")
   tab.click("Caves")

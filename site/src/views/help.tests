@@ -23,9 +23,9 @@ test "the shortcuts do what the help says" {
   tab.press("1")
   tab.press("h")
   tab.press("h")
-  expect cells(tab, 1) == "##.......#_"
+  expect cells(tab, 2) == "##.......#_"
   tab.press("ctrl+z")
-  expect cells(tab, 1) == "#........#_"
+  expect cells(tab, 2) == "#........#_"
   tab.press("ctrl+shift+z")
-  expect cells(tab, 1) == "##.......#_"
+  expect cells(tab, 2) == "##.......#_"
 }
