@@ -1,4 +1,5 @@
 // The panel beside the cave, which says what to do next and how far the player has got.
+import icons { Icon }
 import ../game
 import ../rules/ice { Winter }
 import ../rules/sketch { judge_row }
@@ -22,6 +23,9 @@ pub view Notebook() {
       if game.is_solved {
         <h3>"Solved"</h3>
         <p>"Your cavern fits all three surveys. Slide through time to watch it grow."</p>
+        <button class="primary" on.click={game.visit_next()}>
+          "Next cave"<Icon name={icons.arrow_right}/>
+        </button>
       } else if game.hint is some(hint) {
         <p>{explain_reason(hint)}</p>
         <p>

@@ -19,7 +19,8 @@ path, rect { vector-effect: non-scaling-stroke; stroke-linejoin: round }
 .ghost-spike { fill: #9fd8ff14; stroke: #bfe6ffa0; stroke-dasharray: 4 4 }
 
 .pillar { fill: var(--winter); stroke: #ffffffb0; opacity: 0; scale: 0.3 1; transition: opacity 0.3s, scale 0.4s }
-.pillar.joined { opacity: 0.62; scale: 1 1 }
+.pillar.winter-first { fill: #b5e4ff }
+.pillar.joined { opacity: 0.72; scale: 1 1 }
 
 .known-pillar { fill: var(--winter); fill-opacity: 0.04; stroke: var(--winter); stroke-dasharray: 2 5; opacity: 0.55; transition: opacity 0.3s }
 .known-pillar.due { fill-opacity: 0.1; opacity: 1 }

@@ -58,8 +58,8 @@ pub fn pillar(shaft: Shaft, hanging_length: Int) -> Text {
   bottom = shaft.bottom() * cell_height + 14
   waist = (shaft.top + hanging_length) * cell_height
   (above, below) = ((top + waist) / 2, (waist + bottom) / 2)
-  "M-49,{top} Q-20,{above} -19,{waist} Q-20,{below} -49,{bottom} "
-    + "H49 Q20,{below} 19,{waist} Q20,{above} 49,{top}Z"
+  "M-45,{top} Q-20,{above} -19,{waist} Q-20,{below} -45,{bottom} "
+    + "H45 Q20,{below} 19,{waist} Q20,{above} 45,{top}Z"
 }
 
 // A few points in the air of each shaft.

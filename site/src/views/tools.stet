@@ -4,16 +4,10 @@ import ../game
 
 pub view Tools() {
   <div class="tools">
-    if game.is_solved {
-      <button class="lead primary" on.click={game.visit_next()}>
-        "Next cave"<Icon name={icons.arrow_right}/>
-      </button>
-    } else {
-      <button class="lead lamp" on.click={game.ask_for_help()}>
-        <Icon name={icons.lightbulb}/>
-        if game.hint is none { "Hint" } else { "Make that move" }
-      </button>
-    }
+    <button class="hint" disabled={game.is_solved} on.click={game.ask_for_help()}>
+      <Icon name={icons.lightbulb}/>
+      if game.hint is none { "Hint" } else { "Make that move" }
+    </button>
     <button disabled={not game.history.can_undo()} on.click={game.undo_move()}>
       <Icon name={icons.undo_2}/>"Undo"
     </button>
