@@ -18,6 +18,9 @@ main {
 }
 
 .stage {
+  container-type: inline-size;
+  /* The cave stays put when the notebook beside it grows, even in the middle of a drag. */
+  position: sticky; top: 0; align-self: start; min-height: 100svh;
   grid-area: stage; display: flex; flex-direction: column; justify-content: center; padding: 0 20px 16px;
   background: radial-gradient(closest-side, #2a3a6640, transparent), url(./rock.svg), var(--rock);
   box-shadow: inset 0 0 120px #080a12;
@@ -30,6 +33,11 @@ main.dark { --background: #10131e; --card: #141827; --popover: #141827; --second
 .winter-first { --winter: #e8f7ff }
 .winter-second { --winter: #6fd3f5 }
 .winter-third { --winter: #a59bff }
+
+@media (width < 900px) {
+  main { grid-template: "masthead" auto "stage" auto "notebook" 1fr / minmax(0, 1fr) }
+  .stage { position: static; min-height: 0; padding: 0 4px 8px; box-shadow: none; overflow-x: clip }
+}
 
 @media (prefers-reduced-motion: reduce) {
   *, ::before, ::after { transition: none !important; animation: none !important }

@@ -18,6 +18,7 @@ pub view Board() {
 
   <div
     class="board"
+    class.crowded={@shafts.size > 5}
     class.solved={game.is_solved}
     style.--columns={@shafts.size}
     style.--rows={@rows}

@@ -4,9 +4,9 @@
   top: calc(100% * var(--top) / var(--rows)); height: calc(100% * var(--height) / var(--rows));
 }
 
-.above { position: absolute; inset: auto 0 calc(100% + 19px); display: grid; gap: 3px; justify-items: center }
-.below { position: absolute; inset: calc(100% + 19px) 0 auto; display: grid; justify-items: center }
-.heading { display: flex; gap: 2px 6px; align-items: center }
+.above { position: absolute; inset: auto 0 calc(100% + var(--chip-gap)); display: flex; flex-direction: column; gap: 3px; align-items: center }
+.below { position: absolute; inset: calc(100% + var(--chip-gap)) 0 auto; display: grid; justify-items: center }
+.heading { display: flex; flex-direction: var(--rate-flow, row); gap: 0 6px; align-items: center }
 .letter { color: #b9c6e0; font: 600 1rem/1.2 var(--font-heading) }
 
 /* A finger on the open air may still scroll the page, but one on a tip always drags it. */
@@ -29,16 +29,17 @@
 .tip:focus-visible span { scale: 1.2; outline: 2px solid var(--lamp); outline-offset: 2px }
 
 .pillar-tag {
-  display: flex; gap: 3px; align-items: center; padding: 1px 6px 1px 4px; border-radius: 9px;
+  display: flex; gap: 2px; align-items: center; padding: 1px 5px 1px 3px; border-radius: 9px;
   border: 1px dashed var(--winter); color: var(--winter);
   font-size: 0.66rem; font-weight: 600; line-height: 1.3; white-space: nowrap; cursor: help;
 }
 .pillar-tag[data-verdict=kept] { border-style: solid; background: var(--winter); color: #0b1424 }
 .pillar-tag[data-verdict=broken] { border-color: var(--bad); color: var(--bad) }
+.word { display: var(--word-display, inline) }
 
-.rates { display: flex; gap: 2px; width: min(100% - 14px, 96px) }
+.rates { display: flex; flex-direction: var(--rate-flow, row); gap: 2px; width: var(--rate-width, min(100% - 14px, 96px)) }
 .rates button {
-  flex: 1; min-width: 0; min-height: 0; height: 24px; padding: 0; border-radius: 6px;
+  flex: 1; min-width: 0; min-height: 24px; height: 24px; padding: 0; border-radius: 6px;
   display: grid; place-content: center; background: #2c3550; color: #dbe6fa;
   font-size: 0.72rem; font-weight: 650; touch-action: manipulation; transition: background 0.12s;
 }

@@ -8,5 +8,21 @@ small { color: var(--lamp); font-size: 0.7rem; font-weight: 600; letter-spacing:
 h2 { margin: 0; font-size: 1.35rem }
 p { margin: 0; color: #9aa7c2; font-size: 0.88rem }
 
+/* On a phone, the notebook's advice is out of sight below the cave. */
+.goal { display: none }
+
 nav { display: grid; grid-auto-flow: column; grid-auto-columns: 1fr; gap: 8px }
 nav button { padding-inline: 0 }
+
+@media (width < 900px) {
+  header { grid-template-columns: 1fr auto; gap: 0 8px; align-items: center; padding: 8px 12px }
+  h1 { font-size: 0.95rem }
+  h1 span { display: inline; font-size: 1em }
+  hgroup { display: flex; flex-wrap: wrap; gap: 0 8px; align-items: baseline; grid-row: 2 }
+  h2 { font-size: 1.05rem }
+  small { order: 1; font-size: 0.62rem }
+  p, nav span { display: none }
+  .goal { display: block; grid-column: 1 / -1; margin-top: 4px; font-size: 0.8rem }
+  nav { grid-area: 1 / 2 / 3; gap: 6px }
+  nav button { width: 40px }
+}

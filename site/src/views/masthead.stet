@@ -31,6 +31,7 @@ pub view Masthead() {
         <Icon name={icons.link}/><span>"Share"</span>
       </button>
     </nav>
+    <p class="goal">"Drag the round tips until every row matches its totals."</p>
   </header>
   if @shows_help { <Help on.close={@shows_help = false}/> }
   if @shows_atlas { <Atlas on.close={@shows_atlas = false}/> }

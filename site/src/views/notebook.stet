@@ -12,9 +12,18 @@ pub view Notebook() {
   live rows = count_rows(game.puzzle.surveys.shafts)
   live matched = Winter.all.map(winter => count_matched(winter))
 
+  // On a phone, the notebook is below the cave.
+  task reveal_hint {
+    restart on game.hint
+
+    await next_draw()
+    if game.hint is not none { Window.scroll_into_view("coach") }
+  }
+
   <aside>
     <Tools/>
     <section
+      id="coach"
       class="coach"
       class.solved={game.is_solved}
       class.hint={game.hint is not none}

@@ -2,3 +2,9 @@
 button { padding-inline: 0 }
 .hint { grid-column: 1 / -1; background: #ffc46b1f; color: var(--lamp); border-color: #ffc46b60 }
 .hint:enabled:hover { background: #ffc46b33 }
+
+@media (width < 900px) {
+  .tools { grid-template-columns: 1.9fr 1fr 1fr 1fr; gap: 6px }
+  .hint { grid-column: auto }
+  button { gap: 4px; font-size: 0.82rem }
+}

@@ -20,3 +20,8 @@ b { justify-self: end; font-size: 1.1em; font-weight: 650 }
 [data-verdict=open] .mark { color: #8b98b3 }
 [data-verdict=short] .mark { color: var(--lamp) }
 [data-verdict=over] { color: var(--bad) }
+
+@container (width < 600px) {
+  button small { font-size: 0.56rem; letter-spacing: 0 }
+  li { grid-template-columns: 2fr 3fr; gap: 2px }
+}
