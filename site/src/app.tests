@@ -142,3 +142,16 @@ test "on a phone, a hint is scrolled into sight" {
   coach = tab.bounding_box(role(:status))
   expect coach.y + coach.height <= 701.0
 }
+
+test "a player who wants less motion grows the solved cave themselves" {
+  tab = open_tab("/")
+  tab.set_reduced_motion(true)
+  solve(tab)
+  wait(5s)
+  expect tab.is_visible("Solved") and tab.value("Time") == "0"
+}
+
+test "nothing that's pressed at random breaks the page" {
+  set_time_limit(120s)
+  open_tab("/?cave=3").run_random_steps(80)
+}

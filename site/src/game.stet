@@ -122,6 +122,14 @@ pub fn finish_drag(pointer: Int) {
 
 pub fn cancel_drag() { @drag = none }
 
+// A button that's let go in another window may never be reported.
+task drop_drag_on_leaving {
+  loop {
+    await Window.wait_for(["blur"])
+    cancel_drag()
+  }
+}
+
 pub fn nudge_tip(column: Int, side: Side, down: Int) {
   var changed = @kept
   nudge(edit changed.drafts[column], side, @winter, down)

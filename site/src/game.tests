@@ -179,3 +179,53 @@ test "a cave can be solved even when nothing can be saved" {
   solve(tab)
   expect tab.is_visible("Solved")
 }
+
+test "going back to a smaller cave drops the drag and the hint" {
+  tab = open_tab("/")
+  tab.click("Caves")
+  tab.click("12. The Cathedral")
+  tab.click("Hint")
+  point_at_row(tab, "H", 8)
+  tab.pointer_down()
+  always(() => tab.count(css(".cave")) == 1 and tab.count(css(".coach")) == 1, () => tab.back())
+  tab.pointer_up()
+  expect tab.is_visible("The Porch") and tab.is_visible("Hint") and tab.is_disabled("Clear")
+}
+
+test "changing the winter, or leaving the window, drops a drag" {
+  tab = open_tab("/")
+  point_at_row(tab, "B", 4)
+  tab.pointer_down()
+  tab.press("2")
+  tab.pointer_up()
+  expect tab.is_disabled("Clear")
+  point_at_row(tab, "B", 4)
+  tab.pointer_down()
+  tab.hide()
+  tab.show()
+  tab.pointer_up()
+  expect tab.is_disabled("Clear")
+}
+
+test "a tap puts the nearer tip in its cell, but a swipe through the air only scrolls" {
+  tab = open_tab("/")
+  tab.resize(390, 700)
+  (shaft, x, y) = place(tab, "B", 7)
+  tab.finger_down(shaft, x, y)
+  tab.finger_up()
+  expect cells(tab, 2) == "#.....####_"
+  tab.finger_down(shaft, x, place(tab, "B", 4).2)
+  tab.finger_move(shaft, x, 0.0)
+  tab.finger_up()
+  expect cells(tab, 2) == "#.....####_"
+}
+
+test "a damaged save is a blank cave" {
+  tab = open_tab("/")
+  tab.store(:local, "three-winters.progress", `{"sketches": {"1": [{"hanging": 4}]}}`)
+  tab.store(:local, "three-winters.cave", `"nowhere"`)
+  tab.reload()
+  expect tab.is_visible("The Porch") and tab.is_disabled("Clear")
+  solve(tab)
+  expect tab.is_visible("Solved")
+}

@@ -37,6 +37,7 @@ pub view ColumnControls(at: Int, draft: Draft) {
       on.pointermove={game.move_drag(event.id, depth(event))}
       on.pointerup={game.finish_drag(event.id)}
       on.pointercancel={game.cancel_drag()}
+      on.contextmenu.prevent={}
     >
       if @can_move {
         for side in Side.all { <Tip at={at} draft={draft} side={side}/> }
