@@ -33,6 +33,7 @@ test "a new cave follows its plan, and its totals match a painted model" {
       expect shafts.any(shaft => shaft.top == 0)
       expect shafts.count(shaft => shaft.known_pillar is not none)
         == size.plan.pillars.count(pillar => pillar is not none)
+      expect puzzle.answer.all(it => not it.is_pillar(:second) or it.shaft.known_pillar is not none)
       expect puzzle.surveys.readings == painted_readings(puzzle.answer, rows)
     }
   }
@@ -41,4 +42,10 @@ test "a new cave follows its plan, and its totals match a painted model" {
 test "a seed always gives the same cave, and another seed gives another" {
   expect generate(CaveSize.small.plan, 7).answer == generate(CaveSize.small.plan, 7).answer
   expect generate(CaveSize.small.plan, 7).answer != generate(CaveSize.small.plan, 8).answer
+}
+
+// If this fails, links that people have shared, and their saved sketches, lead to other caves.
+test "a seed gives the cave that it always has" {
+  totals = generate(CaveSize.small.plan, 7).surveys.readings.map(reading => "{reading.total}")
+  expect totals.join("") == "122111000222312332112433331234322444333"
 }

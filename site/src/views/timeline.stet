@@ -37,6 +37,7 @@ pub view Timeline() {
         for winter in Winter.all {
           <span
             class="winter-{winter.name}"
+            role="presentation"
             class.now={game.tick == winter.tick}
             on.click={game.show_time(winter.tick)}
           >
