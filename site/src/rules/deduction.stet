@@ -13,11 +13,8 @@ fn all_columns(shaft: Shaft) -> List<Column> {
   spikes = all_spikes(shaft.height)
   var columns = List<Column>()
   for i, hanging in spikes {
-    invariant every column: Column {
-      if suits(shaft, column) and spikes[..i].has(column.hanging) { columns.has(column) }
-    }
-
     for j, rising in spikes {
+      // Every suitable pair that the two loops have passed is in the list.
       invariant every column: Column {
         is_passed = spikes[..i].has(column.hanging)
           or (column.hanging == hanging and spikes[..j].has(column.rising))
