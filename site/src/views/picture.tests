@@ -1,0 +1,47 @@
+// These measure what the browser has drawn, against the numbered rows.
+import test_tabs { BoundingBox, BrowserTab, css, open_tab }
+import ../reading { place_starts, solve }
+
+with test_tabs
+
+// How many rows lie above a height on the screen, to the nearest half.
+fn rows_above(tab: BrowserTab, y: F64) -> F64 {
+  first = tab.bounding_box(css(".row-lines div:first-child"))
+  ((y - first.y) / first.height * 2.0).round() / 2.0
+}
+
+fn drawn(tab: BrowserTab, column: Int, part: Str) -> BoundingBox {
+  tab.bounding_box(css(".cave .ice-column:nth-child({column}) {part}"))
+}
+
+test "spikes end at their last sure cell, and outlines at the last that they could reach" {
+  tab = open_tab("/")
+  place_starts(tab)
+  tab.click("Winter 2")
+  tab.click("B hanging rate 3")
+  tab.click("C rising rate 1")
+  hanging = drawn(tab, 2, ".hanging .winter-second")
+  outline = drawn(tab, 2, ".hanging .ghost-spike")
+  expect rows_above(tab, hanging.y + hanging.height) == 3.0
+  expect rows_above(tab, outline.y + outline.height) == 4.0
+  expect rows_above(tab, drawn(tab, 3, ".rising .winter-first").y) == 8.0
+  expect rows_above(tab, drawn(tab, 3, ".rising .winter-second").y) == 6.0
+
+  handles = tab.bounding_boxes(css(".tip")).map(box => rows_above(tab, box.y + box.height / 2.0))
+  expect handles == [2.5, 8.5, 4.5, 6.5]
+}
+
+test "each total is level with its row" {
+  tab = open_tab("/?cave=12")
+  for row, box in tab.bounding_boxes(css(".survey.winter-third li")) {
+    expect rows_above(tab, box.y) == F64(row)
+  }
+}
+
+test "a solved cave's card shows it fully grown" {
+  tab = open_tab("/")
+  solve(tab)
+  tab.click("Caves")
+  expect tab.count(css("dialog .lit")) == 1
+  expect tab.count(css("dialog .lit .pillar.joined")) == 3
+}
