@@ -120,6 +120,8 @@ test "hints can finish a new cave" {
   }
 
   expect tab.is_visible("Solved")
+  tab.click("Next cave")
+  expect tab.address().starts_with("/?cave=small-") and not tab.is_visible("Solved")
 }
 
 test "the widest cave fits a phone, a tablet and a small laptop, with rates big enough to press" {
@@ -154,4 +156,11 @@ test "a player who wants less motion grows the solved cave themselves" {
 test "nothing that's pressed at random breaks the page" {
   set_time_limit(120s)
   open_tab("/?cave=3").run_random_steps(80)
+}
+
+test "a screen reader is told what each total's mark means" {
+  tab = open_tab("/")
+  for _ in 0..4 { tab.press_in("B hanging tip", "down") }
+  marks = [1, 5, 9].map(row => tab.name_of(css(".survey.winter-first li:nth-child({row}) .mark")))
+  expect marks == ["matched", "you have 1 too many", "you have 1 too few"]
 }

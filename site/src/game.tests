@@ -229,3 +229,16 @@ test "a damaged save is a blank cave" {
   solve(tab)
   expect tab.is_visible("Solved")
 }
+
+test "a tip shows its length only once its rate is settled" {
+  tab = open_tab("/")
+  tab.click("Winter 2")
+  drag_rows(tab, "B", 9, 8)
+  expect tab.texts(css(".tip")) == ["?", "3", "?", "?"]
+}
+
+test "the other mouse button moves nothing" {
+  tab = open_tab("/")
+  tab.right_click(place(tab, "B", 5).0)
+  expect cells(tab, 2) == "#........#_"
+}
