@@ -32,6 +32,19 @@ test "a link names a cave, and a broken one leads to the first" {
   expect open_tab("/?cave=99", browser: "other").title() == "The Porch · Three Winters in the Cave"
 }
 
+// The page makes its caves in JavaScript, so this checks that it agrees with rules/cave.tests.
+test "a link of each size shows the totals that it always has" {
+  set_time_limit(120s)
+  shown = ["small-7", "medium-7", "large-7"].map(
+    id => open_tab("/?cave={id}").texts(css(".survey b")).join("")
+  )
+  expect shown == [
+    "122111000222312332112433331234322444333",
+    "132211121211120113442323331333111345444345344311",
+    "121230023332321011234642334544421112356676656664211",
+  ]
+}
+
 test "the notebook counts the rows that match, and says what to do next" {
   tab = open_tab("/")
   expect tab.texts(css(".matched dd")) == ["6 of 11 rows", "5 of 11 rows", "6 of 11 rows"]
