@@ -177,3 +177,19 @@ test "a screen reader is told what each total's mark means" {
   marks = [1, 5, 9].map(row => tab.name_of(css(".survey.winter-first li:nth-child({row}) .mark")))
   expect marks == ["matched", "you have 1 too many", "you have 1 too few"]
 }
+
+test "a mark gives the whole amount by which its row is off, to the eye and to a screen reader" {
+  tab = open_tab("/?cave=12")
+  mark = css(".survey.winter-first li:nth-child(7) .mark")
+  expect survey(tab, "first") == "2✓ 2−1 3−1 2−2 2✓ 3−2 3−3 2−2 0✓ 1−1 1✓ 1−1 3−1 2−1 1−1 2✓ 2−2 2✓"
+  expect tab.name_of(mark) == "you have 3 too few"
+
+  // A, B and C then fill rows 1 to 7, and D fills rows 3 to 9.
+  tab.visit("/?cave=8")
+  for letter in ["A", "B", "C", "D"] {
+    for _ in 0..6 { tab.press_in("{letter} hanging tip", "down") }
+  }
+
+  expect survey(tab, "first") == "3✓ 1+2 1+3 0+4 0+4 0+4 2+4 1✓ 2−1 1✓ 2−2 2✓ 2−2 2−1 2−1 1✓"
+  expect tab.name_of(mark) == "you have 4 too many"
+}

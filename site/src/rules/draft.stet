@@ -63,11 +63,23 @@ pub fn Draft.fastest(self) -> Column {
   Column { shaft: @shaft, hanging: @hanging.fastest(), rising: @rising.fastest() }
 }
 
+// Whether the column has the draft's starts, and rates that haven't been crossed out.
+pub spec fn Draft.allows(self, column: Column) -> Bool {
+  column.shaft == @shaft
+    and column.hanging.start == @hanging.start
+    and column.rising.start == @rising.start
+    and @hanging.rates.has(column.hanging.rate)
+    and @rising.rates.has(column.rising.rate)
+}
+
 // A column for each pair of rates that's left.
 pub fn Draft.choices(self) -> List<Column> {
   claim every hanging in @hanging.rates {
     every rising in @rising.rates { result.has(@with_rates(hanging, rising)) }
   }
+
+  claim every column: Column { result.has(column) == @allows(column) }
+  claim result.size > 0
 
   @hanging.rates.flat_map(hanging => @rising.rates.map(rising => @with_rates(hanging, rising)))
 }

@@ -50,3 +50,44 @@ pub proof fn tally_bounds(options: [List<Column>], cavern: [Column], winter: Win
   last = cavern.size - 1
   if last >= 0 { tally_bounds(options[..last], cavern[..last], winter, row) }
 }
+
+// Whether some pick of the options has just this much ice in the row.
+pub spec fn can_hold(options: [List<Column>], winter: Winter, row: Int, amount: Int) -> Bool {
+  any cavern: List<Column> {
+    covers(options, cavern) and cavern.count(column => column.has_ice(winter, row)) == amount
+  }
+}
+
+// A tally is no wider than it has to be: some pick of the options gives each amount within it.
+pub proof fn tally_is_tight(options: [List<Column>], winter: Winter, row: Int) {
+  spec least = options.count(choices => must_have_ice(choices, winter, row))
+  spec most = options.count(choices => may_have_ice(choices, winter, row))
+
+  claim if every choices in options { choices.size > 0 } {
+    every amount in least..=most { can_hold(options, winter, row, amount) }
+  }
+
+  if every choices in options { choices.size > 0 } {
+    prove every amount in least..=most { can_hold(options, winter, row, amount) } by {
+      spec cavern = pick(options, winter, row, amount)
+      prove covers(options, cavern)
+        and cavern.count(column => column.has_ice(winter, row)) == amount
+    }
+  }
+}
+
+// From the right, this picks an option with ice in the row wherever the amount has room for one.
+spec fn pick(options: [List<Column>], winter: Winter, row: Int, amount: Int) -> [Column] {
+  require every choices in options { choices.size > 0 }
+  require options.count(choices => must_have_ice(choices, winter, row)) <= amount
+  require amount <= options.count(choices => may_have_ice(choices, winter, row))
+
+  claim covers(options, result)
+  claim result.count(column => column.has_ice(winter, row)) == amount
+
+  last = options.last() else return []
+  rest = options[..options.size - 1]
+  has_room = amount > rest.count(choices => must_have_ice(choices, winter, row))
+  column = last.first_where(it => it.has_ice(winter, row) == has_room) else last[0]
+  pick(rest, winter, row, amount - Int(column.has_ice(winter, row))) + [column]
+}

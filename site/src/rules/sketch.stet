@@ -1,7 +1,7 @@
 // The player's sketch of the whole cave, and how it compares with the surveys.
 import ./draft { Draft }
 import ./ice { Column }
-import ./options { covers, tally, tally_bounds }
+import ./options { can_hold, covers, tally, tally_bounds, tally_is_tight }
 import ./puzzle { Puzzle, answers_alike }
 import ./surveys { Reading, Surveys, fits, suits }
 
@@ -11,10 +11,20 @@ pub fn Sketch.blank(surveys: Surveys) -> Sketch {
   Sketch { drafts: surveys.shafts.map(shaft => Draft.blank(shaft)) }
 }
 
-pub fn Sketch.options(self) -> List<List<Column>> { @drafts.map(draft => draft.choices()) }
+pub fn Sketch.options(self) -> List<List<Column>> {
+  // Rows are judged by just the caverns that the sketch allows, and there's always one.
+  claim every cavern: List<Column> {
+    covers(result, cavern)
+      == (cavern.size == @drafts.size and every at, draft in @drafts { draft.allows(cavern[at]) })
+  }
+
+  claim every choices in result { choices.size > 0 }
+
+  @drafts.map(draft => draft.choices())
+}
 
 // How a row of the sketch stands against its total. It's `open` while that depends on rates that
-// are still undecided, and otherwise `short` or `over` by at least so many cells.
+// are still undecided, and otherwise `short` or `over` by so many cells, even at the best rates.
 pub type Verdict = matched | open | short(Int) | over(Int)
 
 pub fn judge_row(options: [List<Column>], reading: Reading) -> Verdict {
@@ -31,7 +41,21 @@ pub fn judge_row(options: [List<Column>], reading: Reading) -> Verdict {
     }
   }
 
+  // And it says all that can be said. Some pick is off by just the amount that's given, and an
+  // open row can still come out either right or wrong.
+  claim if every choices in options { choices.size > 0 } {
+    Reading { winter, row, total } = reading
+    match result {
+      :matched => can_hold(options, winter, row, total)
+      :open => can_hold(options, winter, row, total)
+        and (can_hold(options, winter, row, total - 1) or can_hold(options, winter, row, total + 1))
+      :short(cells) => can_hold(options, winter, row, total - cells)
+      :over(cells) => can_hold(options, winter, row, total + cells)
+    }
+  }
+
   counted = tally(options, reading.winter, reading.row)
+  proof tally_is_tight(options, reading.winter, reading.row)
   if counted.most < reading.total { return :short(reading.total - counted.most) }
   if counted.least > reading.total { return :over(counted.least - reading.total) }
   if counted.least == counted.most { :matched } else { :open }

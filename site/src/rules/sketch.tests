@@ -1,3 +1,4 @@
+import ./charts { column }
 import ./ice { Shaft, Winter }
 import ./samples { two_columns }
 
@@ -13,6 +14,19 @@ test "a row is only called short or over if no remaining rate could mend it" {
   expect verdict(sketch, :second, 3) == :open
   sketch.drafts[0].set_rates(:hanging, [3])
   expect verdict(sketch, :second, 3) == :over(1)
+}
+
+test "a mark counts every cell that's missing or extra, whichever rates are picked" {
+  // In winter 2, row 2 is sure to have ice in the first four columns, and may in the fifth.
+  sure = Draft.of(column(0, 12, (2, 1), (1, 1)))
+  sketch = Sketch { drafts: [sure, sure, sure, sure, Draft.blank(sure.shaft)] }
+  marks = [0, 1, 3, 4, 5, 6, 8, 9].map(total => judge_row(sketch.options(), Reading {
+    winter: :second,
+    row: 2,
+    total,
+  }))
+
+  expect marks == [:over(4), :over(3), :over(1), :open, :open, :short(1), :short(3), :short(4)]
 }
 
 test "a known pillar is open until the rates decide it" {
