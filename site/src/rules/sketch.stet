@@ -3,7 +3,7 @@ import ./draft { Draft }
 import ./ice { Column }
 import ./options { can_hold, covers, tally, tally_bounds, tally_is_tight }
 import ./puzzle { Puzzle, answers_alike }
-import ./surveys { Reading, Surveys, fits, suits }
+import ./surveys { Reading, Surveys, fits, joins_as_known, suits }
 
 pub data Sketch { drafts: List<Draft> }
 
@@ -65,6 +65,15 @@ pub fn judge_row(options: [List<Column>], reading: Reading) -> Verdict {
 pub type PillarVerdict = kept | open | broken
 
 pub fn judge_pillar(draft: Draft) -> PillarVerdict {
+  // The warning shows just when none of the remaining rates would join the pillar in its winter.
+  claim (result == :broken) == every column: Column {
+    if draft.allows(column) { not joins_as_known(column) }
+  }
+
+  claim (result == :kept) == every column: Column {
+    if draft.allows(column) { joins_as_known(column) }
+  }
+
   choices = draft.choices()
   suited = choices.count(column => suits(draft.shaft, column))
   if suited == choices.size { :kept } else if suited > 0 { :open } else { :broken }

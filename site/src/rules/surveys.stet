@@ -30,7 +30,15 @@ pub fn Surveys.of(cavern: [Column]) -> Surveys {
 // Whether the column could stand in this shaft. A known pillar has to join in just the winter that
 // was noted, and any other column may join whenever it likes.
 pub fn suits(shaft: Shaft, column: Column) -> Bool {
+  claim result == (column.shaft == shaft and joins_as_known(column))
+
   column.shaft == shaft and (shaft.known_pillar is none or shaft.known_pillar == column.joins_in())
+}
+
+// A known pillar stands in its own winter and every later one, and in no earlier one.
+pub spec fn joins_as_known(column: Column) -> Bool {
+  known = column.shaft.known_pillar else return true
+  every winter: Winter { column.is_pillar(winter) == (winter.number >= known.number) }
 }
 
 // Whether the cavern agrees with everything that the player is given.
