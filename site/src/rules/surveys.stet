@@ -12,14 +12,42 @@ pub fn count_ice(cavern: [Column], winter: Winter, row: Int) -> Int {
 }
 
 // A cave ends at its lowest floor.
-pub fn count_rows(shafts: [Shaft]) -> Int { shafts.map(shaft => shaft.bottom()).max() else 0 }
+pub fn count_rows(shafts: [Shaft]) -> Int {
+  claim every shaft in shafts { shaft.top + shaft.height <= result }
+  claim if shafts.is_empty() {
+    result == 0
+  } else {
+    any shaft in shafts { shaft.top + shaft.height == result }
+  }
+
+  shafts.map(shaft => shaft.bottom()).max() else 0
+}
+
+// Whether the readings go down every row of the cave once for each winter, in order.
+pub spec fn lists_every_row(surveys: Surveys) -> Bool {
+  rows = count_rows(surveys.shafts)
+  surveys.readings.size == 3 * rows and are_in_order(surveys.readings, rows)
+}
+
+spec fn are_in_order(readings: [Reading], rows: Int) -> Bool {
+  every at, reading in readings {
+    0 <= reading.row < rows and at == (reading.winter.number - 1) * rows + reading.row
+  }
+}
 
 // Counts the ice in every row of the cavern, in each winter.
 pub fn Surveys.of(cavern: [Column]) -> Surveys {
+  claim lists_every_row(result)
+
   shafts = cavern.map(column => column.shaft)
+  rows = count_rows(shafts)
   var readings = List<Reading>()
-  for winter in Winter.all {
-    for row in 0..count_rows(shafts) {
+  for winters_done, winter in Winter.all {
+    invariant readings.size == winters_done * rows and are_in_order(readings, rows)
+
+    for row in 0..rows {
+      invariant readings.size == winters_done * rows + row and are_in_order(readings, rows)
+
       readings.push(Reading { winter, row, total: count_ice(cavern, winter, row) })
     }
   }
