@@ -1,5 +1,6 @@
-import ./cave { Cave }
+import ./cave { Cave, CaveNumber, Seed }
 import ./charts { charted_count, column }
+import ./generator { CaveSize }
 import ./samples { two_columns }
 
 test "the first hint is the first row that the sketch falls short of" {
@@ -69,4 +70,72 @@ test "hints lead out of any muddle" (number: EarlyCave, moves: List<(u8, Side, W
   }
 
   follow_hints(puzzle, sketch)
+}
+
+type Move = tip(Winter, u8) | cross_out(Rate)
+
+fn muddle(puzzle: Puzzle, moves: [(u8, Side, Move)]) -> Sketch {
+  var sketch = Sketch.blank(puzzle.surveys)
+  for (at, side, move) in moves {
+    edit draft = sketch.drafts[at % sketch.drafts.size]
+    match move {
+      :tip(winter, length) => draft.move_tip(side, winter, length % 20)
+      :cross_out(rate) => draft.toggle_rate(side, rate)
+    }
+  }
+
+  sketch
+}
+
+test "hints lead out of moved tips and crossed-out rates in any charted cave" (
+  number: CaveNumber,
+  moves: List<(u8, Side, Move)>,
+) {
+  set_time_limit(120s)
+  puzzle = Cave.charted(number).puzzle()
+  follow_hints(puzzle, muddle(puzzle, moves))
+}
+
+test "hints lead out of a muddle in a new cave" (
+  size: CaveSize,
+  seed: Seed,
+  moves: List<(u8, Side, Move)>,
+) {
+  set_time_limit(120s)
+  puzzle = Cave.uncharted(size, seed).puzzle()
+  follow_hints(puzzle, muddle(puzzle, moves))
+}
+
+test "hints finish every charted cave in which each spike has one rate crossed out" {
+  set_time_limit(120s)
+  for number in 1..=charted_count {
+    puzzle = Cave.charted(number).puzzle()
+    for rate in all_rates {
+      var sketch = Sketch.blank(puzzle.surveys)
+      for edit draft in sketch.drafts {
+        for side in Side.all { draft.toggle_rate(side, rate) }
+      }
+
+      follow_hints(puzzle, sketch)
+    }
+  }
+}
+
+// The hanging spike grows by 1, and the first hint only says that it grows by 1 or 2.
+fn rates_after_hint(left: [Rate]) -> List<Rate> {
+  puzzle = Puzzle.of([column(0, 6, (1, 1), (1, 1), known_pillar: :third)]) else panic("unfair")
+  var sketch = Sketch.blank(puzzle.surveys)
+  sketch.drafts[0].set_rates(:hanging, left)
+  hint = find_hint(puzzle, sketch) else panic("there's no hint")
+  hint.apply(puzzle, edit sketch)
+  sketch.drafts[0].hanging.rates
+}
+
+test "a hint keeps a crossed-out rate out, unless the true one was crossed out" {
+  expect rates_after_hint([1, 2, 3]) == [1, 2]
+  expect rates_after_hint([1, 3]) == [1]
+
+  // Then the spike gets the rates that the hint names, so that the move gives away no more than it.
+  expect rates_after_hint([2, 3]) == [1, 2]
+  expect rates_after_hint([3]) == [1, 2]
 }
