@@ -73,6 +73,18 @@ pub fn narrow(edit options: List<List<Column>>, reading: Reading) -> Bool {
     }
   }
 
+  // Once a row has said something, each column's options agree on whether it has ice there.
+  claim options.size == old options.size
+  claim if insight(old options, reading) is not none {
+    every choices in options {
+      every a in choices {
+        every b in choices {
+          a.has_ice(reading.winter, reading.row) == b.has_ice(reading.winter, reading.row)
+        }
+      }
+    }
+  }
+
   Reading { winter, row, .. } = reading
   seen = insight(options, reading) else return false
   for edit choices in options {

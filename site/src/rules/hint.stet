@@ -1,11 +1,11 @@
 // Finds the first step of the solver's reasoning that the player's sketch hasn't caught up with.
 import ./deduction { Insight, first_options, insight, narrow }
-import ./draft { Draft }
-import ./ice { Column, Rate, Side, Winter, all_rates }
-import ./options { must_have_ice }
+import ./draft { Draft, Guess }
+import ./ice { Column, Length, Rate, Side, Spike, Winter, all_rates }
+import ./options { covers, must_have_ice }
 import ./puzzle { Puzzle }
 import ./sketch { Sketch }
-import ./surveys { Reading, asks_for_rates, asks_for_starts }
+import ./surveys { Reading, asks_for_rates, asks_for_starts, count_ice }
 
 // `icy` lists the columns that turn out to have ice in the row.
 pub type Reason = pillar(Winter) | row(reading: Reading, seen: Insight, icy: List<Int>)
@@ -22,8 +22,54 @@ pub type Finding = starts(List<Int>) | rates(List<Rate>)
 
 pub data Hint { reason: Reason, column: Int, side: Side, finding: Finding }
 
+// Whether all that the hint says is so in this cavern.
+spec fn Hint.is_true_of(self, cavern: [Column]) -> Bool {
+  0 <= @column < cavern.size
+    and @finding.is_true_of(cavern[@column].spike(@side))
+    and match @reason {
+      :pillar(winter) => cavern[@column].joins_in() == winter
+      :row(reading, _, icy) => count_ice(cavern, reading.winter, reading.row) == reading.total
+        and every at: Int {
+          icy.has(at) == (0 <= at < cavern.size and cavern[at].has_ice(reading.winter, reading.row))
+        }
+    }
+}
+
+// The page words starts as "at least" the first or "at most" the last, so their order matters too.
+spec fn Finding.is_true_of(self, spike: Spike) -> Bool {
+  match self {
+    :starts(starts) => starts.has(spike.start) and are_rising_lengths(starts)
+    :rates(rates) => rates.has(spike.rate)
+  }
+}
+
+spec fn are_rising_lengths(starts: [Int]) -> Bool {
+  every at, start in starts {
+    start >= 1 and every earlier in 0..at { starts[earlier] < start }
+  }
+}
+
+// Whether the finding is about something that's asked for, and rules out a value that the draft
+// has.
+spec fn Finding.corrects(self, draft: Draft, side: Side) -> Bool {
+  match self {
+    :starts(starts) => asks_for_starts(draft.shaft) and not starts.has(draft.guess(side).start)
+    :rates(rates) => asks_for_rates(draft.shaft)
+      and any rate in draft.guess(side).rates { not rates.has(rate) }
+  }
+}
+
+// Whether the hint is true, and tells the player something that their sketch has missed.
+spec fn Hint.is_for(self, puzzle: Puzzle, sketch: Sketch) -> Bool {
+  sketch.is_of(puzzle.surveys)
+    and @is_true_of(puzzle.answer)
+    and @finding.corrects(sketch.drafts[@column], @side)
+}
+
 // This is none only if the sketch is right.
 pub fn find_hint(puzzle: Puzzle, sketch: Sketch) -> Hint? {
+  claim if sketch.is_of(puzzle.surveys) and result is some(hint) { hint.is_for(puzzle, sketch) }
+
   var options = first_options(puzzle.surveys)
   if first_finding(options, sketch) is some((column, side, finding)) {
     winter = sketch.drafts[column].shaft.known_pillar else panic("only a pillar rules anything out")
@@ -31,6 +77,8 @@ pub fn find_hint(puzzle: Puzzle, sketch: Sketch) -> Hint? {
   }
 
   loop {
+    invariant covers(options, puzzle.answer)
+
     (reading, seen) = try next_step(options, puzzle.surveys.readings)
     _ = narrow(edit options, reading)
     if first_finding(options, sketch) is some((column, side, finding)) {
@@ -43,6 +91,10 @@ pub fn find_hint(puzzle: Puzzle, sketch: Sketch) -> Hint? {
 // A person works on the earliest winter that they can, and notes where ice can't be before asking
 // where it must be. In that order, the row that a hint names is one that explains it.
 fn next_step(options: [List<Column>], readings: [Reading]) -> (Reading, Insight)? {
+  claim if result is some((reading, seen)) {
+    readings.has(reading) and insight(options, reading) == seen
+  }
+
   for winter in Winter.all {
     for wanted in [Insight.full, Insight.stretched] {
       found = readings.first_where(it => it.winter == winter and insight(options, it) == wanted)
@@ -54,12 +106,26 @@ fn next_step(options: [List<Column>], readings: [Reading]) -> (Reading, Insight)
 }
 
 fn icy_columns(options: [List<Column>], reading: Reading) -> List<Int> {
+  claim every at: Int {
+    result.has(at)
+      == (0 <= at < options.size and must_have_ice(options[at], reading.winter, reading.row))
+  }
+
   List
     .filled_by(options.size, at => at)
     .filter(at => must_have_ice(options[at], reading.winter, reading.row))
 }
 
 fn first_finding(options: [List<Column>], sketch: Sketch) -> (Int, Side, Finding)? {
+  claim if result is some((at, side, finding)) {
+    0 <= at < sketch.drafts.size
+      and at < options.size
+      and finding.corrects(sketch.drafts[at], side)
+      and every column in options[at] {
+        if column.shaft == sketch.drafts[at].shaft { finding.is_true_of(column.spike(side)) }
+      }
+  }
+
   for at, draft in sketch.drafts {
     for side in Side.all {
       if compare(options[at], draft, side) is some(finding) { return (at, side, finding) }
@@ -70,10 +136,14 @@ fn first_finding(options: [List<Column>], sketch: Sketch) -> (Int, Side, Finding
 }
 
 fn compare(choices: [Column], draft: Draft, side: Side) -> Finding? {
+  claim if result is some(finding) {
+    finding.corrects(draft, side) and every column in choices {
+      if column.shaft == draft.shaft { finding.is_true_of(column.spike(side)) }
+    }
+  }
+
   guess = draft.guess(side)
-  starts = List
-    .filled_by(draft.shaft.height, length => length)
-    .filter(length => choices.any(column => column.spike(side).start == length))
+  starts = possible_starts(choices, side, draft.shaft.height)
   if asks_for_starts(draft.shaft) and not starts.has(guess.start) { return :starts(starts) }
 
   rates = all_rates.filter(rate => choices.any(column => column.spike(side).rate == rate))
@@ -84,8 +154,58 @@ fn compare(choices: [Column], draft: Draft, side: Side) -> Finding? {
   none
 }
 
+fn possible_starts(choices: [Column], side: Side, height: Length) -> List<Int> {
+  claim every start: Int {
+    result.has(start)
+      == (start < height and any column in choices { column.spike(side).start == start })
+  }
+
+  claim are_rising_lengths(result)
+
+  var starts = List<Int>()
+  for length in 1..height {
+    if choices.any(column => column.spike(side).start == length) { starts.push(length) }
+  }
+
+  starts
+}
+
+// Whether a change to a guess keeps a right start, and, if the true rate was left, keeps that rate
+// and brings back no other.
+spec fn undoes_nothing(before: Guess, after: Guess, truth: Spike) -> Bool {
+  (before.start != truth.start or after.start == truth.start)
+    and if before.rates.has(truth.rate) {
+      after.rates.has(truth.rate) and every rate in after.rates { before.rates.has(rate) }
+    }
+}
+
 // Brings the sketch into line with the hint, and undoes nothing that the player had right.
 pub fn Hint.apply(self, puzzle: Puzzle, edit sketch: Sketch) {
+  spec is_due = @is_for(puzzle, old sketch)
+  claim if is_due {
+    sketch.is_of(puzzle.surveys) and not @finding.corrects(sketch.drafts[@column], @side)
+  }
+
+  claim if is_due {
+    every at, truth in puzzle.answer {
+      every side: Side {
+        undoes_nothing(
+          (old sketch).drafts[at].guess(side),
+          sketch.drafts[at].guess(side),
+          truth.spike(side),
+        )
+      }
+    }
+  }
+
+  // If the true rate had been crossed out, the spike gets just the rates that the hint names.
+  claim if is_due and @finding is :rates(rates) {
+    (old sketch).drafts[@column].guess(@side).rates.has(puzzle.answer[@column].spike(@side).rate)
+      or every rate: Rate {
+        sketch.drafts[@column].guess(@side).rates.has(rate) == rates.has(rate)
+      }
+  }
+
   edit draft = sketch.drafts[@column]
   guess = copy draft.guess(@side)
   match @finding {

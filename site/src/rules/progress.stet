@@ -35,6 +35,8 @@ pub fn Progress.record(edit self, cave: Cave, sketch: Sketch, is_solved: Bool) {
 
 // What was saved is replayed as moves, so even a damaged save gives a sketch that keeps the rules.
 pub fn Progress.sketch(self, cave: Cave, surveys: Surveys) -> Sketch {
+  claim result.is_of(surveys)
+
   var sketch = Sketch.blank(surveys)
   saved = @sketches.get(cave.id()) else return sketch
   if saved.size != sketch.drafts.size { return sketch }

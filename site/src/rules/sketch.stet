@@ -7,7 +7,15 @@ import ./surveys { Reading, Surveys, fits, joins_as_known, suits }
 
 pub data Sketch { drafts: List<Draft> }
 
+// Whether the sketch has a draft for each of the cave's shafts.
+pub spec fn Sketch.is_of(self, surveys: Surveys) -> Bool {
+  @drafts.size == surveys.shafts.size
+    and every at, draft in @drafts { draft.shaft == surveys.shafts[at] }
+}
+
 pub fn Sketch.blank(surveys: Surveys) -> Sketch {
+  claim result.is_of(surveys)
+
   Sketch { drafts: surveys.shafts.map(shaft => Draft.blank(shaft)) }
 }
 
