@@ -25,9 +25,15 @@ pub type Draft {
   pub readonly rising: Guess,
 }
   claim @hanging.start + @rising.start <= @shaft.height
+  // No rate is listed twice, so a guess is settled as soon as just one is left.
+  claim are_ascending(@hanging.rates) and are_ascending(@rising.rates)
   // What isn't asked for is held at a value that closes the pillar, so it can't spoil an answer.
   claim asks_for_starts(@shaft) or @hanging.start + @rising.start == @shaft.height
   claim asks_for_rates(@shaft) or (@hanging.rates == [max_rate] and @rising.rates == [max_rate])
+
+spec fn are_ascending(rates: [Rate]) -> Bool {
+  every at in 1..rates.size { rates[at - 1] < rates[at] }
+}
 
 pub fn Draft.blank(shaft: Shaft) -> Draft {
   rates: Rates = if asks_for_rates(shaft) { all_rates } else { [max_rate] }

@@ -1,10 +1,10 @@
 // Finds the first step of the solver's reasoning that the player's sketch hasn't caught up with.
-import ./deduction { Insight, first_options, insight, narrow }
+import ./deduction { Insight, all_suit, first_options, insight, is_dead_end, narrow }
 import ./draft { Draft, Guess }
 import ./ice { Column, Length, Rate, Side, Spike, Winter, all_rates }
 import ./options { covers, must_have_ice }
-import ./puzzle { Puzzle }
-import ./sketch { Sketch }
+import ./puzzle { Puzzle, answers_alike }
+import ./sketch { Sketch, is_right }
 import ./surveys { Reading, asks_for_rates, asks_for_starts, count_ice }
 
 // `icy` lists the columns that turn out to have ice in the row.
@@ -66,8 +66,9 @@ spec fn Hint.is_for(self, puzzle: Puzzle, sketch: Sketch) -> Bool {
     and @finding.corrects(sketch.drafts[@column], @side)
 }
 
-// This is none only if the sketch is right.
 pub fn find_hint(puzzle: Puzzle, sketch: Sketch) -> Hint? {
+  // There's a hint for as long as the cave is unsolved.
+  claim if sketch.is_of(puzzle.surveys) { (result is none) == is_right(sketch, puzzle.answer) }
   claim if sketch.is_of(puzzle.surveys) and result is some(hint) { hint.is_for(puzzle, sketch) }
 
   var options = first_options(puzzle.surveys)
@@ -77,13 +78,44 @@ pub fn find_hint(puzzle: Puzzle, sketch: Sketch) -> Hint? {
   }
 
   loop {
-    invariant covers(options, puzzle.answer)
+    invariant covers(options, puzzle.answer) and all_suit(puzzle.surveys, options)
+    invariant keeps_up(sketch, options)
 
-    (reading, seen) = try next_step(options, puzzle.surveys.readings)
+    (reading, seen) = next_step(options, puzzle.surveys.readings) else {
+      proof dead_end_is_right(puzzle, sketch, options)
+      return none
+    }
+
     _ = narrow(edit options, reading)
     if first_finding(options, sketch) is some((column, side, finding)) {
       reason = Reason.row(reading, seen, icy_columns(options, reading))
       return Hint { reason, column, side, finding }
+    }
+  }
+}
+
+// A sketch that has kept up with the solver to the end is right.
+proof fn dead_end_is_right(puzzle: Puzzle, sketch: Sketch, options: List<List<Column>>) {
+  require is_dead_end(puzzle.surveys, options, puzzle.answer), keeps_up(sketch, options)
+
+  claim if sketch.is_of(puzzle.surveys) { is_right(sketch, puzzle.answer) }
+
+  if sketch.is_of(puzzle.surveys) {
+    prove every at, draft in sketch.drafts {
+      draft.is_settled() and answers_alike(puzzle.answer[at], draft.slowest())
+    } by {
+      truth = puzzle.answer[at]
+      prove every column in options[at] { answers_alike(truth, column) }
+      prove if asks_for_rates(draft.shaft) {
+        every rate in draft.hanging.rates { rate == truth.hanging.rate }
+      }
+
+      prove if asks_for_rates(draft.shaft) {
+        every rate in draft.rising.rates { rate == truth.rising.rate }
+      }
+
+      prove draft.hanging.rates.size == 1 or draft.hanging.rates[0] < draft.hanging.rates[1]
+      prove draft.rising.rates.size == 1 or draft.rising.rates[0] < draft.rising.rates[1]
     }
   }
 }
@@ -93,6 +125,10 @@ pub fn find_hint(puzzle: Puzzle, sketch: Sketch) -> Hint? {
 fn next_step(options: [List<Column>], readings: [Reading]) -> (Reading, Insight)? {
   claim if result is some((reading, seen)) {
     readings.has(reading) and insight(options, reading) == seen
+  }
+
+  claim if result is none {
+    every reading in readings { insight(options, reading) is none }
   }
 
   for winter in Winter.all {
@@ -116,6 +152,24 @@ fn icy_columns(options: [List<Column>], reading: Reading) -> List<Int> {
     .filter(at => must_have_ice(options[at], reading.winter, reading.row))
 }
 
+// Whether the sketch has only starts and rates that the options still allow.
+spec fn keeps_up(sketch: Sketch, options: [List<Column>]) -> Bool {
+  every at, draft in sketch.drafts {
+    at < options.size
+      and is_possible(options[at], draft, :hanging)
+      and is_possible(options[at], draft, :rising)
+  }
+}
+
+spec fn is_possible(choices: [Column], draft: Draft, side: Side) -> Bool {
+  guess = draft.guess(side)
+  (not asks_for_starts(draft.shaft)
+      or any column in choices { column.spike(side).start == guess.start })
+    and (not asks_for_rates(draft.shaft) or every rate in guess.rates {
+      any column in choices { column.spike(side).rate == rate }
+    })
+}
+
 fn first_finding(options: [List<Column>], sketch: Sketch) -> (Int, Side, Finding)? {
   claim if result is some((at, side, finding)) {
     0 <= at < sketch.drafts.size
@@ -125,6 +179,8 @@ fn first_finding(options: [List<Column>], sketch: Sketch) -> (Int, Side, Finding
         if column.shaft == sketch.drafts[at].shaft { finding.is_true_of(column.spike(side)) }
       }
   }
+
+  claim if result is none { keeps_up(sketch, options) }
 
   for at, draft in sketch.drafts {
     for side in Side.all {
@@ -141,6 +197,8 @@ fn compare(choices: [Column], draft: Draft, side: Side) -> Finding? {
       if column.shaft == draft.shaft { finding.is_true_of(column.spike(side)) }
     }
   }
+
+  claim if result is none { is_possible(choices, draft, side) }
 
   guess = draft.guess(side)
   starts = possible_starts(choices, side, draft.shaft.height)

@@ -7,6 +7,13 @@ pub spec fn covers(options: [List<Column>], cavern: [Column]) -> Bool {
   options.size == cavern.size and every at in 0..cavern.size { options[at].has(cavern[at]) }
 }
 
+// Whether each option in `inner` is one of `outer`'s for the same column.
+pub spec fn is_within(inner: [List<Column>], outer: [List<Column>]) -> Bool {
+  inner.size == outer.size and every at, choices in inner {
+    every column in choices { outer[at].has(column) }
+  }
+}
+
 pub fn must_have_ice(choices: [Column], winter: Winter, row: Int) -> Bool {
   choices.all(column => column.has_ice(winter, row))
 }
@@ -49,6 +56,19 @@ pub proof fn tally_bounds(options: [List<Column>], cavern: [Column], winter: Win
 
   last = cavern.size - 1
   if last >= 0 { tally_bounds(options[..last], cavern[..last], winter, row) }
+}
+
+// Dropping options never widens a tally.
+pub proof fn tally_narrows(inner: [List<Column>], outer: [List<Column>], winter: Winter, row: Int) {
+  require is_within(inner, outer)
+
+  claim inner.count(choices => must_have_ice(choices, winter, row))
+    >= outer.count(choices => must_have_ice(choices, winter, row))
+  claim inner.count(choices => may_have_ice(choices, winter, row))
+    <= outer.count(choices => may_have_ice(choices, winter, row))
+
+  last = inner.size - 1
+  if last >= 0 { tally_narrows(inner[..last], outer[..last], winter, row) }
 }
 
 // Whether some pick of the options has just this much ice in the row.

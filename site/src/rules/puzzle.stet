@@ -1,5 +1,5 @@
 // A puzzle is a cavern whose surveys determine everything that the player is asked for.
-import ./deduction { deduce }
+import ./deduction { deduce, is_dead_end }
 import ./ice { Column, Side }
 import ./surveys { Surveys, asks_for_rates, asks_for_starts, fits, lists_every_row }
 
@@ -15,6 +15,14 @@ pub type Puzzle { pub readonly surveys: Surveys, pub readonly answer: List<Colum
   claim every cavern: List<Column> {
     if fits(@surveys, cavern) {
       every at in 0..@answer.size { answers_alike(@answer[at], cavern[at]) }
+    }
+  }
+  // It needs no guess. In whatever order the rows are read, they end by settling all that's asked.
+  claim every options: List<List<Column>> {
+    if is_dead_end(@surveys, options, @answer) {
+      every at, choices in options {
+        every column in choices { answers_alike(@answer[at], column) }
+      }
     }
   }
 

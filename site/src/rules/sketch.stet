@@ -95,7 +95,7 @@ pub fn Sketch.solves(self, puzzle: Puzzle) -> Bool {
     and puzzle.surveys.allow(@drafts.map(draft => draft.slowest()))
 }
 
-spec fn is_right(sketch: Sketch, answer: [Column]) -> Bool {
+pub spec fn is_right(sketch: Sketch, answer: [Column]) -> Bool {
   sketch.drafts.size == answer.size and every at, draft in sketch.drafts {
     draft.shaft == answer[at].shaft
       and draft.is_settled()
