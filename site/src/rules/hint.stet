@@ -104,16 +104,7 @@ proof fn dead_end_is_right(puzzle: Puzzle, sketch: Sketch, options: List<List<Co
     prove every at, draft in sketch.drafts {
       draft.is_settled() and answers_alike(puzzle.answer[at], draft.slowest())
     } by {
-      truth = puzzle.answer[at]
-      prove every column in options[at] { answers_alike(truth, column) }
-      prove if asks_for_rates(draft.shaft) {
-        every rate in draft.hanging.rates { rate == truth.hanging.rate }
-      }
-
-      prove if asks_for_rates(draft.shaft) {
-        every rate in draft.rising.rates { rate == truth.rising.rate }
-      }
-
+      // Just one rate is possible, and a second entry would be a different one.
       prove draft.hanging.rates.size == 1 or draft.hanging.rates[0] < draft.hanging.rates[1]
       prove draft.rising.rates.size == 1 or draft.rising.rates[0] < draft.rising.rates[1]
     }

@@ -1,6 +1,6 @@
 // The player's sketch of the whole cave, and how it compares with the surveys.
 import ./draft { Draft }
-import ./ice { Column }
+import ./ice { Column, Winter }
 import ./options { can_hold, covers, tally, tally_bounds, tally_is_tight }
 import ./puzzle { Puzzle, answers_alike }
 import ./surveys { Reading, Surveys, fits, joins_as_known, suits }
@@ -91,8 +91,51 @@ pub fn Sketch.solves(self, puzzle: Puzzle) -> Bool {
   // A right answer always wins, and nothing else does.
   claim result == is_right(self, puzzle.answer)
 
-  @drafts.all(draft => draft.is_settled())
-    and puzzle.surveys.allow(@drafts.map(draft => draft.slowest()))
+  if not @drafts.all(draft => draft.is_settled()) { return false }
+  cavern = @drafts.map(draft => draft.slowest())
+  proof right_sketch_fits(self, puzzle, cavern)
+  puzzle.surveys.allow(cavern)
+}
+
+// What isn't asked for is held at values that fill the pillar, so a right sketch has the answer's
+// ice.
+proof fn right_sketch_fits(sketch: Sketch, puzzle: Puzzle, cavern: [Column]) {
+  require cavern.size == sketch.drafts.size,
+    every at, draft in sketch.drafts { cavern[at] == draft.slowest() }
+
+  claim if is_right(sketch, puzzle.answer) { fits(puzzle.surveys, cavern) }
+
+  if is_right(sketch, puzzle.answer) {
+    prove every at, truth in puzzle.answer {
+      suits(truth.shaft, cavern[at]) and has_same_ice(cavern[at], truth)
+    } by {
+      right_draft_has_same_ice(sketch.drafts[at], truth)
+    }
+
+    prove every reading in puzzle.surveys.readings {
+      cavern.count(it => it.has_ice(reading.winter, reading.row)) == reading.total
+    } by {
+      same_ice_has_same_total(cavern, puzzle.answer, reading.winter, reading.row)
+    }
+  }
+}
+
+spec fn has_same_ice(a: Column, b: Column) -> Bool {
+  every winter: Winter {
+    every row: Int { a.has_ice(winter, row) == b.has_ice(winter, row) }
+  }
+}
+
+proof fn right_draft_has_same_ice(draft: Draft, truth: Column) {
+  require suits(draft.shaft, truth), answers_alike(truth, draft.slowest())
+
+  claim suits(draft.shaft, draft.slowest()) and has_same_ice(draft.slowest(), truth)
+}
+
+proof fn same_ice_has_same_total(a: [Column], b: [Column], winter: Winter, row: Int) {
+  require a.size == b.size, every at in 0..a.size { has_same_ice(a[at], b[at]) }
+
+  claim a.count(it => it.has_ice(winter, row)) == b.count(it => it.has_ice(winter, row))
 }
 
 pub spec fn is_right(sketch: Sketch, answer: [Column]) -> Bool {

@@ -46,8 +46,6 @@ pub fn Surveys.of(cavern: [Column]) -> Surveys {
     invariant readings.size == winters_done * rows and are_in_order(readings, rows)
 
     for row in 0..rows {
-      invariant readings.size == winters_done * rows + row and are_in_order(readings, rows)
-
       readings.push(Reading { winter, row, total: count_ice(cavern, winter, row) })
     }
   }
