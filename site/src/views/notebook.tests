@@ -1,4 +1,121 @@
+import test_tabs { BrowserTab, css, open_tab }
+import ../rules/cave { Cave }
+import ../rules/ice { Column, Side, Spike }
+
 test "when every total matches and the cave isn't solved, the advice points to the pillars" {
   expect advice(:second, [true, true, true])
     == "Every total matches. Now check that each known pillar joins in its own winter."
+}
+
+test "the advice names the first winter that doesn't fit" {
+  expect advice(:first, [true, true, false])
+    == "Winter 1 fits, though other sketches might too. Try it against winter 3."
+}
+
+const letters: List<Text> = ["A", "B", "C", "D", "E", "F", "G", "H"]
+
+fn cells_text(count: Int) -> Text {
+  if count == 1 { "1 cell" } else { "{count} cells" }
+}
+
+// Every reason that would be true of the answer, for the winter that's showing and any row that's
+// lit.
+fn true_reasons(tab: BrowserTab, answer: [Column], at: Int) -> List<Text> {
+  winter = Winter.all[(tab.value("Time").to_int() else panic("no time is showing")) / 6]
+  lit_row = tab.texts(css(".row-lines .hinted")).first() else {
+    if answer[at].joins_in() != winter { return [] }
+    return ["Column {letters[at]} first becomes a pillar in winter {winter.number}."]
+  }
+
+  row = (lit_row.to_int() else panic("a row has no number")) - 1
+  var icy = List<Text>()
+  for other, column in answer {
+    if column.has_ice(winter, row) { icy.push(letters[other]) }
+  }
+
+  opening = "In winter {winter.number}, row {lit_row} has"
+  last = icy.last() else return ["{opening} no ice at all."]
+  named = if icy.size == 1 { last } else { "{icy[..icy.size - 1].join(", ")} and {last}" }
+  [
+    "{opening} {cells_text(icy.size)} of ice. {named} must have ice there, which leaves none for any other column.",
+    "{opening} {cells_text(icy.size)} of ice. Given the rock and the other clues, only {named} can have ice there.",
+  ]
+}
+
+// Every conclusion that would be true of a spike, and rules out the start that's sketched for it.
+fn true_starts(truth: Spike, sketched: Int) -> List<Text> {
+  if sketched == truth.start { return [] }
+  var said: List<Text> = [
+    "starts {cells_text(truth.start)} long.",
+    "can't start {cells_text(sketched)} long.",
+  ]
+  for length in sketched + 1..=truth.start {
+    said.push("starts at least {cells_text(length)} long.")
+  }
+
+  for length in truth.start..sketched { said.push("starts at most {cells_text(length)} long.") }
+  said
+}
+
+// Checks the hint that's showing against the answer, and returns its words.
+fn read_hint(tab: BrowserTab, answer: [Column]) -> Text {
+  [reason, conclusion] = tab.texts(css(".coach p")) else panic("no hint is showing")
+  side = if conclusion.contains("the hanging spike") { Side.hanging } else { Side.rising }
+  (_, some(about)) =
+    conclusion.cut_text("the {side.name} spike in ") else panic("it names no spike")
+  (letter, some(finding)) = about.cut(' ') else panic("it says nothing")
+  at = letters.find(letter) else panic("it names no column")
+  (spike, truth) = ("{letter} {side.name}", answer[at].spike(side))
+  expect true_reasons(tab, answer, at).has(reason)
+
+  // Just that spike is lit, and its rates only if the hint is about them.
+  is_about_rates = finding.starts_with("grows by ")
+  expect tab.count(css(".rates.hinted")) == Int(is_about_rates)
+  expect tab.count(css(".rates.hinted [aria-label='{spike} rate 1']")) == Int(is_about_rates)
+  expect tab.count(css(".tip.hinted")) == tab.count("{spike} tip")
+  expect tab.count(css(".tip.hinted[aria-label='{spike} tip']")) == tab.count("{spike} tip")
+
+  if is_about_rates {
+    expect finding.contains(" {truth.rate} ")
+  } else {
+    tab.click("Winter 1")
+    sketched = tab.attribute("{spike} tip", "aria-valuenow")?.to_int() else panic("it has no tip")
+    expect true_starts(truth, sketched).has(finding)
+  }
+
+  "{reason} {conclusion}"
+}
+
+test "each hint on the page is true as it's worded, and shows its own winter, row and spike"
+    with test_tabs {
+  set_time_limit(120s)
+  var said = ""
+  for cave in [Cave.charted(7), Cave.charted(8)] {
+    answer = cave.puzzle().answer
+    tab = open_tab("/?cave={cave.id()}")
+    for _ in 0..3 { tab.press_in("D rising tip", "up") }
+    for _ in 0..100 {
+      if tab.is_visible("Solved") { break }
+      tab.click("Hint")
+      said.add(read_hint(tab, answer))
+      tab.click("Make that move")
+    }
+
+    expect tab.is_visible("Solved")
+  }
+
+  // Between them, these caves call for each kind of hint.
+  for words in [
+    "becomes a pillar", "no ice at all", "must have ice", "can have ice", "at least", "at most",
+    "grows by",
+  ] {
+    expect said.contains(words)
+  }
+}
+
+test "a hint about a row that's already full says so" with test_tabs {
+  tab = open_tab("/?cave=7")
+  tab.click("Hint")
+  expect tab.texts(css(".coach p"))[0]
+    == "In winter 1, row 3 has 2 cells of ice. D and E must have ice there, which leaves none for any other column."
 }
