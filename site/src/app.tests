@@ -193,3 +193,29 @@ test "a mark gives the whole amount by which its row is off, to the eye and to a
   expect survey(tab, "first") == "3✓ 1+2 1+3 0+4 0+4 0+4 2+4 1✓ 2−1 1✓ 2−2 2✓ 2−2 2−1 2−1 1✓"
   expect tab.name_of(mark) == "you have 4 too many"
 }
+
+test "each kind of mark has its own look and its own words" {
+  tab = open_tab("/")
+  for _ in 0..4 { tab.press_in("B hanging tip", "down") }
+  for (winter, row, kind, meaning) in [
+    ("first", 1, "matched", "matched"),
+    ("first", 5, "over", "you have 1 too many"),
+    ("first", 9, "short", "you have 1 too few"),
+    ("second", 9, "open", "depends on the rates"),
+  ] {
+    total = ".survey.winter-{winter} li:nth-child({row})"
+    expect tab.attribute(css(total), "data-verdict") == kind
+    expect tab.name_of(css("{total} .mark")) == meaning
+  }
+}
+
+test "the slider stops only at the surveys until the cave is solved, and lights the one it's at" {
+  tab = open_tab("/")
+  tab.press_in("Time", "right")
+  expect tab.value("Time") == "6" and tab.count(css(".survey.current")) == 1
+  expect tab.count(css(".survey.current.winter-second")) == 1
+  tab.press("1")
+  solve(tab)
+  tab.press_in("Time", "right")
+  expect tab.value("Time") == "1" and tab.count(css(".survey.current")) == 0
+}

@@ -141,11 +141,14 @@ test "a winter 2 pillar's tag warns when the sketch joins it too late or too soo
   tab = open_tab("/?cave=7")
   tag = css("[aria-label='Column C'] .pillar-tag")
   fact = "First a pillar in winter 2. Find its starts, but not its rates."
+  hourglass = tab.attribute(css("aside dt path"), "d")
   for cells_at_start in 2..=10 {
     is_wrong = cells_at_start < 4 or cells_at_start == 10
     meaning = if is_wrong { "{fact} Yours doesn't join then." } else { fact }
     expect tab.name_of(tag) == meaning and tab.attribute(tag, "data-tip") == meaning
     expect tab.attribute(tag, "data-verdict") == if is_wrong { "broken" } else { "kept" }
+    expect (tab.attribute(css("[aria-label='Column C'] .pillar-tag path"), "d") != hourglass)
+      == is_wrong
     tab.press_in("C hanging tip", "down")
   }
 }
@@ -270,4 +273,18 @@ test "the other mouse button moves nothing" {
   tab = open_tab("/")
   tab.right_click(place(tab, "B", 5).0)
   expect cells(tab, 2) == "#........#_"
+}
+
+test "a screen reader is given a tip's length, and the longest that it can be" {
+  tab = open_tab("/")
+  for _ in 0..12 { tab.press_in("B rising tip", "up") }
+  expect ["min", "now", "max"].map(it => tab.attribute("B rising tip", "aria-value{it}") else "")
+    == ["1", "9", "9"]
+}
+
+test "a solved cave has no tips for the keyboard to spoil" {
+  tab = open_tab("/")
+  expect tab.count(css(".tip")) == 4
+  solve(tab)
+  expect tab.count(css(".tip")) == 0
 }

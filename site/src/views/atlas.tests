@@ -45,3 +45,30 @@ test "a shared link brings a friend to the same uncharted cave, without the sket
   expect friend.texts(css(".survey b")) == totals
   expect cells(friend, 1) == blank and cells(tab, 1) != blank
 }
+
+test "Share names the cave even when the address doesn't" {
+  tab = open_tab("/?cave=medium-7")
+  tab.visit("/")
+  tab.click("Share")
+  expect tab.copied()?.ends_with("/?cave=medium-7") == true
+}
+
+test "Next cave keeps an uncharted cave's size, and goes on to large ones after the last chart" {
+  set_time_limit(120s)
+  tab = open_tab("/?cave=medium-7")
+  for _ in 0..100 {
+    if tab.is_visible("Solved") { break }
+    tab.click("Hint")
+    tab.click("Make that move")
+  }
+
+  tab.click("Next cave")
+  expect tab.address().starts_with("/?cave=medium-") and not tab.is_visible("Solved")
+
+  others = `["2", "3", "4", "5", "6", "7", "8", "9", "10", "11", "12"]`
+  tab.store(:local, "three-winters.progress", `{"sketches": {}, "solved": ` + others + "}")
+  tab.visit("/?cave=1")
+  solve(tab)
+  tab.click("Next cave")
+  expect tab.address().starts_with("/?cave=large-")
+}

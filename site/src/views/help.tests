@@ -29,3 +29,24 @@ test "the shortcuts do what the help says" {
   tab.press("ctrl+shift+z")
   expect cells(tab, 2) == "##.......#_"
 }
+
+// Puzzle's claims keep these promises, so if they're reworded, those have to follow.
+test "the help promises what every puzzle is proved to keep" {
+  tab = open_tab("/")
+  tab.click("Help")
+  for promise in [
+    "surveyors counted the cells of ice in each row.",
+    "Every pillar that stood by winter 2 has one, and you aren't asked for its rates.",
+    "Every cave has just one answer, and none needs a guess.",
+  ] {
+    expect tab.has_text(css("dialog"), promise)
+  }
+}
+
+test "holding down H shows a hint, but doesn't make its move" {
+  tab = open_tab("/")
+  tab.key_down("h")
+  tab.key_repeat("h")
+  tab.key_up("h")
+  expect tab.is_visible("Make that move") and tab.is_disabled("Undo")
+}

@@ -1,6 +1,6 @@
 // These measure what the browser has drawn, against the numbered rows.
 import test_tabs { BoundingBox, BrowserTab, css, open_tab }
-import ../reading { place_starts, solve }
+import ../reading { place_starts, point_at_row, solve }
 
 with test_tabs
 
@@ -44,4 +44,24 @@ test "a solved cave's card shows it fully grown" {
   tab.click("Caves")
   expect tab.count(css("dialog .lit")) == 1
   expect tab.count(css("dialog .lit .pillar.joined")) == 3
+}
+
+test "the row under the pointer is the one that's lit" {
+  tab = open_tab("/")
+  for row in [1, 6, 10] {
+    point_at_row(tab, "B", row)
+    expect tab.texts(css(".row-lines .pointed")) == ["{row}"]
+  }
+}
+
+test "a known pillar's outline is due from its own winter, and a pillar has that winter's color" {
+  // G is known to join in winter 1, A in winter 2 and C in winter 3.
+  tab = open_tab("/?cave=9")
+  for winter in 1..=3 {
+    tab.click("Winter {winter}")
+    expect tab.count(css(".cave .known-pillar.due")) == winter
+  }
+
+  expect tab.count(css(".cave .ice-column:nth-child(7) .pillar.joined.winter-first")) == 1
+  expect tab.count(css(".cave .ice-column:nth-child(1) .pillar.joined.winter-second")) == 1
 }
