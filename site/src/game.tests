@@ -205,6 +205,18 @@ test "two tabs build on each other's moves, and neither can undo the other's" {
   expect rates(one, "B rising") == "+2 +3"
 }
 
+// A hint's move is only proved safe for the sketch that it was found for.
+test "a hint is put away by Undo, by Redo and by a move in another tab" {
+  (one, two) = (open_tab("/"), open_tab("/"))
+  one.click("B rising rate 1")
+  for (tab, step) in [(one, "Undo"), (one, "Redo"), (two, "C rising rate 1")] {
+    one.click("Hint")
+    expect one.is_visible("Make that move")
+    tab.click(step)
+    expect one.is_visible("Hint") and one.count(css(".hinted")) == 0
+  }
+}
+
 test "a cave can be solved even when nothing can be saved" {
   tab = open_tab("/")
   tab.set_storage_full(true)

@@ -38,12 +38,12 @@ spec fn Hint.is_true_of(self, cavern: [Column]) -> Bool {
 // The page words starts as "at least" the first or "at most" the last, so their order matters too.
 spec fn Finding.is_true_of(self, spike: Spike) -> Bool {
   match self {
-    :starts(starts) => starts.has(spike.start) and are_rising_lengths(starts)
+    :starts(starts) => starts.has(spike.start) and are_ascending_lengths(starts)
     :rates(rates) => rates.has(spike.rate)
   }
 }
 
-spec fn are_rising_lengths(starts: [Int]) -> Bool {
+spec fn are_ascending_lengths(starts: [Int]) -> Bool {
   every at, start in starts {
     start >= 1 and every earlier in 0..at { starts[earlier] < start }
   }
@@ -209,7 +209,7 @@ fn possible_starts(choices: [Column], side: Side, height: Length) -> List<Int> {
       == (start < height and any column in choices { column.spike(side).start == start })
   }
 
-  claim are_rising_lengths(result)
+  claim are_ascending_lengths(result)
 
   var starts = List<Int>()
   for length in 1..height {
@@ -228,7 +228,8 @@ spec fn undoes_nothing(before: Guess, after: Guess, truth: Spike) -> Bool {
     }
 }
 
-// Brings the sketch into line with the hint, and undoes nothing that the player had right.
+// Brings the sketch into line with the hint, and keeps each true start and rate that the player
+// had. It has to be the sketch that the hint was found for.
 pub fn Hint.apply(self, puzzle: Puzzle, edit sketch: Sketch) {
   spec is_due = @is_for(puzzle, old sketch)
   claim if is_due {
