@@ -1,4 +1,5 @@
 import test_tabs { BrowserTab, css, open_tab }
+import ../reading { cells, point_at_row }
 import ../rules/cave { Cave }
 import ../rules/ice { Column, Side, Spike }
 
@@ -118,4 +119,17 @@ test "a hint about a row that's already full says so" with test_tabs {
   tab.click("Hint")
   expect tab.texts(css(".coach p"))[0]
     == "In winter 1, row 3 has 2 cells of ice. D and E must have ice there, which leaves none for any other column."
+}
+
+test "a hint keeps its words while its tip is dragged" with test_tabs {
+  tab = open_tab("/")
+  tab.click("Hint")
+  point_at_row(tab, "B", 1)
+  tab.pointer_down()
+  for (row, drawn) in [(2, "##.......#_"), (7, "#######..#_")] {
+    point_at_row(tab, "B", row)
+    expect cells(tab, 2) == drawn
+    expect tab.texts(css(".coach strong"))
+      == ["So the hanging spike in B starts at least 2 cells long."]
+  }
 }
