@@ -1,4 +1,5 @@
 // How the page names things, so that its labels and its hints agree.
+import ../rules/bound { Bound }
 import ../rules/deduction { Insight }
 import ../rules/hint { Hint }
 import ../rules/ice { Side }
@@ -47,11 +48,12 @@ pub fn explain_finding(hint: Hint, start: Int) -> Text {
 }
 
 fn explain_starts(starts: [Int], sketched: Int) -> Text {
-  (shortest, longest) = (starts[0], starts[starts.size - 1])
-  if shortest == longest { return "starts {cells(shortest)} long" }
-  if sketched < shortest { return "starts at least {cells(shortest)} long" }
-  if sketched > longest { return "starts at most {cells(longest)} long" }
-  "can't start {cells(sketched)} long"
+  match Bound.of(starts, sketched) {
+    :exactly(length) => "starts {cells(length)} long"
+    :at_least(length) => "starts at least {cells(length)} long"
+    :at_most(length) => "starts at most {cells(length)} long"
+    :other_than(length) => "can't start {cells(length)} long"
+  }
 }
 
 pub fn cells(count: Int) -> Text { count.with_noun("cell", "cells") }
