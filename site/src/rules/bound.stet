@@ -13,6 +13,8 @@ pub spec fn Bound.allows(self, start: Int) -> Bool {
 
 // Tells a player who has sketched one start about those that are still possible.
 pub fn Bound.of(possible: [Int], sketched: Int) -> Bound {
+  proved require not possible.has(sketched)
+
   // It never denies a start that could be the answer, and it always denies the player's.
   claim every start in possible { result.allows(start) }
   claim not result.allows(sketched)

@@ -1,4 +1,5 @@
 // Finds the first step of the solver's reasoning that the player's sketch hasn't caught up with.
+import ./bound { Bound }
 import ./deduction { Insight, all_suit, first_options, insight, is_dead_end, narrow }
 import ./draft { Draft, Guess }
 import ./ice { Column, Length, Rate, Side, Spike, Winter, all_rates }
@@ -17,8 +18,9 @@ pub fn Reason.winter(self) -> Winter {
   }
 }
 
-// The values that are still possible for a spike, in order. The sketch has one that isn't.
-pub type Finding = starts(List<Int>) | rates(List<Rate>)
+// The values that are still possible for a spike, in order. The sketch has one that isn't. `said`
+// is what the player is told of the starts.
+pub type Finding = starts(possible: List<Int>, said: Bound) | rates(List<Rate>)
 
 pub data Hint { reason: Reason, column: Int, side: Side, finding: Finding }
 
@@ -35,10 +37,11 @@ spec fn Hint.is_true_of(self, cavern: [Column]) -> Bool {
     }
 }
 
-// The page words starts as "at least" the first or "at most" the last, so their order matters too.
+// The move goes by the order of the starts, so that matters too.
 spec fn Finding.is_true_of(self, spike: Spike) -> Bool {
   match self {
-    :starts(starts) => starts.has(spike.start) and are_ascending_lengths(starts)
+    :starts(starts, said) =>
+      starts.has(spike.start) and said.allows(spike.start) and are_ascending_lengths(starts)
     :rates(rates) => rates.has(spike.rate)
   }
 }
@@ -53,7 +56,7 @@ spec fn are_ascending_lengths(starts: [Int]) -> Bool {
 // has.
 spec fn Finding.corrects(self, draft: Draft, side: Side) -> Bool {
   match self {
-    :starts(starts) => asks_for_starts(draft.shaft) and not starts.has(draft.guess(side).start)
+    :starts(starts, _) => asks_for_starts(draft.shaft) and not starts.has(draft.guess(side).start)
     :rates(rates) => asks_for_rates(draft.shaft)
       and any rate in draft.guess(side).rates { not rates.has(rate) }
   }
@@ -193,7 +196,9 @@ fn compare(choices: [Column], draft: Draft, side: Side) -> Finding? {
 
   guess = draft.guess(side)
   starts = possible_starts(choices, side, draft.shaft.height)
-  if asks_for_starts(draft.shaft) and not starts.has(guess.start) { return :starts(starts) }
+  if asks_for_starts(draft.shaft) and not starts.has(guess.start) {
+    return :starts(starts, Bound.of(starts, guess.start))
+  }
 
   rates = all_rates.filter(rate => choices.any(column => column.spike(side).rate == rate))
   if asks_for_rates(draft.shaft) and guess.rates.any(rate => not rates.has(rate)) {
@@ -260,7 +265,7 @@ pub fn Hint.apply(self, puzzle: Puzzle, edit sketch: Sketch) {
   guess = copy draft.guess(@side)
   match @finding {
     // A spike is shortened if it can be, since that never pushes the other one.
-    :starts(starts) =>
+    :starts(starts, _) =>
       draft.set_start(@side, starts.last_where(it => it < guess.start) else starts[0])
     :rates(rates) => {
       left = rates.filter(rate => guess.rates.has(rate))

@@ -9,7 +9,7 @@ test "the first hint is the first row that the sketch falls short of" {
     reason: :row(Reading { winter: :first, row: 1, total: 1 }, :stretched, [0]),
     column: 0,
     side: :hanging,
-    finding: :starts([2]),
+    finding: :starts([2], :exactly(2)),
   }
 }
 
@@ -25,7 +25,7 @@ fn follow_hints(puzzle: Puzzle, take sketch: Sketch) {
     hint = find_hint(puzzle, sketch) else break
     truth = puzzle.answer[hint.column].spike(hint.side)
     match hint.finding {
-      :starts(starts) => expect starts.has(truth.start)
+      :starts(starts, _) => expect starts.has(truth.start)
       :rates(rates) => expect rates.has(truth.rate)
     }
 

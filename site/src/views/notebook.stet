@@ -37,11 +37,7 @@ pub view Notebook() {
         </button>
       } else if game.hint is some(hint) {
         <p>{explain_reason(hint)}</p>
-        <p>
-          <strong>
-            {explain_finding(hint, game.sketch.drafts[hint.column].guess(hint.side).start)}
-          </strong>
-        </p>
+        <p><strong>{explain_finding(hint)}</strong></p>
       } else {
         <p>{advice(game.winter, @matched.map(count => count == @rows))}</p>
       }

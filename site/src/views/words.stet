@@ -34,21 +34,20 @@ fn explain_row(reading: Reading, seen: Insight, icy: Str) -> Text {
   "{opening} has {cells(reading.total)} of ice. {deduction}"
 }
 
-// `start` is the spike's start in the player's sketch.
-pub fn explain_finding(hint: Hint, start: Int) -> Text {
+pub fn explain_finding(hint: Hint) -> Text {
   conclusion = match hint.finding {
-    :starts(starts) => explain_starts(starts, start)
+    :starts(_, said) => explain_start(said)
     :rates(rates) => "grows by {list(rates.map(rate => "{rate}"), "or")} each winter"
   }
 
   // The first winter speaks of starts and the later ones of rates. Anything else is roundabout.
-  is_direct = (hint.reason.winter() == :first) == (hint.finding is :starts(_))
+  is_direct = (hint.reason.winter() == :first) == (hint.finding is :starts(_, _))
   link = if is_direct { "So" } else { "With the other clues, that means" }
   "{link} the {hint.side.name} spike in {letter(hint.column)} {conclusion}."
 }
 
-fn explain_starts(starts: [Int], sketched: Int) -> Text {
-  match Bound.of(starts, sketched) {
+fn explain_start(bound: Bound) -> Text {
+  match bound {
     :exactly(length) => "starts {cells(length)} long"
     :at_least(length) => "starts at least {cells(length)} long"
     :at_most(length) => "starts at most {cells(length)} long"

@@ -1,8 +1,8 @@
 test "a hint says no more about a start than has been deduced" {
-  expect explain_starts([1], 3) == "starts 1 cell long"
-  expect explain_starts([3, 4], 1) == "starts at least 3 cells long"
-  expect explain_starts([1, 2], 5) == "starts at most 2 cells long"
-  expect explain_starts([1, 4], 2) == "can't start 2 cells long"
+  expect explain_start(Bound.of([1], 3)) == "starts 1 cell long"
+  expect explain_start(Bound.of([3, 4], 1)) == "starts at least 3 cells long"
+  expect explain_start(Bound.of([1, 2], 5)) == "starts at most 2 cells long"
+  expect explain_start(Bound.of([1, 4], 2)) == "can't start 2 cells long"
 }
 
 test "a hint names its row from 1, and the columns that have ice there" {
@@ -15,7 +15,7 @@ test "a hint names its row from 1, and the columns that have ice there" {
 
   expect explain_reason(hint)
     == "In winter 2, row 7 has 3 cells of ice. A, B and D must have ice there, which leaves none for any other column."
-  expect explain_finding(hint, 1) == "So the rising spike in C grows by 1 or 2 each winter."
-  expect explain_finding(Hint { ..hint, finding: :starts([2]) }, 1)
+  expect explain_finding(hint) == "So the rising spike in C grows by 1 or 2 each winter."
+  expect explain_finding(Hint { ..hint, finding: :starts([2], :exactly(2)) })
     == "With the other clues, that means the rising spike in C starts 2 cells long."
 }
