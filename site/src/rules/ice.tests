@@ -31,3 +31,16 @@ test "spikes that only touch are a pillar" {
   expect touching.joins_in() == :second
   expect Column { ..column, shaft: Shaft { top: 0, height: 12 } }.joins_in() is none
 }
+
+test "a fast spike doesn't stop short and wait for a slow one" {
+  // This is column A of the third cave. The hanging spike's fifth new cell closes it.
+  racing = Column {
+    shaft: Shaft { top: 3, height: 9 },
+    hanging: Spike { start: 1, rate: 3 },
+    rising: Spike { start: 2, rate: 1 },
+  }
+
+  ticks: List<Tick> = [6, 8, 10, 12]
+  expect ticks.map(tick => (racing.length(:hanging, tick), racing.length(:rising, tick)))
+    == [(4, 3), (5, 3), (6, 3), (6, 3)]
+}
