@@ -94,6 +94,17 @@ pub proof fn spikes_only_grow(column: Column, side: Side, earlier: Tick, later: 
   claim column.length(:hanging, later) + column.length(:rising, later) <= column.shaft.height
 }
 
+// At every moment, a spike has all the whole cells that its rate has earned it, unless it has met
+// the other one. It never has more.
+pub proof fn spikes_grow_until_they_meet(column: Column, side: Side, tick: Tick) {
+  spec spike = column.spike(side)
+  spec earned = spike.start + spike.rate * tick / ticks_per_winter
+
+  claim column.length(side, tick) <= earned
+  claim column.length(side, tick) == earned
+    or column.length(:hanging, tick) + column.length(:rising, tick) == column.shaft.height
+}
+
 // At a survey, the lengths to draw cover just the cells that it counts. Until the spikes meet, each
 // has grown by its own rate in every winter.
 pub proof fn lengths_match_surveys(column: Column, winter: Winter, row: Int) {
