@@ -67,10 +67,11 @@ pub fn Column.has_ice(self, winter: Winter, row: Int) -> Bool {
       or row >= @shaft.bottom() - @rising.reach(winter))
 }
 
-// The length at which a spike meets the other one. They share the gap in proportion to their rates.
+// The length at which a spike meets the other one. Each cell of the gap goes to the spike that
+// fills it first, or to the rising one in a tie.
 fn Column.final_length(self, side: Side) -> Int {
   gap = @shaft.height - @hanging.start - @rising.start
-  hanging = @hanging.start + gap * @hanging.rate / (@hanging.rate + @rising.rate)
+  hanging = @hanging.start + ((gap + 1) * @hanging.rate - 1) / (@hanging.rate + @rising.rate)
   if side == :hanging { hanging } else { @shaft.height - hanging }
 }
 
