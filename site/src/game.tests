@@ -1,6 +1,6 @@
 // Moves in the first cave, whose answer is at the top of app.tests.
 import test_tabs { css, open_tab, role, wait }
-import ./reading { cells, drag_rows, place, point_at_row, rates, solve, survey }
+import ./reading { cells, drag_rows, place, place_starts, point_at_row, rates, solve, survey }
 
 with test_tabs
 
@@ -279,6 +279,23 @@ test "a tip shows its length only once its rate is settled" {
   tab.click("Winter 2")
   drag_rows(tab, "B", 9, 8)
   expect tab.texts(css(".tip")) == ["?", "3", "?", "?"]
+}
+
+test "a tip allows for being cut short by the other spike" {
+  tab = open_tab("/")
+  place_starts(tab)
+  tab.click("Winter 3")
+
+  // In the answer it's 4 cells long, but it would be 5 if the rising spike grew by 1.
+  for (rate, told, shown) in [
+    ("hanging rate 2", "at least 4 cells", "?"),
+    ("hanging rate 3", "at least 4 cells", "?"),
+    ("rising rate 1", "4 cells", "4"),
+  ] {
+    tab.click("C {rate}")
+    expect tab.attribute("C hanging tip", "aria-valuetext") == told
+    expect tab.texts(css("[aria-label='C hanging tip']")) == [shown]
+  }
 }
 
 test "the other mouse button moves nothing" {

@@ -31,6 +31,15 @@ test "spikes end at their last sure cell, and outlines at the last that they cou
   expect handles == [2.5, 8.5, 4.5, 6.5]
 }
 
+test "an outline goes as far as its spike could if the other were slow" {
+  tab = open_tab("/")
+  place_starts(tab)
+  tab.click("Winter 3")
+  hanging = drawn(tab, 2, ".hanging .ghost-spike")
+  expect rows_above(tab, hanging.y + hanging.height) == 7.0
+  expect rows_above(tab, drawn(tab, 2, ".rising .ghost-spike").y) == 3.0
+}
+
 test "each total is level with its row" {
   tab = open_tab("/?cave=12")
   for row, box in tab.bounding_boxes(css(".survey.winter-third li")) {
