@@ -1,6 +1,6 @@
 // What the player thinks of one column.
 import json { Json }
-import ./ice { Column, Length, Rate, Shaft, Side, Spike, Winter, all_rates, max_rate }
+import ./ice { Column, Length, Rate, Shaft, Side, Spike, Tick, Winter, all_rates, max_rate }
 import ./surveys { asks_for_rates, asks_for_starts }
 
 pub type Rates = List<Rate> where it.size >= 1
@@ -96,6 +96,22 @@ fn Draft.with_rates(self, hanging: Rate, rising: Rate) -> Column {
     hanging: Spike { start: @hanging.start, rate: hanging },
     rising: Spike { start: @rising.start, rate: rising },
   }
+}
+
+// The least that a spike's length could be, at the rates that are left.
+pub fn Draft.shortest(self, side: Side, tick: Tick) -> Int {
+  claim every column in @choices() { result <= column.length(side, tick) }
+  claim any column in @choices() { result == column.length(side, tick) }
+
+  @slowest().length(side, tick)
+}
+
+// The most that a spike's length could be, at the rates that are left.
+pub fn Draft.longest(self, side: Side, tick: Tick) -> Int {
+  claim every column in @choices() { result >= column.length(side, tick) }
+  claim any column in @choices() { result == column.length(side, tick) }
+
+  @fastest().length(side, tick)
 }
 
 // Whether the player has any say in where this winter's tips are.

@@ -94,7 +94,7 @@ view Rates(at: Int, draft: Draft, side: Side) {
 }
 
 view Tip(at: Int, draft: Draft, side: Side) {
-  live length = draft.slowest().length(side, game.tick)
+  live length = draft.shortest(side, game.tick)
   live is_sure = game.winter == :first or draft.guess(side).is_settled()
 
   <div

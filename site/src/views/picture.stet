@@ -111,7 +111,7 @@ view Ice(draft: Draft, tick: Tick, seed: Int) {
     flip = if side == :hanging { 1 } else { -1 }
     <g class="spike {side.name}" transform="translate(0 {base * cell_height}) scale(1 {flip})">
       if not draft.guess(side).is_settled() and tick > 0 {
-        <g class="ghost-spike" style.scale="{girth(tick)} {stretch(draft.fastest(), side, tick)}">
+        <g class="ghost-spike" style.scale="{girth(tick)} {stretch(draft.longest(side, tick))}">
           <path d={shape.outline}/>
         </g>
       }
@@ -119,7 +119,7 @@ view Ice(draft: Draft, tick: Tick, seed: Int) {
         until = min(tick, winter.tick)
         <g
           class="layer winter-{winter.name}"
-          style.scale="{girth(until)} {stretch(@column, side, until)}"
+          style.scale="{girth(until)} {stretch(@column.length(side, until))}"
         >
           <path class="body" d={shape.outline}/>
           <path class="facet" d={shape.facet}/>
@@ -132,6 +132,4 @@ view Ice(draft: Draft, tick: Tick, seed: Int) {
 // A spike's shape is 100 units long and reaches 100 to each side, so these scale it into place.
 fn girth(tick: Tick) -> F64 { F64(26 + tick) / 100.0 }
 
-fn stretch(column: Column, side: Side, tick: Tick) -> F64 {
-  F64(column.length(side, tick) * cell_height) / 100.0
-}
+fn stretch(length: Int) -> F64 { F64(length * cell_height) / 100.0 }
