@@ -75,6 +75,9 @@ test "the arrow keys move a tip up and down the screen" {
   tab.click("Winter 3")
   expect tab.attribute("C hanging tip", "aria-valuetext") == "at least 3 cells"
   tab.press_in("C hanging tip", "down")
+  expect rates(tab, "C hanging") == "+2"
+  expect tab.attribute("C hanging tip", "aria-valuetext") == "at least 4 cells"
+  tab.click("C rising rate 3")
   expect tab.attribute("C hanging tip", "aria-valuetext") == "5 cells"
 }
 

@@ -98,12 +98,13 @@ fn Draft.with_rates(self, hanging: Rate, rising: Rate) -> Column {
   }
 }
 
-// The least that a spike's length could be, at the rates that are left.
+// The least that a spike's length could be, at the rates that are left. The other spike's rates
+// count too, since a fast one cuts it short.
 pub fn Draft.shortest(self, side: Side, tick: Tick) -> Int {
   claim every column in @choices() { result <= column.length(side, tick) }
   claim any column in @choices() { result == column.length(side, tick) }
 
-  @slowest().length(side, tick)
+  @choices().map(column => column.length(side, tick)).min() else panic("no rate is left")
 }
 
 // The most that a spike's length could be, at the rates that are left.
@@ -111,7 +112,7 @@ pub fn Draft.longest(self, side: Side, tick: Tick) -> Int {
   claim every column in @choices() { result >= column.length(side, tick) }
   claim any column in @choices() { result == column.length(side, tick) }
 
-  @fastest().length(side, tick)
+  @choices().map(column => column.length(side, tick)).max() else panic("no rate is left")
 }
 
 // Whether the player has any say in where this winter's tips are.

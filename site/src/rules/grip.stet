@@ -6,7 +6,7 @@ import ./ice { Side, Winter, max_rows }
 // In a pillar, a tip is drawn where the spikes met, which is `slack` cells short of its reach.
 pub data Grip { side: Side, winter: Winter, slack: Int }
 
-// The depth of the middle of a spike's last sure cell, which is where its handle goes.
+// The depth of the middle of a spike's last cell as it's drawn, which is where its handle goes.
 pub fn tip_depth(draft: Draft, side: Side, winter: Winter) -> F64 {
   from_base = F64(draft.slowest().length(side, winter.tick)) - 0.5
   if side == :hanging { from_base } else { F64(draft.shaft.height) - from_base }

@@ -95,7 +95,8 @@ view Rates(at: Int, draft: Draft, side: Side) {
 
 view Tip(at: Int, draft: Draft, side: Side) {
   live length = draft.shortest(side, game.tick)
-  live is_sure = game.winter == :first or draft.guess(side).is_settled()
+  live is_sure = game.winter == :first
+    or (draft.guess(side).is_settled() and @length == draft.longest(side, game.tick))
 
   <div
     class="tip winter-{game.winter.name}"
