@@ -208,6 +208,14 @@ test "two tabs build on each other's moves, and neither can undo the other's" {
   expect rates(one, "B rising") == "+2 +3"
 }
 
+test "the growth stops when another tab opens the cave again" {
+  (one, two) = (open_tab("/"), open_tab("/"))
+  solve(one)
+  two.click("Clear")
+  wait(5s)
+  expect not one.is_visible("Solved") and one.value("Time") == "0"
+}
+
 // A hint's move is only proved safe for the sketch that it was found for.
 test "a hint is put away by Undo, by Redo and by a move in another tab" {
   (one, two) = (open_tab("/"), open_tab("/"))
