@@ -1,0 +1,36 @@
+// Generated sessions, in which two tabs share what's saved. They only use the keyboard, so they can
+// run in the simulated browser, which is much quicker.
+import test_tabs { BrowserTab, open_tab, wait }
+
+with test_tabs
+
+type Step = undo | redo | clear | play | slide | pause_to_think
+type Steps = List<(Bool, Step)> where it.size <= 10
+
+fn press_if_offered(tab: BrowserTab, button: Str) {
+  if tab.count(button) > 0 and not tab.is_disabled(button) { tab.press_in(button, "enter") }
+}
+
+test "time never moves by itself in a cave that's unsolved" (steps: Steps) {
+  set_time_limit(120s)
+  tabs = [open_tab("/"), open_tab("/")]
+  for _ in 0..40 { tabs[0].press("h") }
+  expect tabs[0].is_visible("Solved") and tabs[0].is_visible("Pause")
+  for (is_second, step) in steps {
+    tab = tabs[Int(is_second)]
+    match step {
+      :undo => press_if_offered(tab, "Undo")
+      :redo => press_if_offered(tab, "Redo")
+      :clear => press_if_offered(tab, "Clear")
+      :play => press_if_offered(tab, "Play")
+      :slide => tab.type("Time", "6")
+      :pause_to_think => wait(1s)
+    }
+  }
+
+  before = tabs.map(tab => tab.value("Time"))
+  wait(10s)
+  for at, tab in tabs {
+    expect tab.is_visible("Solved") or tab.value("Time") == before[at]
+  }
+}
