@@ -89,6 +89,9 @@ pub action grow(from: Tick) {
   @time = from
   while @time < last_tick {
     await sleep(if @time % ticks_per_winter == 0 { 800ms } else { 250ms })
+
+    // Another tab may have opened the cave again.
+    if not @is_solved { return }
     @time += 1
   }
 }
