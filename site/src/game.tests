@@ -199,6 +199,14 @@ test "each cave's sketch is kept, and the page opens where it was left" {
   expect cells(tab, 2) == "##.......#_" and rates(tab, "B rising") == "+1 +2 +3"
 }
 
+test "the page opens in the cave that was last played, though another was looked at meanwhile" {
+  tab = open_tab("/?cave=small-7")
+  open_tab("/?cave=5").close()
+  tab.click("A rising rate 1")
+  tab.close()
+  expect open_tab("/").title() == "Small cave 7 · Three Winters in the Cave"
+}
+
 test "two tabs build on each other's moves, and neither can undo the other's" {
   (one, two) = (open_tab("/"), open_tab("/"))
   one.click("B rising rate 1")
