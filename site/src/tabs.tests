@@ -47,3 +47,23 @@ test "time never moves by itself in a cave that's unsolved" (steps: Steps) {
     expect tab.is_visible("Solved") or tab.value("Time") == before[at]
   }
 }
+
+type Errand = make_a_move | choose_a_cave
+type Errands = List<(Bool, Errand)> where it.size <= 4
+
+test "the page opens in whichever cave was last chosen or moved in" (errands: Errands) {
+  set_time_limit(120s)
+  tabs = [open_tab("/?cave=1"), open_tab("/?cave=2")]
+  var latest = tabs[1].title()
+  for done, (is_second, errand) in errands {
+    tab = tabs[Int(is_second)]
+    match errand {
+      :make_a_move => tab.press_in("B rising rate 1", "enter")
+      :choose_a_cave => tab.visit("/?cave={3 + done % 3}")
+    }
+
+    latest = tab.title()
+  }
+
+  expect open_tab("/").title() == latest
+}
