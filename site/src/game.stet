@@ -190,5 +190,8 @@ fn save(changed: Sketch) {
   @hint = none
   (here, has_won) = (@cave, changed.solves(@puzzle))
   @saved.change(it => it.record(here, changed, has_won))
+
+  // Another tab may have been to another cave since this one was opened.
+  if @last_visited.value != here.id() { @last_visited.set(here.id()) }
   if has_won and not Window.matches_media("(prefers-reduced-motion: reduce)") { grow(0) }
 }
