@@ -28,7 +28,8 @@ pub type Draft {
   // No rate is listed twice, so a guess is settled as soon as just one is left.
   claim are_ascending(@hanging.rates) and are_ascending(@rising.rates)
   // What isn't asked for is held at a value that closes the pillar, so it can't spoil an answer.
-  claim asks_for_starts(@shaft) or @hanging.start + @rising.start == @shaft.height
+  claim asks_for_starts(@shaft)
+    or (@hanging.start == @shaft.height / 2 and @hanging.start + @rising.start == @shaft.height)
   claim asks_for_rates(@shaft) or (@hanging.rates == [max_rate] and @rising.rates == [max_rate])
 
 spec fn are_ascending(rates: [Rate]) -> Bool {
@@ -133,8 +134,19 @@ pub fn Draft.set_start(edit self, side: Side, length: Int) {
 
 // Ruling out every rate brings them all back.
 pub fn Draft.set_rates(edit self, side: Side, rates: [Rate]) {
+  claim if asks_for_rates(@shaft) and rates.size > 0 and are_ascending(rates) {
+    @guess(side).rates == rates
+  }
+
   if not asks_for_rates(@shaft) { return }
   kept: Rates = if rates.is_empty() { all_rates } else { all_rates.filter(rate => rates.has(rate)) }
+  proof if rates.size > 0 and are_ascending(rates) {
+    prove rates.size < 2 or rates[0] < rates[1]
+    prove rates.size < 3 or rates[1] < rates[2]
+    prove rates.size < 4 or rates[2] < rates[3]
+    prove rates.size <= 3
+  }
+
   if side == :hanging { @hanging.rates = kept } else { @rising.rates = kept }
 }
 

@@ -261,6 +261,28 @@ pub fn Hint.apply(self, puzzle: Puzzle, edit sketch: Sketch) {
       }
   }
 
+  // The move does no more than the hint says. It keeps to the hint's column, and changes either
+  // starts or that one spike's rates, of which it crosses out none that the hint names.
+  claim if is_due {
+    every at, draft in (old sketch).drafts { at == @column or sketch.drafts[at] == draft }
+  }
+
+  claim if is_due {
+    every side: Side {
+      before = (old sketch).drafts[@column].guess(side)
+      after = sketch.drafts[@column].guess(side)
+      match @finding {
+        :starts(_, _) => after.rates == before.rates
+        :rates(rates) => after.start == before.start
+          and if side == @side {
+            every rate in before.rates { after.rates.has(rate) == rates.has(rate) }
+          } else {
+            after.rates == before.rates
+          }
+      }
+    }
+  }
+
   edit draft = sketch.drafts[@column]
   guess = copy draft.guess(@side)
   match @finding {

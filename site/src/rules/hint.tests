@@ -135,7 +135,7 @@ test "a hint keeps a crossed-out rate out, unless the true one was crossed out" 
   expect rates_after_hint([1, 2, 3]) == [1, 2]
   expect rates_after_hint([1, 3]) == [1]
 
-  // Then the spike gets the rates that the hint names, so that the move gives away no more than it.
+  // Then the spike gets just the rates that the hint names.
   expect rates_after_hint([2, 3]) == [1, 2]
   expect rates_after_hint([3]) == [1, 2]
 }

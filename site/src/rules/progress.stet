@@ -2,7 +2,8 @@
 import json { Json }
 import ./cave { Cave, CaveNumber }
 import ./charts { charted_count }
-import ./draft { Guess }
+import ./draft { Draft, Guess }
+import ./ice { Shaft }
 import ./sketch { Sketch }
 import ./surveys { Surveys }
 
@@ -27,27 +28,57 @@ pub fn Progress.next_charted(self, after: CaveNumber) -> CaveNumber? {
   unsolved.first_where(number => number > after) else try unsolved.first()
 }
 
+// Whether this is the sketch that's saved for the cave.
+spec fn Progress.holds(self, cave: Cave, sketch: Sketch) -> Bool {
+  saved = @sketches.get(cave.id()) else return false
+  saved.size == sketch.drafts.size and every at, draft in sketch.drafts {
+    saved[at].hanging == draft.hanging and saved[at].rising == draft.rising
+  }
+}
+
 pub fn Progress.record(edit self, cave: Cave, sketch: Sketch, is_solved: Bool) {
+  claim @holds(cave, sketch)
+
+  // Saving one cave loses no other's sketch. No tick is lost, and only a win earns one.
+  claim every id: Text {
+    id == cave.id() or @sketches.get(id) == (old @sketches).get(id)
+  }
+
+  claim every id: Text {
+    @solved.has(id) == ((old @solved).has(id) or (is_solved and id == cave.id()))
+  }
+
   @sketches[cave.id()] =
     sketch.drafts.map(it => SavedDraft { hanging: it.hanging, rising: it.rising })
   if is_solved and not @has_solved(cave) { @solved.push(cave.id()) }
 }
 
-// What was saved is replayed as moves, so even a damaged save gives a sketch that keeps the rules.
 pub fn Progress.sketch(self, cave: Cave, surveys: Surveys) -> Sketch {
   claim result.is_of(surveys)
 
-  var sketch = Sketch.blank(surveys)
-  saved = @sketches.get(cave.id()) else return sketch
-  if saved.size != sketch.drafts.size { return sketch }
-
-  for at, guesses in saved {
-    edit draft = sketch.drafts[at]
-    draft.set_start(:hanging, guesses.hanging.start)
-    draft.set_start(:rising, guesses.rising.start)
-    draft.set_rates(:hanging, guesses.hanging.rates)
-    draft.set_rates(:rising, guesses.rising.rates)
+  // A sketch comes back just as it was saved.
+  claim every kept: Sketch {
+    if kept.is_of(surveys) and @holds(cave, kept) { result == kept }
   }
 
-  sketch
+  saved = @sketches.get(cave.id()) else return Sketch.blank(surveys)
+  if saved.size != surveys.shafts.size { return Sketch.blank(surveys) }
+  Sketch { drafts: List.filled_by(saved.size, at => saved[at].replay(surveys.shafts[at])) }
+}
+
+// What was saved is replayed as moves, so even a damaged save gives a draft that keeps the rules.
+fn SavedDraft.replay(self, shaft: Shaft) -> Draft {
+  claim result.shaft == shaft
+  claim every kept: Draft {
+    if kept.shaft == shaft and kept.hanging == @hanging and kept.rising == @rising {
+      result == kept
+    }
+  }
+
+  var draft = Draft.blank(shaft)
+  draft.set_start(:hanging, @hanging.start)
+  draft.set_start(:rising, @rising.start)
+  draft.set_rates(:hanging, @hanging.rates)
+  draft.set_rates(:rising, @rising.rates)
+  draft
 }
