@@ -112,6 +112,7 @@ proof fn right_sketch_fits(sketch: Sketch, puzzle: Puzzle, cavern: [Column]) {
       right_draft_has_same_ice(sketch.drafts[at], truth)
     }
 
+    // Columns with the same ice give the same totals.
     prove every reading in puzzle.surveys.readings {
       cavern.count(it => it.has_ice(reading.winter, reading.row)) == reading.total
     } by {
