@@ -1,5 +1,5 @@
 // Moves in the first cave, whose answer is at the top of app.tests.
-import test_tabs { css, open_tab, role, wait }
+import test_tabs { BrowserTab, css, open_tab, role, wait }
 import ./reading { cells, drag_rows, place, place_starts, point_at_row, rates, solve, survey }
 
 with test_tabs
@@ -291,6 +291,47 @@ test "a damaged save is a blank cave" {
   expect tab.is_visible("The Porch") and tab.is_disabled("Clear")
   solve(tab)
   expect tab.is_visible("Solved")
+}
+
+// Solves cave 1, moves a tip in cave 2, and reloads after making one change to the saved text.
+fn play_and_damage(sound: Str, damaged: Str) -> BrowserTab {
+  tab = open_tab("/")
+  solve(tab)
+  tab.visit("/?cave=2")
+  tab.press_in("A hanging tip", "down")
+  text = tab.stored(:local, "three-winters.progress") else panic("nothing was saved")
+  expect text.contains(sound)
+  tab.store(:local, "three-winters.progress", text.replace(sound, damaged))
+  tab.reload()
+  tab
+}
+
+test "a damaged entry in the save blanks just its own cave" {
+  tab = play_and_damage(`"sketches":{`, `"sketches":{"5":[{"hanging":4}],`)
+  expect tab.attribute("A hanging tip", "aria-valuenow") == "2"
+  tab.click("A rising rate 1")
+  tab.reload()
+  tab.click("Caves")
+  expect tab.texts(css("dialog li:has(.tick) span:first-of-type")) == ["1. The Porch"]
+  tab.click("1. The Porch")
+  expect tab.is_visible("Solved")
+  tab.visit("/?cave=5")
+  expect tab.is_disabled("Clear")
+}
+
+test "damaged ticks cost no sketch" {
+  tab = play_and_damage(`"solved":["1"]`, `"solved":7`)
+  expect tab.attribute("A hanging tip", "aria-valuenow") == "2"
+  tab.visit("/?cave=1")
+  expect tab.is_visible("Solved")
+}
+
+test "a save that can't be read at all starts afresh" {
+  tab = play_and_damage(`"sketches":{`, `"sketches":`)
+  expect tab.is_disabled("Clear")
+  tab.press_in("A hanging tip", "down")
+  tab.reload()
+  expect tab.attribute("A hanging tip", "aria-valuenow") == "2"
 }
 
 test "a tip shows its length only once its rate is settled" {
