@@ -1,0 +1,69 @@
+// Generated damage to a save, in which any one part is replaced by any JSON value.
+import json { Sample }
+import test_tabs { open_tab }
+import ./rules/cave { Cave }
+import ./rules/draft { Draft }
+import ./rules/progress { Progress }
+import ./rules/sketch { Sketch }
+
+with test_tabs
+
+const key = "three-winters.progress"
+
+// Caves 2, 3 and 4 are solved.
+fn sound_progress() -> Progress {
+  var progress = Progress {}
+  for cave in [Cave.charted(2), Cave.charted(3), Cave.charted(4)] {
+    drafts = cave.puzzle().answer.map(column => Draft.of(column))
+    progress.record(cave, Sketch { drafts }, true)
+  }
+
+  progress
+}
+
+// The first four are parts of cave 3's record.
+type Part = sketch | column | rates | tick | all_sketches | all_ticks
+
+fn damage(progress: Progress, part: Part, junk: Str) -> Text {
+  drafts = progress.sketches["3"]
+  entry = json.encode(drafts)
+  (sound, damaged) = match part {
+    :sketch => (entry, "{junk}")
+    :column => (entry, entry.replace(json.encode(drafts[1]), junk))
+    :rates => (entry, entry.replace(json.encode(drafts[0].hanging.rates), junk))
+    :tick => (json.encode(progress.solved), `["2",` + junk + `,"4"]`)
+    :all_sketches => (json.encode(progress.sketches), "{junk}")
+    :all_ticks => (json.encode(progress.solved), "{junk}")
+  }
+
+  text = json.encode(progress)
+  expect text.contains(sound)
+  text.replace(sound, damaged)
+}
+
+fn expect_the_rest_to_last(part: Part, junk: Str) {
+  before = sound_progress()
+  tab = open_tab("/?cave=1")
+  tab.store(:local, key, damage(before, part, junk))
+  tab.press_in("B rising rate 1", "enter")
+  after = json.decode<Progress>(tab.stored(:local, key) else "")
+  expect after.sketches.has("1")
+  for id, drafts in before.sketches {
+    has_lost_sketch = part == :all_sketches or (id == "3" and part is :sketch | :column | :rates)
+    has_lost_tick = part == :all_ticks or (id == "3" and part == :tick)
+    expect has_lost_sketch or after.sketches.get(id) == drafts
+    expect has_lost_tick or after.solved.has(id)
+  }
+}
+
+test "whatever is damaged, the rest of the save outlasts the next move" (part: Part, junk: Sample) {
+  set_time_limit(120s)
+  expect_the_rest_to_last(part, junk.tree().json())
+}
+
+test "the rest of the save outlasts JSON that's hard to read" {
+  set_time_limit(120s)
+  for junk in [`1e999`, `"\ud800"`, `{"a":1,"a":2}`, "[".repeat(500) + "]".repeat(500)] {
+    for part in [Part.rates, Part.tick] { expect_the_rest_to_last(part, junk) }
+  }
+}
