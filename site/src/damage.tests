@@ -21,14 +21,15 @@ fn sound_progress() -> Progress {
   progress
 }
 
-// The first four are parts of cave 3's record.
-type Part = sketch | column | rates | tick | all_sketches | all_ticks
+// The first five are parts of cave 3's record.
+type Part = sketch | second_sketch | column | rates | tick | all_sketches | all_ticks
 
 fn damage(progress: Progress, part: Part, junk: Str) -> Text {
   drafts = progress.sketches["3"]
   entry = json.encode(drafts)
   (sound, damaged) = match part {
     :sketch => (entry, "{junk}")
+    :second_sketch => (entry, entry + `,"3":` + junk)
     :column => (entry, entry.replace(json.encode(drafts[1]), junk))
     :rates => (entry, entry.replace(json.encode(drafts[0].hanging.rates), junk))
     :tick => (json.encode(progress.solved), `["2",` + junk + `,"4"]`)
@@ -49,7 +50,7 @@ fn expect_the_rest_to_last(part: Part, junk: Str) {
   after = json.decode<Progress>(tab.stored(:local, key) else "")
   expect after.sketches.has("1")
   for id, drafts in before.sketches {
-    has_lost_sketch = part == :all_sketches or (id == "3" and part is :sketch | :column | :rates)
+    has_lost_sketch = part == :all_sketches or (id == "3" and part is not :tick | :all_ticks)
     has_lost_tick = part == :all_ticks or (id == "3" and part == :tick)
     expect has_lost_sketch or after.sketches.get(id) == drafts
     expect has_lost_tick or after.solved.has(id)
@@ -66,4 +67,9 @@ test "the rest of the save outlasts JSON that's hard to read" {
   for junk in [`1e999`, `"\ud800"`, `{"a":1,"a":2}`, "[".repeat(500) + "]".repeat(500)] {
     for part in [Part.rates, Part.tick] { expect_the_rest_to_last(part, junk) }
   }
+}
+
+test "the rest of the save outlasts an id that's repeated, or is no text" {
+  expect_the_rest_to_last(:second_sketch, "null")
+  expect_the_rest_to_last(:sketch, `4,"\ud800":4`)
 }

@@ -11,7 +11,13 @@ import ./rules/progress { Progress }
 import ./rules/sketch { Sketch }
 
 // Undo would erase what another tab has done, so it forgets its steps when that one saves.
-live saved = storage.slot("three-winters.progress", Progress {}, on.outside_change: forget_moves())
+live saved = storage.slot(
+  "three-winters.progress",
+  Progress {},
+  from_text: Progress.parse,
+  on.outside_change: forget_moves(),
+)
+
 live last_visited = storage.slot("three-winters.cave", "")
 
 pub live progress = @saved.value

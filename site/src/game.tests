@@ -313,7 +313,7 @@ test "a damaged entry in the save blanks just its own cave" {
   tab.reload()
   tab.click("Caves")
   expect tab.texts(css("dialog li:has(.tick) span:first-of-type")) == ["1. The Porch"]
-  tab.click("1. The Porch")
+  tab.click("1. The Porch solved")
   expect tab.is_visible("Solved")
   tab.visit("/?cave=5")
   expect tab.is_disabled("Clear")

@@ -14,6 +14,35 @@ SavedDraft is Json
 pub data Progress { sketches: Map<Text, List<SavedDraft>> = Map(), solved: List<Text> = [] }
 Progress is Json
 
+// Reads a save, and leaves out just the parts that are damaged. It's none if the text isn't JSON.
+pub fn Progress.parse(text: Str) -> Progress? {
+  // A save with no damage is read whole.
+  claim every sound: Progress {
+    if json.means(text, sound) { result == sound }
+  }
+
+  if json.try_decode<Progress>(text) is some(sound) { return sound }
+
+  options = json.Options { allow_duplicates: true, keep_deeper_raw: true }
+  save = json.parse_with(text, options) catch _ { return none }
+  Progress { sketches: sound_sketches(save.at("sketches")), solved: sound_ids(save.at("solved")) }
+}
+
+fn sound_sketches(entries: json.Node) -> Map<Text, List<SavedDraft>> {
+  var sketches = Map<Text, List<SavedDraft>>()
+  for entry in entries.as_object() else json.no_members {
+    sketches[entry.name] = json.try_decode<List<SavedDraft>>(entry.value.json()) else continue
+  }
+
+  sketches
+}
+
+fn sound_ids(entries: json.Node) -> List<Text> {
+  var ids = List<Text>()
+  for entry in entries.as_list() else json.no_items { ids.push(entry.as_text() else continue) }
+  ids
+}
+
 pub fn Progress.has_solved(self, cave: Cave) -> Bool { @solved.has(cave.id()) }
 
 const charted_numbers: List<CaveNumber> = List.filled_by(charted_count, at => at + 1)
