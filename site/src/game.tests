@@ -216,6 +216,21 @@ test "two tabs build on each other's moves, and neither can undo the other's" {
   expect rates(one, "B rising") == "+2 +3"
 }
 
+test "Undo outlasts a move in another cave, but not one in its own" {
+  (one, two) = (open_tab("/?cave=1"), open_tab("/?cave=2"))
+  one.press_in("B hanging tip", "down")
+  one.click("Clear")
+  two.press_in("A hanging tip", "down")
+  expect one.is_enabled("Undo")
+  one.click("Undo")
+  expect one.attribute("B hanging tip", "aria-valuenow") == "2"
+  expect two.attribute("A hanging tip", "aria-valuenow") == "2"
+  expect one.is_enabled("Undo") and one.is_enabled("Redo")
+  two.visit("/?cave=1")
+  two.press_in("C hanging tip", "down")
+  expect one.is_disabled("Undo") and one.is_disabled("Redo")
+}
+
 test "the growth stops when another tab opens the cave again" {
   (one, two) = (open_tab("/"), open_tab("/"))
   solve(one)
