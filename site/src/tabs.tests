@@ -67,3 +67,40 @@ test "the page opens in whichever cave was last chosen or moved in" (errands: Er
 
   expect open_tab("/").title() == latest
 }
+
+type Deed = move_here | undo_here | redo_here | ask_here | move_in_same_cave | move_in_other_cave
+type Deeds = List<Deed> where it.size <= 8
+
+test "Undo, Redo and a hint last until another tab changes the same cave" (deeds: Deeds) {
+  set_time_limit(120s)
+  (here, same, other) = (open_tab("/?cave=1"), open_tab("/?cave=1"), open_tab("/?cave=2"))
+  var undos = 0, redos = 0, has_hint = false
+  for deed in deeds {
+    match deed {
+      :move_here => {
+        here.press_in("B rising rate 1", "enter")
+        (undos, redos, has_hint) = (undos + 1, 0, false)
+      }
+      :undo_here => if undos > 0 {
+        here.press_in("Undo", "enter")
+        (undos, redos, has_hint) = (undos - 1, redos + 1, false)
+      }
+      :redo_here => if redos > 0 {
+        here.press_in("Redo", "enter")
+        (undos, redos, has_hint) = (undos + 1, redos - 1, false)
+      }
+      :ask_here => {
+        press_if_offered(here, "Hint")
+        has_hint = true
+      }
+      :move_in_same_cave => {
+        same.press_in("B rising rate 1", "enter")
+        (undos, redos, has_hint) = (0, 0, false)
+      }
+      :move_in_other_cave => other.press_in("B rising rate 1", "enter")
+    }
+
+    expect here.is_enabled("Undo") == (undos > 0) and here.is_enabled("Redo") == (redos > 0)
+    expect here.is_visible("Make that move") == has_hint
+  }
+}
