@@ -10,12 +10,11 @@ import ./rules/ice { Rate, Side, Tick, Winter, last_tick, ticks_per_winter }
 import ./rules/progress { Progress }
 import ./rules/sketch { Sketch }
 
-// Undo would erase what another tab has done, so it forgets its steps when that one saves.
 live saved = storage.slot(
   "three-winters.progress",
   Progress {},
   from_text: Progress.parse,
-  on.outside_change: forget_moves(),
+  on.outside_change: heed_other_tab(),
 )
 
 live last_visited = storage.slot("three-winters.cave", "")
@@ -31,6 +30,9 @@ pub live puzzle = @cave.puzzle()
 live kept = @progress.sketch(@cave, @puzzle.surveys)
 pub live is_blank = @kept == Sketch.blank(@puzzle.surveys)
 pub var history = History<Sketch>.new()
+
+// The sketch as this tab last knew it, which is what its history, hint and drag are about.
+var known: Sketch? = none
 
 // A drag is only a preview until it's let go, so one that's interrupted changes nothing.
 data Drag { pointer: Int, column: Int, grip: Grip, depth: F64 }
@@ -80,6 +82,12 @@ fn forget_moves() {
   cancel_drag()
   @history.clear()
   @hint = none
+  @known = @kept
+}
+
+// Undo would erase what another tab has done to this cave, but can't harm any other.
+fn heed_other_tab() {
+  if @known != @kept { forget_moves() }
 }
 
 pub fn show_time(moment: Tick) {
@@ -196,6 +204,7 @@ fn save(changed: Sketch) {
   @hint = none
   (here, has_won) = (@cave, changed.solves(@puzzle))
   @saved.change(it => it.record(here, changed, has_won))
+  @known = changed
 
   // Another tab may have been to another cave since this one was opened.
   if @last_visited.value != here.id() { @last_visited.set(here.id()) }

@@ -231,6 +231,21 @@ test "Undo outlasts a move in another cave, but not one in its own" {
   expect one.is_disabled("Undo") and one.is_disabled("Redo")
 }
 
+test "a move keeps its Undo, and another cave's sketch that this tab hadn't heard of" {
+  (tab, other) = (open_tab("/?cave=1"), open_tab("/?cave=2", browser: "other"))
+  other.click("A rising rate 1")
+  tab.store(
+    :local,
+    "three-winters.progress",
+    other.stored(:local, "three-winters.progress"),
+    is_heard: false,
+  )
+  tab.click("B rising rate 1")
+  expect tab.is_enabled("Undo")
+  tab.visit("/?cave=2")
+  expect rates(tab, "A rising") == "+2 +3"
+}
+
 test "the growth stops when another tab opens the cave again" {
   (one, two) = (open_tab("/"), open_tab("/"))
   solve(one)
