@@ -2,6 +2,7 @@
 import router
 import storage
 import extra/undo { History }
+import widgets/toasts
 import ./rules/cave { Cave, seed_count }
 import ./rules/generator { CaveSize }
 import ./rules/grip { Grip, nudge }
@@ -60,6 +61,17 @@ task enter_cave {
   @last_visited.set(@cave.id())
   forget_moves()
   show_time(0)
+}
+
+// Two friends might otherwise think that they share a cave. The notice goes when the task restarts.
+task report_wrong_link {
+  restart on @cave
+
+  linked = router.query("cave") else return
+  if linked.is_empty() or Cave.parse(linked) is not none { return }
+  router.replace("?cave={@cave.id()}")
+  notice = "That link names no cave, so {@cave.name()} was opened instead."
+  _ = await toasts.show_with_button(notice, "OK", kind: :warning, duration: 0s)
 }
 
 fn visit(destination: Cave) { router.push("?cave={destination.id()}") }
