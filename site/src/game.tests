@@ -150,10 +150,20 @@ test "a winter 2 pillar's tag warns when the sketch joins it too late or too soo
     meaning = if is_wrong { "{fact} Yours doesn't join then." } else { fact }
     expect tab.name_of(tag) == meaning and tab.attribute(tag, "data-tip") == meaning
     expect tab.attribute(tag, "data-verdict") == if is_wrong { "broken" } else { "kept" }
-    expect (tab.attribute(css("[aria-label='Column C'] .pillar-tag path"), "d") != hourglass)
-      == is_wrong
+    expect tab.attribute(css("[aria-label='Column C'] .pillar-tag path"), "d") == hourglass
     tab.press_in("C hanging tip", "down")
   }
+}
+
+test "an untouched cave's warned tag keeps its hourglass and its winter" {
+  tab = open_tab("/?cave=12")
+  tag = "[aria-label='Column F'] .pillar-tag"
+  fact = "Still open in winter 2, and a pillar in winter 3."
+  expect tab.attribute(css("{tag} path"), "d") == tab.attribute(css("aside dt path"), "d")
+  expect tab.texts(css(tag)) == ["Winter 3"]
+  expect tab.name_of(css(tag)) == "{fact} Yours doesn't join then."
+  for _ in 0..2 { tab.press_in("F hanging tip", "down") }
+  expect tab.name_of(css(tag)) == fact and tab.attribute(css(tag), "data-verdict") == "open"
 }
 
 test "a whole drag is one step to undo, and one that goes nowhere is none" {

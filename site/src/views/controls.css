@@ -34,7 +34,8 @@
   font-size: 0.66rem; font-weight: 600; line-height: 1.3; white-space: nowrap; cursor: help;
 }
 .pillar-tag[data-verdict=kept] { border-style: solid; background: var(--winter); color: #0b1424 }
-.pillar-tag[data-verdict=broken] { border-color: var(--bad); color: var(--bad) }
+/* This is work left to do, and not a mistake, so it has the color of a short row's mark. */
+.pillar-tag[data-verdict=broken] { border: 1px solid var(--lamp); background: #ffc46b1f; color: var(--lamp) }
 .word { display: var(--word-display, inline) }
 
 .rates { display: flex; flex-direction: var(--rate-flow, row); gap: 2px; width: var(--rate-width, min(100% - 14px, 96px)) }

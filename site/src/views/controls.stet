@@ -64,7 +64,7 @@ view PillarTag(winter: Winter, verdict: PillarVerdict) {
     aria-label={@meaning}
     data-tip={@meaning}
   >
-    <Icon name={if verdict == :broken { icons.triangle_alert } else { icons.hourglass }}/>
+    <Icon name={icons.hourglass}/>
     <span><span class="word">"Winter "</span>"{winter.number}"</span>
   </span>
 }

@@ -10,6 +10,6 @@ pub view Legend() {
     <dt><span class="rate">"+2"</span></dt>
     <dd>"The spike may grow 2 cells a winter."</dd>
     <dt><Icon name={icons.hourglass}/></dt>
-    <dd>"When the column became a pillar."</dd>
+    <dd>"When the column became a pillar. It's amber if yours doesn't join then."</dd>
   </dl>
 }
