@@ -70,3 +70,13 @@ pub fn solve(tab: BrowserTab) {
     }
   }
 }
+
+// Solves whichever cave is open.
+pub fn solve_by_hints(tab: BrowserTab) {
+  for _ in 0..200 {
+    if tab.is_visible("Solved") { return }
+    tab.press("h")
+  }
+
+  panic("the hints didn't solve the cave")
+}

@@ -81,6 +81,11 @@ pub fn Column.length(self, side: Side, tick: Tick) -> Int {
   min(spike.start + spike.rate * tick / ticks_per_winter, @final_length(side))
 }
 
+// Whether there's ice to draw in a row of the shaft.
+pub fn Column.covers(self, tick: Tick, row: Int) -> Bool {
+  row < @shaft.top + @length(:hanging, tick) or row >= @shaft.bottom() - @length(:rising, tick)
+}
+
 // Ice never melts or enters the rock, and a pillar fills its shaft in every later winter.
 pub proof fn ice_stays(column: Column, earlier: Winter, later: Winter, row: Int) {
   require earlier.number <= later.number

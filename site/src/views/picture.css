@@ -26,6 +26,10 @@ path, rect { vector-effect: non-scaling-stroke; stroke-linejoin: round }
 .known-pillar.due { fill-opacity: 0.1; opacity: 1 }
 .known-pillar.joined { opacity: 0 }
 
+.made-up { stroke: var(--lamp); stroke-width: 1.5; stroke-dasharray: 4 3 }
+.stripe { fill: #14305a }
+.stripe.pale { fill: #bfe9ff80 }
+
 /* A solved cave lights up, and its cells fade so that the ice stands alone. */
 .lit { --growth-time: 0.55s }
 .lit .air-middle { stop-color: #1a7f9c }

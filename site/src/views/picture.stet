@@ -1,6 +1,7 @@
 // Draws a sketch of the cave at one moment. Nothing here can be pressed.
 import ../rules/draft { Draft }
 import ../rules/ice { Column, Shaft, Side, Tick, Winter }
+import ../rules/made_up { is_made_up }
 import ../rules/sketch { Sketch }
 import ../rules/surveys { count_rows }
 import ./shapes { cell_height, cell_width }
@@ -30,6 +31,16 @@ pub view Picture(
         <stop class="air-middle" offset="0"/>
         <stop class="air-edge" offset="1"/>
       </radialGradient>
+      <pattern
+        id="stripes-{id}"
+        width="20"
+        height="20"
+        patternUnits="userSpaceOnUse"
+        patternTransform="rotate(45)"
+      >
+        <rect class="stripe pale" width="20" height="20"/>
+        <rect class="stripe" width="7" height="20"/>
+      </pattern>
     </defs>
     <path class="stratum outer" d={@hollow}/>
     <path class="stratum middle" d={@hollow}/>
@@ -40,6 +51,7 @@ pub view Picture(
         <g class="ice-column" transform="translate({at * cell_width + cell_width / 2} 0)">
           if not is_thumbnail { <Cells draft={draft} tick={tick}/> }
           <Ice draft={draft} tick={tick} seed={at}/>
+          if not is_thumbnail { <MadeUp column={draft.slowest()} tick={tick} id={id}/> }
         </g>
       }
       if is_lit and not is_thumbnail { <Glitter shafts={@shafts}/> }
@@ -65,11 +77,11 @@ view Glitter(shafts: List<Shaft>) {
 // The cells are tinted, since a tapering spike is hard to count by eye.
 view Cells(draft: Draft, tick: Tick) {
   for row in draft.shaft.top..draft.shaft.bottom() {
-    is_ice = covers_row(draft.slowest(), tick, row)
+    is_ice = draft.slowest().covers(tick, row)
     <rect
       class="cell"
       class.ice={is_ice}
-      class.maybe={not is_ice and covers_row(draft.fastest(), tick, row)}
+      class.maybe={not is_ice and draft.fastest().covers(tick, row)}
       data-row={row + 1}
       x={2 - cell_width / 2}
       y={row * cell_height + 2}
@@ -80,9 +92,20 @@ view Cells(draft: Draft, tick: Tick) {
   }
 }
 
-fn covers_row(column: Column, tick: Tick, row: Int) -> Bool {
-  row < column.shaft.top + column.length(:hanging, tick)
-    or row >= column.shaft.bottom() - column.length(:rising, tick)
+// Stripes are laid over the ice that's only a guess.
+view MadeUp(column: Column, tick: Tick, id: Size) {
+  for row in column.shaft.top..column.shaft.bottom() if is_made_up(column, tick, row) {
+    <rect
+      class="made-up"
+      fill="url(#stripes-{id})"
+      data-row={row + 1}
+      x={4 - cell_width / 2}
+      y={row * cell_height + 2}
+      width={cell_width - 8}
+      height={cell_height - 4}
+      rx="5"
+    />
+  }
 }
 
 // Each winter's ice is a layer around the last, like the rings of a tree. Where a rate is still

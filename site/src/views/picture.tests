@@ -1,6 +1,6 @@
 // These measure what the browser has drawn, against the numbered rows.
 import test_tabs { BoundingBox, BrowserTab, css, open_tab }
-import ../reading { place_starts, point_at_row, solve }
+import ../reading { place_starts, point_at_row, solve, solve_by_hints }
 
 with test_tabs
 
@@ -73,4 +73,31 @@ test "a known pillar's outline is due from its own winter, and a pillar has that
 
   expect tab.count(css(".cave .ice-column:nth-child(7) .pillar.joined.winter-first")) == 1
   expect tab.count(css(".cave .ice-column:nth-child(1) .pillar.joined.winter-second")) == 1
+}
+
+const guess_words = "Striped growth is a guess. Nobody knows how fast a winter 2 pillar closed."
+
+test "a winter 2 pillar's new ice is marked as a guess, but only between the first two surveys" {
+  tab = open_tab("/?cave=3")
+  solve_by_hints(tab)
+  for tick in 0..=12 {
+    tab.type("Time", "{tick}")
+    expect tab.is_visible(guess_words) == (1 <= tick <= 5)
+
+    // At +3, D's last cell takes a third of a winter to fill.
+    expect tab.count(css(".made-up")) == Int(2 <= tick <= 5)
+  }
+
+  tab.type("Time", "3")
+  mark = drawn(tab, 4, ".made-up")
+  expect rows_above(tab, mark.y) == 8.0 and rows_above(tab, mark.y + mark.height) == 9.0
+}
+
+test "a cave with no winter 2 pillar has no guess to mark" {
+  tab = open_tab("/?cave={each(1, 2)}")
+  solve_by_hints(tab)
+  for tick in 0..=12 {
+    tab.type("Time", "{tick}")
+    expect tab.count(css(".made-up")) == 0 and not tab.is_visible(guess_words)
+  }
 }

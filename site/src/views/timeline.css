@@ -1,6 +1,13 @@
 .timeline { position: relative; width: min(100% - 112px, 480px); margin: 0 auto }
 button { position: absolute; right: calc(100% + 12px); top: -2px; border-radius: 50% }
 
+/* It's out of the flow, so that the slider stays under the pointer as it comes and goes. */
+.guess {
+  position: absolute; z-index: 3; inset: auto -48px calc(100% - 1px); width: fit-content; margin: 0 auto; padding: 0 10px;
+  border: 1px dashed var(--lamp); border-radius: 8px; background: #10131e; color: var(--lamp);
+  font-size: 0.8rem; line-height: 1.3; text-align: center; pointer-events: none;
+}
+
 input { appearance: none; display: block; width: 100%; height: 28px; min-height: 0; margin: 0; background: none; cursor: pointer }
 input::-webkit-slider-runnable-track { height: 6px; border-radius: 3px; background: linear-gradient(90deg, #e8f7ff, #6fd3f5, #a59bff) }
 input::-moz-range-track { height: 6px; border-radius: 3px; background: linear-gradient(90deg, #e8f7ff, #6fd3f5, #a59bff) }

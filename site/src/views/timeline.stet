@@ -3,6 +3,7 @@
 import icons { Icon }
 import ../game
 import ../rules/ice { Winter, last_tick, ticks_per_winter }
+import ../rules/made_up { has_made_up_growth }
 
 pub view Timeline() {
   live number = game.winter.number
@@ -13,6 +14,9 @@ pub view Timeline() {
   }
 
   <div class="timeline">
+    if game.puzzle.surveys.shafts.any(shaft => has_made_up_growth(shaft, game.tick)) {
+      <p class="guess">"Striped growth is a guess. Nobody knows how fast a winter 2 pillar closed."</p>
+    }
     if game.is_solved {
       <button
         class="icon"
