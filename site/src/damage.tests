@@ -22,7 +22,7 @@ fn sound_progress() -> Progress {
 }
 
 // The first five are parts of cave 3's record.
-type Part = sketch | second_sketch | column | rates | tick | all_sketches | all_ticks
+type Part = sketch | second_sketch | column | rates | tick | all_sketches | all_ticks | order
 
 fn damage(progress: Progress, part: Part, junk: Str) -> Text {
   drafts = progress.sketches["3"]
@@ -35,6 +35,7 @@ fn damage(progress: Progress, part: Part, junk: Str) -> Text {
     :tick => (json.encode(progress.solved), `["2",` + junk + `,"4"]`)
     :all_sketches => (json.encode(progress.sketches), "{junk}")
     :all_ticks => (json.encode(progress.solved), "{junk}")
+    :order => (json.encode(progress.moved), "{junk}")
   }
 
   text = json.encode(progress)
@@ -50,10 +51,12 @@ fn expect_the_rest_to_last(part: Part, junk: Str) {
   after = json.decode<Progress>(tab.stored(:local, key) else "")
   expect after.sketches.has("1")
   for id, drafts in before.sketches {
-    has_lost_sketch = part == :all_sketches or (id == "3" and part is not :tick | :all_ticks)
+    has_lost_sketch =
+      part == :all_sketches or (id == "3" and part is not :tick | :all_ticks | :order)
     has_lost_tick = part == :all_ticks or (id == "3" and part == :tick)
     expect has_lost_sketch or after.sketches.get(id) == drafts
     expect has_lost_tick or after.solved.has(id)
+    expect part == :order or after.moved.has(id)
   }
 }
 

@@ -10,8 +10,14 @@ import ./surveys { Surveys }
 pub data SavedDraft { hanging: Guess, rising: Guess }
 SavedDraft is Json
 
-// Both fields go by a cave's id. A cave stays solved even if it's begun again.
-pub data Progress { sketches: Map<Text, List<SavedDraft>> = Map(), solved: List<Text> = [] }
+// Each field goes by a cave's id. A cave stays solved even if it's begun again. `moved` begins with
+// the cave that was last moved in, and older saves don't have it.
+pub data Progress {
+  sketches: Map<Text, List<SavedDraft>> = Map(),
+  solved: List<Text> = [],
+  moved: List<Text> = [],
+}
+
 Progress is Json
 
 // Reads a save, and leaves out just the parts that are damaged. It's none if the text isn't JSON.
@@ -25,7 +31,11 @@ pub fn Progress.parse(text: Str) -> Progress? {
 
   options = json.Options { allow_duplicates: true, keep_deeper_raw: true }
   save = json.parse_with(text, options) catch _ { return none }
-  Progress { sketches: sound_sketches(save.at("sketches")), solved: sound_ids(save.at("solved")) }
+  Progress {
+    sketches: sound_sketches(save.at("sketches")),
+    solved: sound_ids(save.at("solved")),
+    moved: sound_ids(save.at("moved")),
+  }
 }
 
 fn sound_sketches(entries: json.Node) -> Map<Text, List<SavedDraft>> {
@@ -57,6 +67,30 @@ pub fn Progress.next_charted(self, after: CaveNumber) -> CaveNumber? {
   unsolved.first_where(number => number > after) else try unsolved.first()
 }
 
+// The uncharted caves that have a sketch, from the one that was last moved in.
+pub fn Progress.uncharted(self) -> List<Cave> {
+  claim every cave: Cave {
+    result.has(cave) == (cave is :uncharted(_, _) and @sketches.has(cave.id()))
+  }
+
+  claim every at in 1..result.size { @recency(result[at - 1]) <= @recency(result[at]) }
+
+  @sketches.keys().filter_map(id => uncharted_cave(id)).sorted_by(cave => @recency(cave))
+}
+
+// A cave from an older save comes after all that have been moved in since.
+fn Progress.recency(self, cave: Cave) -> Int { @moved.find(cave.id()) else @moved.size }
+
+// A link may spell an id in another way, such as "small-07", but a save never does.
+fn uncharted_cave(id: Str) -> Cave? {
+  claim every cave: Cave {
+    (result == cave) == (cave is :uncharted(_, _) and cave.id() == id)
+  }
+
+  cave = try Cave.parse(id)
+  if cave is :uncharted(_, _) and cave.id() == id { cave } else { none }
+}
+
 // Whether this is the sketch that's saved for the cave.
 spec fn Progress.holds(self, cave: Cave, sketch: Sketch) -> Bool {
   saved = @sketches.get(cave.id()) else return false
@@ -77,6 +111,11 @@ pub fn Progress.record(edit self, cave: Cave, sketch: Sketch, is_solved: Bool) {
     @solved.has(id) == ((old @solved).has(id) or (is_solved and id == cave.id()))
   }
 
+  // The cave comes first, and the others keep their order.
+  claim @moved == [cave.id()] + (old @moved).filter(id => id != cave.id())
+
+  @moved.retain(id => id != cave.id())
+  @moved.insert(0, cave.id())
   @sketches[cave.id()] =
     sketch.drafts.map(it => SavedDraft { hanging: it.hanging, rising: it.rising })
   if is_solved and not @has_solved(cave) { @solved.push(cave.id()) }

@@ -29,3 +29,16 @@ test "the next cave skips those that are solved, and goes round to any that were
   expect progress.next_charted(2) == 4 and progress.next_charted(11) == 2
   expect Progress { solved: charted_numbers.map(it => "{it}") }.next_charted(5) is none
 }
+
+test "uncharted caves go from the last moved in, and end with those from an older save" {
+  sketch = Sketch.blank(Surveys.of(two_columns()))
+  var progress = Progress.parse(
+    `{"sketches": {"large-2": [], "small-07": [], "huge-1": [], "large-1": []}}`
+  ) else panic("it can't be read")
+  for id in ["small-7", "3", "large-512", "medium-8", "small-7"] {
+    progress.record(Cave.parse(id) else panic("it's no cave"), sketch, false)
+  }
+
+  expect progress.uncharted().map(cave => cave.id())
+    == ["small-7", "medium-8", "large-512", "large-2", "large-1"]
+}
