@@ -37,6 +37,13 @@ pub fn Cave.remark(self) -> Text {
   }
 }
 
+pub fn Cave.column_count(self) -> Int {
+  match self {
+    :charted(number) => charts[number - 1].cavern.size
+    :uncharted(size, _) => size.plan.pillars.size
+  }
+}
+
 pub fn Cave.puzzle(self) -> Puzzle {
   match self {
     :charted(number) => Puzzle.of(charts[number - 1].cavern) else panic("a charted cave is unfair")

@@ -1,4 +1,5 @@
 // How ice grows in one column of a cave. Rows are counted from the top of the cave, from 0.
+import json { Json }
 
 pub const max_rows = 24
 pub const max_rate = 3
@@ -38,6 +39,8 @@ pub fn Shaft.has_row(self, row: Int) -> Bool { @top <= row < @bottom() }
 
 pub data Column { shaft: Shaft, hanging: Spike, rising: Spike }
   where hanging.start + rising.start <= shaft.height
+
+Column is Json
 
 pub fn Column.spike(self, side: Side) -> Spike {
   if side == :hanging { @hanging } else { @rising }

@@ -92,7 +92,7 @@ fn uncharted_cave(id: Str) -> Cave? {
 }
 
 // Whether this is the sketch that's saved for the cave.
-spec fn Progress.holds(self, cave: Cave, sketch: Sketch) -> Bool {
+pub spec fn Progress.holds(self, cave: Cave, sketch: Sketch) -> Bool {
   saved = @sketches.get(cave.id()) else return false
   saved.size == sketch.drafts.size and every at, draft in sketch.drafts {
     saved[at].hanging == draft.hanging and saved[at].rising == draft.rising

@@ -38,6 +38,7 @@ spec fn are_in_order(readings: [Reading], rows: Int) -> Bool {
 // Counts the ice in every row of the cavern, in each winter.
 pub fn Surveys.of(cavern: [Column]) -> Surveys {
   claim lists_every_row(result)
+  claim result.shafts == cavern.map(column => column.shaft)
 
   shafts = cavern.map(column => column.shaft)
   rows = count_rows(shafts)

@@ -1,0 +1,42 @@
+import ./draft { Draft }
+
+// This cave's first column is a winter 2 pillar.
+const sample = Cave.uncharted(:medium, 7)
+
+// How the sketch stands without its cave's answer, and then with it.
+fn standings(puzzle: Puzzle, sketch: Sketch, has_tick: Bool) -> (Standing, Standing) {
+  var progress = Progress {}, answers = Answers {}
+  progress.record(sample, sketch, has_tick)
+  answers.by_id[sample.id()] = puzzle.answer
+  (judge_cave(progress, Answers {}, sample), judge_cave(progress, answers, sample))
+}
+
+test "most unfinished sketches are known without their answers, and the rest with them" {
+  puzzle = sample.puzzle()
+  blank = Sketch.blank(puzzle.surveys)
+  solved = Sketch { drafts: puzzle.answer.map(column => Draft.of(column)) }
+  var begun = copy blank, pillar_moved = copy blank, reopened = copy solved, spoiled = copy solved
+  begun.drafts[1].toggle_rate(:rising, 1)
+  pillar_moved.drafts[0].set_start(:hanging, 2)
+  reopened.drafts[1].toggle_rate(:rising, 1)
+  spoiled.drafts[1].set_rates(:rising, [1])
+
+  expect standings(puzzle, begun, false) == (:unfinished, :unfinished)
+  expect standings(puzzle, reopened, true) == (:unfinished, :unfinished)
+  expect standings(puzzle, spoiled, false) == (:unfinished, :unfinished)
+  expect standings(puzzle, spoiled, true) == (:in_doubt, :unfinished)
+  expect standings(puzzle, pillar_moved, false) == (:in_doubt, :unfinished)
+  expect standings(puzzle, blank, false) == (:in_doubt, :blank_or_solved)
+  expect standings(puzzle, solved, true) == (:in_doubt, :blank_or_solved)
+  expect standings(puzzle, solved, false) == (:unfinished, :blank_or_solved)
+
+  // A sketch that has lost a column opens blank.
+  begun.drafts.truncate(5)
+  expect standings(puzzle, begun, false) == (:in_doubt, :blank_or_solved)
+}
+
+test "an answer that has lost its columns isn't used" {
+  var answers = Answers {}
+  answers.by_id[sample.id()] = []
+  expect answers.get(sample) is none
+}
