@@ -1,15 +1,17 @@
 // The cave that's being played, and what the player has made of it.
 import router
 import storage
+import worker
 import extra/undo { History }
 import widgets/toasts
 import ./rules/cave { Cave, seed_count }
 import ./rules/generator { CaveSize }
 import ./rules/grip { Grip, nudge }
 import ./rules/hint { Hint, find_hint }
-import ./rules/ice { Rate, Side, Tick, Winter, last_tick, ticks_per_winter }
+import ./rules/ice { Column, Rate, Side, Tick, Winter, last_tick, ticks_per_winter }
 import ./rules/progress { Progress }
 import ./rules/sketch { Sketch }
+import ./rules/unfinished { Answers }
 
 live saved = storage.slot(
   "three-winters.progress",
@@ -20,7 +22,11 @@ live saved = storage.slot(
 
 live last_visited = storage.slot("three-winters.cave", "")
 
+// The answers have a slot of their own, so that saving one can't race with another tab's move.
+live generated = storage.slot("three-winters.answers", Answers {}, shows_notice: false)
+
 pub live progress = @saved.value
+pub live answers = @generated.value
 
 // An address that names no cave leads to wherever the player was when the page opened.
 var resumed = Cave.parse(@last_visited.value) else Cave.charted(1)
@@ -217,8 +223,19 @@ fn save(changed: Sketch) {
   (here, has_won) = (@cave, changed.solves(@puzzle))
   @saved.change(it => it.record(here, changed, has_won))
   @known = changed
+  if here is :uncharted(_, _) { keep_answer(here, @puzzle.answer) }
 
   // Another tab may have been to another cave since this one was opened.
   if @last_visited.value != here.id() { @last_visited.set(here.id()) }
   if has_won and not Window.matches_media("(prefers-reduced-motion: reduce)") { grow(0) }
+}
+
+fn keep_answer(of: Cave, answer: List<Column>) {
+  if @answers.get(of) != answer { @generated.change(it => it.by_id[of.id()] = copy answer) }
+}
+
+// A cave from an older save has to be generated again, which a worker does if there is one.
+pub fn recover_answer(of: Cave) {
+  if @answers.get(of) is not none { return }
+  keep_answer(of, await worker.run(() => of.puzzle().answer) else of.puzzle().answer)
 }

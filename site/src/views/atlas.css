@@ -2,7 +2,8 @@
 header { display: flex; justify-content: space-between; align-items: start }
 h2, p { margin: 0 }
 p { color: #9aa7c2 }
-.row { margin-top: 10px }
+.row, .looking { margin-top: 10px }
+h3 { margin: 18px 0 0 }
 
 ol { display: grid; grid-template-columns: repeat(auto-fill, minmax(max(136px, 22%), 1fr)); gap: 10px; margin: 14px 0 18px; padding: 0; list-style: none }
 li { margin: 0 }

@@ -1,4 +1,5 @@
-// The dialog in which to choose a cave. A charted one is shown as the player has left it.
+// The dialog in which to choose a cave. Each is shown as the player has left it.
+import browser
 import icons { Icon }
 import widgets/dialog { Dialog }
 import ../game
@@ -6,6 +7,9 @@ import ../rules/cave { Cave, CaveNumber }
 import ../rules/charts { charted_count }
 import ../rules/generator { CaveSize }
 import ../rules/ice { last_tick }
+import ../rules/sketch { Sketch }
+import ../rules/surveys { Surveys }
+import ../rules/unfinished { list_caves }
 import ./picture { Picture }
 
 pub view Atlas(on.close) {
@@ -35,6 +39,7 @@ pub view Atlas(on.close) {
         </button>
       }
     </div>
+    <Unfinished on.choose={on.close()}/>
   </Dialog>
 }
 
@@ -42,23 +47,76 @@ view Card(number: CaveNumber, on.choose) {
   live cave = Cave.charted(number)
   live puzzle = @cave.puzzle()
   live sketch = game.progress.sketch(@cave, @puzzle.surveys)
-  live is_lit = @sketch.solves(@puzzle)
 
   <li>
     <a href="?cave={number}" aria-current={if @cave == game.cave { "page" }} on.click={on.choose()}>
-      <div class="thumbnail" style.--columns={@sketch.drafts.size}>
-        <Picture
-          sketch={@sketch}
-          tick={if @is_lit { last_tick } else { 0 }}
-          is_lit={@is_lit}
-          id={number}
-          is_thumbnail={true}
-        />
-      </div>
+      <Thumbnail sketch={@sketch} id={number} is_lit={@sketch.solves(@puzzle)}/>
       <span>"{number}. {@cave.name()}"</span>
       if game.progress.has_solved(@cave) {
         <span class="tick" role="img" aria-label="solved">"✓"</span>
       }
     </a>
   </li>
+}
+
+view Unfinished(on.choose) {
+  live caves = list_caves(game.progress, game.answers, :unfinished)
+  live doubtful = list_caves(game.progress, game.answers, :in_doubt)
+
+  // A cave with a tick is most likely solved, so those can wait.
+  task settle_doubts {
+    run while not @doubtful.is_empty()
+
+    for cave in @doubtful.sorted_by(it => game.progress.has_solved(it)) {
+      await game.recover_answer(cave)
+    }
+  }
+
+  if not @caves.is_empty() {
+    <h3>"Unfinished"</h3>
+    <ol class="unfinished">
+      for at, cave in @caves key cave.id() {
+        <UnfinishedCard cave={cave} picture_id={1000 + at} on.choose={on.choose()}/>
+      }
+    </ol>
+  }
+  if not @doubtful.is_empty() { <p class="looking">"Looking through older sketches…"</p> }
+}
+
+// There may be hundreds of these, so each waits to be seen before it gets its picture.
+view UnfinishedCard(cave: Cave, picture_id: Size, on.choose) {
+  var is_in_view = false
+
+  fn watch(element: HTMLElement) {
+    IntersectionObserver(changes => for it in changes { @is_in_view = it.is_intersecting }).observe(element)
+  }
+
+  task find_picture {
+    run while @is_in_view
+
+    await game.recover_answer(cave)
+  }
+
+  <li on.mount={watch(element)}>
+    <a href="?cave={cave.id()}" aria-current={if cave == game.cave { "page" }} on.click={on.choose()}>
+      if @is_in_view and game.answers.get(cave) is some(answer) {
+        <Thumbnail sketch={game.progress.sketch(cave, Surveys.of(answer))} id={picture_id}/>
+      } else {
+        <div class="thumbnail"></div>
+      }
+      <span>{cave.name()}</span>
+    </a>
+  </li>
+}
+
+view Thumbnail(sketch: Sketch, id: Size, is_lit: Bool = false) {
+  <div class="thumbnail" style.--columns={sketch.drafts.size}>
+    <Picture
+      sketch={sketch}
+      tick={if is_lit { last_tick } else { 0 }}
+      is_lit={is_lit}
+      id={id}
+      is_thumbnail={true}
+    />
+  </div>
 }

@@ -6,8 +6,8 @@ import ../rules/sketch { Sketch }
 import ../rules/surveys { count_rows }
 import ./shapes { cell_height, cell_width }
 
-// Each picture on the page needs its own `id`, which is 0 for the board and a cave's number for its
-// card. A thumbnail leaves out the fine detail.
+// Each picture on the page needs its own `id`, which is 0 for the board and a charted cave's number
+// for its card. A thumbnail leaves out the fine detail.
 pub view Picture(
   sketch: Sketch,
   tick: Tick,

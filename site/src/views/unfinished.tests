@@ -1,0 +1,119 @@
+// The list of unfinished caves, in the dialog that atlas.stet draws.
+import json
+import test_tabs { BrowserTab, becomes_true, css, open_tab }
+import ../reading { rates, solve_by_hints }
+import ../rules/cave { Cave }
+import ../rules/draft { Draft, Guess }
+import ../rules/progress { Progress, SavedDraft }
+import ../rules/sketch { Sketch }
+
+with test_tabs
+
+const names = css(".unfinished a")
+
+fn listed(tab: BrowserTab) -> List<Text> {
+  tab.click("Caves")
+  found = tab.texts(names)
+  expect tab.is_visible("Unfinished") == not found.is_empty()
+  tab.click("Close")
+  found
+}
+
+test "unfinished caves are listed from the last moved in, and choosing one opens it" {
+  set_time_limit(120s)
+  tab = open_tab("/?cave=small-7")
+  expect listed(tab) == []
+  tab.click("A rising rate 1")
+  tab.visit("/?cave=large-512")
+  tab.click("A rising rate 1")
+  tab.visit("/?cave=medium-8")
+  expect listed(tab) == ["Large cave 512", "Small cave 7"]
+  tab.reload()
+  expect listed(tab) == ["Large cave 512", "Small cave 7"]
+
+  tab.click("Caves")
+  tab.click("Small cave 7")
+  expect tab.address() == "/?cave=small-7" and rates(tab, "A rising") == "+2 +3"
+  expect listed(tab) == ["Large cave 512", "Small cave 7"]
+  tab.click("A rising rate 3")
+  expect listed(tab) == ["Small cave 7", "Large cave 512"]
+}
+
+test "clearing or solving a cave takes it off the list, and Undo puts it back" {
+  set_time_limit(120s)
+  tab = open_tab("/?cave=small-7")
+  tab.click("A rising rate 1")
+  tab.click("Clear")
+  expect listed(tab) == []
+  tab.click("Undo")
+  expect listed(tab) == ["Small cave 7"]
+  solve_by_hints(tab)
+  expect listed(tab) == []
+  tab.click("Undo")
+  expect listed(tab) == ["Small cave 7"]
+}
+
+// A save as the page wrote it before it kept the order of moves, or any answers.
+fn store_older_save(tab: BrowserTab, progress: Progress) {
+  save = json.fill(`{"sketches": ?, "solved": ?}`, progress.sketches, progress.solved)
+  tab.store(:local, "three-winters.progress", save)
+  tab.reload()
+}
+
+fn record(edit progress: Progress, cave: Cave, change: fn(edit Sketch, [Draft])) {
+  puzzle = cave.puzzle()
+  var sketch = Sketch.blank(puzzle.surveys)
+  change(edit sketch, puzzle.answer.map(column => Draft.of(column)))
+  progress.record(cave, sketch, sketch.solves(puzzle))
+}
+
+test "an older save's unfinished caves come last, without its blank and solved ones" {
+  set_time_limit(120s)
+  var progress = Progress {}
+  record(
+    edit progress,
+    :uncharted(:medium, 8),
+    (sketch, _) => sketch.drafts[0].set_start(:hanging, 2),
+  )
+  record(edit progress, :uncharted(:small, 1), (_, _) => {})
+  record(edit progress, :uncharted(:small, 2), (sketch, right) => sketch.drafts = right)
+
+  // Only the winter 2 pillar's tip has been moved, so it takes the cave to tell that it isn't
+  // blank.
+  record(
+    edit progress,
+    :uncharted(:medium, 7),
+    (sketch, _) => sketch.drafts[0].set_start(:hanging, 2),
+  )
+
+  tab = open_tab("/?cave=small-7")
+  store_older_save(tab, progress)
+  tab.click("A rising rate 1")
+  tab.resize(1280, 1200)
+  tab.set_storage_full(each(false, true))
+  tab.click("Caves")
+  expect becomes_true(60s, () => tab.count(css(".unfinished .picture")) == 3)
+  expect becomes_true(60s, () => tab.count(css(".looking")) == 0)
+  expect tab.texts(names) == ["Small cave 7", "Medium cave 8", "Medium cave 7"]
+  expect [1, 2].map(at => tab.count(css(".unfinished li:nth-child({at}) .ice-column"))) == [4, 6]
+}
+
+test "200 caves are all listed at once, and only those in view are generated and drawn" {
+  set_time_limit(120s)
+  guess = Guess { start: 1, rates: [1, 2] }
+  var progress = Progress {}
+  for seed in 0..200 {
+    progress.sketches["small-{seed}"] = List.filled(4, SavedDraft { hanging: guess, rising: guess })
+  }
+
+  tab = open_tab("/")
+  store_older_save(tab, progress)
+  tab.resize(1280, 800)
+  tab.click("Caves")
+  expect tab.count(names) == 200
+  tab.focus("Small cave 199")
+  expect becomes_true(60s, () => tab.count(css(".unfinished li:last-child .picture")) == 1)
+  expect tab.count(css(".unfinished .picture")) <= 28
+  answers = tab.stored(:local, "three-winters.answers") else ""
+  expect answers.contains("small-199") and not answers.contains("small-100")
+}
