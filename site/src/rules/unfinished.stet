@@ -1,4 +1,4 @@
-// Which uncharted caves are unfinished. Generating one can take seconds, so this goes by the
+// Which uncharted caves are unfinished. Generating hundreds takes seconds, so this goes by the
 // answers that are at hand, and otherwise by what a saved sketch shows by itself.
 import json { Json }
 import ./cave { Cave }

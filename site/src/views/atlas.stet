@@ -67,7 +67,7 @@ view Unfinished(on.choose) {
   task settle_doubts {
     run while not @doubtful.is_empty()
 
-    for cave in @doubtful.sorted_by(it => game.progress.has_solved(it)) {
+    while @doubtful.min_by(it => game.progress.has_solved(it)) is some(cave) {
       await game.recover_answer(cave)
     }
   }
@@ -76,31 +76,32 @@ view Unfinished(on.choose) {
     <h3>"Unfinished"</h3>
     <ol class="unfinished">
       for at, cave in @caves key cave.id() {
-        <UnfinishedCard cave={cave} picture_id={1000 + at} on.choose={on.choose()}/>
+        <UnfinishedCard cave={cave} at={at} on.choose={on.choose()}/>
       }
     </ol>
   }
   if not @doubtful.is_empty() { <p class="looking">"Looking through older sketches…"</p> }
 }
 
-// There may be hundreds of these, so each waits to be seen before it gets its picture.
-view UnfinishedCard(cave: Cave, picture_id: Size, on.choose) {
+// There may be hundreds of these, so after the first few, only those in view get their pictures.
+view UnfinishedCard(cave: Cave, at: Size, on.choose) {
   var is_in_view = false
+  live wants_picture = at < 12 or @is_in_view
 
   fn watch(element: HTMLElement) {
     IntersectionObserver(changes => for it in changes { @is_in_view = it.is_intersecting }).observe(element)
   }
 
   task find_picture {
-    run while @is_in_view
+    run while @wants_picture
 
     await game.recover_answer(cave)
   }
 
   <li on.mount={watch(element)}>
     <a href="?cave={cave.id()}" aria-current={if cave == game.cave { "page" }} on.click={on.choose()}>
-      if @is_in_view and game.answers.get(cave) is some(answer) {
-        <Thumbnail sketch={game.progress.sketch(cave, Surveys.of(answer))} id={picture_id}/>
+      if @wants_picture and game.answers.get(cave) is some(answer) {
+        <Thumbnail sketch={game.progress.sketch(cave, Surveys.of(answer))} id={1000 + at}/>
       } else {
         <div class="thumbnail"></div>
       }

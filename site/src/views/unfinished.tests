@@ -89,7 +89,6 @@ test "an older save's unfinished caves come last, without its blank and solved o
   tab = open_tab("/?cave=small-7")
   store_older_save(tab, progress)
   tab.click("A rising rate 1")
-  tab.resize(1280, 1200)
   tab.set_storage_full(each(false, true))
   tab.click("Caves")
   expect becomes_true(60s, () => tab.count(css(".unfinished .picture")) == 3)
@@ -98,7 +97,7 @@ test "an older save's unfinished caves come last, without its blank and solved o
   expect [1, 2].map(at => tab.count(css(".unfinished li:nth-child({at}) .ice-column"))) == [4, 6]
 }
 
-test "200 caves are all listed at once, and only those in view are generated and drawn" {
+test "200 caves are all listed at once, and only the first and those in view are generated and drawn" {
   set_time_limit(120s)
   guess = Guess { start: 1, rates: [1, 2] }
   var progress = Progress {}
@@ -113,7 +112,7 @@ test "200 caves are all listed at once, and only those in view are generated and
   expect tab.count(names) == 200
   tab.focus("Small cave 199")
   expect becomes_true(60s, () => tab.count(css(".unfinished li:last-child .picture")) == 1)
-  expect tab.count(css(".unfinished .picture")) <= 28
+  expect tab.count(css(".unfinished .picture")) <= 12 + 24
   answers = tab.stored(:local, "three-winters.answers") else ""
   expect answers.contains("small-199") and not answers.contains("small-100")
 }
