@@ -18,13 +18,14 @@ main {
 }
 
 .stage {
-  container-type: inline-size;
   /* The cave stays put when the notebook beside it grows, even in the middle of a drag. */
   position: sticky; top: 0; align-self: start; min-height: 100svh;
   grid-area: stage; display: flex; flex-direction: column; justify-content: center; padding: 0 20px 16px;
   background: radial-gradient(closest-side, #2a3a6640, transparent), url(./rock.svg), var(--rock);
   box-shadow: inset 0 0 120px #080a12;
 }
+
+.frame { container-type: inline-size }
 
 /* The look's grays are tinted to match the rock. */
 main.dark { --background: #10131e; --card: #141827; --popover: #141827; --secondary: #222a40; --muted: #222a40; --accent: #2c3550; --border: #2c3550 }
@@ -34,9 +35,20 @@ main.dark { --background: #10131e; --card: #141827; --popover: #141827; --second
 .winter-second { --winter: #6fd3f5 }
 .winter-third { --winter: #a59bff }
 
-@media (width < 900px) {
-  main { grid-template: "masthead" auto "stage" auto "notebook" 1fr / minmax(0, 1fr) }
-  .stage { position: static; min-height: 0; padding: 0 4px 8px; box-shadow: none; overflow-x: clip }
+/* On a phone, the page scrolls under a dock, which has the slider and the tools. */
+@media (width < 900px), (height < 500px) {
+  :root { --bar: 48px; --dock: 100px; --hint-room: 150px; scroll-padding-bottom: var(--dock) }
+  main { grid-template: "masthead" auto "stage" auto "notebook" 1fr / minmax(0, 1fr); padding-bottom: var(--dock) }
+  main::after { content: ""; position: fixed; z-index: 4; inset: auto 0 0; height: var(--dock); background: #10131e; box-shadow: 0 -1px #2c3550 }
+  .stage { position: static; min-height: 0; padding: 0 4px 8px; box-shadow: none }
+  .frame { margin: 0 -4px; padding: 0 4px; overflow-x: clip }
+  .toasts { --toasts-inset: auto 8px var(--dock) auto }
+  main:has(.coach.hint) .toasts { --toasts-inset: auto 8px calc(var(--dock) + var(--hint-room)) auto }
+}
+
+/* On its side, a phone has them in one row. */
+@media (width >= 560px) and (height < 500px) {
+  :root { --bar: 42px; --dock: 42px; --hint-room: 100px }
 }
 
 @media (prefers-reduced-motion: reduce) {

@@ -15,7 +15,7 @@ view Page() {
     <title>"{game.cave.name()} · Three Winters in the Cave"</title>
     <Masthead/>
     <div class="stage">
-      <Board key={game.cave.id()}/>
+      <div class="frame"><Board key={game.cave.id()}/></div>
       <Timeline/>
     </div>
     <Notebook/>

@@ -144,6 +144,9 @@ test "the widest cave fits a phone, a tablet and a small laptop, with rates big 
     expect not tab.overflows_horizontally(css("html"))
     expect tab.bounding_boxes(css(".rates button"))
       .all(box => box.width >= 20.0 and box.height >= 24.0)
+
+    // A phone's slider stays put, and its lowest rates are scrolled out from under it.
+    if width == 360 { tab.focus("D rising rate 3") }
     slider = tab.bounding_box("Time")
     expect tab.bounding_boxes(css(".rates")).all(box => not box.overlaps(slider))
   }

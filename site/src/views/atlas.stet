@@ -89,7 +89,8 @@ view UnfinishedCard(cave: Cave, at: Size, on.choose) {
   live wants_picture = at < 12 or @is_in_view
 
   fn watch(element: HTMLElement) {
-    IntersectionObserver(changes => for it in changes { @is_in_view = it.is_intersecting }).observe(element)
+    IntersectionObserver(changes => for it in changes { @is_in_view = it.is_intersecting })
+      .observe(element)
   }
 
   task find_picture {
@@ -99,7 +100,11 @@ view UnfinishedCard(cave: Cave, at: Size, on.choose) {
   }
 
   <li on.mount={watch(element)}>
-    <a href="?cave={cave.id()}" aria-current={if cave == game.cave { "page" }} on.click={on.choose()}>
+    <a
+      href="?cave={cave.id()}"
+      aria-current={if cave == game.cave { "page" }}
+      on.click={on.choose()}
+    >
       if @wants_picture and game.answers.get(cave) is some(answer) {
         <Thumbnail sketch={game.progress.sketch(cave, Surveys.of(answer))} id={1000 + at}/>
       } else {

@@ -23,7 +23,7 @@
 .row-lines div { display: flex; align-items: center; padding-left: 4px; color: #7f8aa6; font-size: 0.72rem; border-bottom: 1px solid #ffffff09 }
 .row-lines .pointed { background: #ffffff0d; color: #fff; border-radius: 6px }
 .solved .row-lines div { border-color: transparent }
-.row-lines .hinted { background: #ffc46b1c; color: var(--lamp); border-radius: 6px; box-shadow: 0 0 0 1.5px var(--lamp) }
+.row-lines .hinted { background: #ffc46b1c; color: var(--lamp); border-radius: 6px; box-shadow: 0 0 0 1.5px var(--lamp); scroll-margin: 8px 0 var(--hint-room, 0) }
 
 /* Where the columns are too narrow for three rates side by side, the rates are stacked. */
 @container (width < 820px) {
@@ -37,4 +37,19 @@
     font-size: 0.8rem;
   }
   .row-lines div { padding-left: 1px; font-size: 0.65rem }
+}
+
+@media (width < 900px), (height < 500px) {
+  .board { --other-height: 210px }
+}
+
+/* A phone on its side has no height to spare, so its rates stay side by side where they can. */
+@media (height < 500px) {
+  @container (width >= 660px) {
+    .board, .board.crowded {
+      --rate-flow: row; --rate-width: min(100% - 8px, 108px); --word-display: none;
+      --rim: 5px; --survey-width: 38px; --numbers-width: 23px; --gutter: 8px; --chip-gap: 6px;
+      --room-above: 51px; --room-below: 36px;
+    }
+  }
 }

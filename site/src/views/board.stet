@@ -27,7 +27,9 @@ pub view Board() {
   >
     <div class="row-lines" aria-hidden="true">
       for row in 0..@rows {
-        <div class.pointed={@pointed_row == row} class.hinted={@hinted_row == row}>"{row + 1}"</div>
+        <div id="row-{row}" class.pointed={@pointed_row == row} class.hinted={@hinted_row == row}>
+          "{row + 1}"
+        </div>
       }
     </div>
     <div class="cave">

@@ -51,3 +51,13 @@
 
 .tip.hinted span { background: var(--lamp); border-color: var(--lamp); color: #0b1424; box-shadow: 0 0 16px 3px #ffc46baa }
 .rates.hinted { border-radius: 6px; outline: 2px solid var(--lamp); outline-offset: 1px }
+
+/* On a phone, a tip's knob stands beside its spike, which it would hide. It's still the whole tip,
+   across the column, that takes a press. */
+@media (width < 900px), (height < 500px) {
+  .tip span {
+    --knob: min(21px, 46%);
+    position: absolute; inset: 0 auto 0 min(100% - var(--knob), 58%); margin: auto 0;
+    width: var(--knob); border-width: 1px; border-radius: 11px; letter-spacing: -0.08em;
+  }
+}

@@ -14,7 +14,7 @@ p { margin: 0; color: #9aa7c2; font-size: 0.88rem }
 nav { display: grid; grid-auto-flow: column; grid-auto-columns: 1fr; gap: 8px }
 nav button { padding-inline: 0 }
 
-@media (width < 900px) {
+@media (width < 900px), (height < 500px) {
   header { grid-template-columns: 1fr auto; gap: 0 8px; align-items: center; padding: 8px 12px }
   h1 { font-size: 0.95rem }
   h1 span { display: inline; font-size: 1em }
@@ -25,4 +25,11 @@ nav button { padding-inline: 0 }
   .goal { display: block; grid-column: 1 / -1; margin-top: 4px; font-size: 0.8rem }
   nav { grid-area: 1 / 2 / 3; gap: 6px }
   nav button { width: 40px }
+}
+
+@media (width >= 560px) and (height < 500px) {
+  header { grid-template-columns: auto 1fr auto; gap: 0 16px; padding: 2px 12px }
+  hgroup, nav { grid-area: auto }
+  nav button { height: 32px; min-height: 0 }
+  .goal { display: none }
 }

@@ -19,6 +19,10 @@ aside { grid-area: notebook; display: flex; flex-direction: column; gap: 16px; p
 .coach.hint { border-color: #ffc46b80; background: #2a2630 }
 .coach strong { color: var(--lamp); font-weight: 600 }
 
-@media (width < 900px) {
+@media (width < 900px), (height < 500px) {
   aside { width: min(100% - 24px, 520px); margin: 0 auto; padding-top: 10px; gap: 12px; border: 0 }
+  .coach.hint {
+    position: fixed; z-index: 5; inset: auto 6px calc(var(--dock) + 4px); gap: 2px; padding: 6px 10px;
+    font-size: 0.85rem; line-height: 1.35;
+  }
 }

@@ -12,11 +12,15 @@ pub view Notebook() {
   live rows = count_rows(game.puzzle.surveys.shafts)
   live matched = Winter.all.map(winter => count_matched(winter))
 
-  // On a phone, the notebook is below the cave.
+  // On a phone, the hint's words lie over the cave, and might hide the row that they cite.
   task reveal_hint {
     restart on game.hint
 
     await next_draw()
+    if game.hint?.reason is some(:row(reading, _, _)) {
+      Window.scroll_into_view("row-{reading.row}")
+    }
+
     if game.hint is not none { Window.scroll_into_view("coach") }
   }
 

@@ -15,7 +15,9 @@ pub view Timeline() {
 
   <div class="timeline">
     if game.puzzle.surveys.shafts.any(shaft => has_made_up_growth(shaft, game.tick)) {
-      <p class="guess">"Striped growth is a guess. Nobody knows how fast a winter 2 pillar closed."</p>
+      <p class="guess">
+        "Striped growth is a guess. Nobody knows how fast a winter 2 pillar closed."
+      </p>
     }
     if game.is_solved {
       <button

@@ -3,8 +3,16 @@ button { padding-inline: 0 }
 .hint { grid-column: 1 / -1; background: #ffc46b1f; color: var(--lamp); border-color: #ffc46b60 }
 .hint:enabled:hover { background: #ffc46b33 }
 
-@media (width < 900px) {
-  .tools { grid-template-columns: 1.9fr 1fr 1fr 1fr; gap: 6px }
+@media (width < 900px), (height < 500px) {
+  .tools {
+    position: fixed; z-index: 5; inset: auto 12px 0; height: var(--bar); max-width: 520px; margin: 0 auto;
+    grid-template-columns: 1.9fr 1fr 1fr 1fr; gap: 6px; align-items: center;
+  }
   .hint { grid-column: auto }
   button { gap: 4px; font-size: 0.82rem }
+}
+
+@media (width >= 560px) and (height < 500px) {
+  .tools { inset: auto 8px 0 auto; width: 340px }
+  button { height: 36px; min-height: 0 }
 }

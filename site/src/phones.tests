@@ -1,0 +1,101 @@
+// The widest and tallest cave, on a phone that's upright and on one that's on its side.
+import test_tabs { BoundingBox, BrowserTab, css, open_blank_tab, role, wait }
+
+with test_tabs
+
+fn open_phone(size: (Int, Int)) -> BrowserTab {
+  tab = open_blank_tab()
+  tab.add_touch_screen()
+  tab.resize(size.0, size.1)
+  tab.visit("/?cave=11")
+  tab
+}
+
+const upright = (360, 740)
+const on_its_side = (800, 380)
+
+fn bottom(box: BoundingBox) -> F64 { box.y + box.height }
+
+// Whether the box is on the screen, and ends above this height.
+fn is_above(box: BoundingBox, limit: F64, width: Int) -> Bool {
+  box.x >= 0.0 and box.x + box.width <= F64(width) and box.y >= 0.0 and bottom(box) <= limit
+}
+
+fn dock_top(tab: BrowserTab) -> F64 { tab.bounding_box(css(".timeline")).y }
+
+test "a phone opens on ten rows or more, and keeps its controls in view as it scrolls" {
+  (width, height) = each(upright, on_its_side)
+  tab = open_phone((width, height))
+  for part in [".row-lines div", ".winter-first li", ".winter-second li", ".winter-third li"] {
+    expect tab.bounding_boxes(css(part)).count(box => is_above(box, dock_top(tab), width)) >= 10
+  }
+
+  for distance in [0.0, 200.0, 2000.0] {
+    tab.scroll_by(css("html"), 0.0, distance)
+    wait(1s)
+    controls = ["Hint", "Undo", "Time"].map(name => tab.bounding_box(name))
+    expect controls.all(box => is_above(box, F64(height), width))
+    expect not controls[2].overlaps(tab.bounding_box(css(".tools")))
+    expect not tab.overflows_horizontally(css("html"))
+  }
+
+  expect tab.bounding_box(css(".board")).y < 0.0
+  expect is_above(tab.bounding_box(css("aside > dl:last-child")), dock_top(tab), width)
+}
+
+test "each hint's words are in view on a phone, and so is the row that they cite" {
+  set_time_limit(120s)
+  (width, height) = each(upright, on_its_side)
+  tab = open_phone((width, height))
+  for _ in 0..12 {
+    tab.tap("Hint")
+    wait(100ms)
+    words = tab.bounding_box(role(:status))
+    expect is_above(words, dock_top(tab), width)
+    expect tab.bounding_boxes(css(".row-lines .hinted")).all(row => is_above(row, words.y, width))
+    tab.tap("Make that move")
+  }
+}
+
+test "a finger can reach the highest and the lowest tips and rates, even with a hint open" {
+  set_time_limit(120s)
+  tab = open_phone(each(upright, on_its_side))
+  for spike in ["E hanging", "D rising"] {
+    for rate in [1, 3] {
+      tab.tap("Hint")
+      tab.tap("{spike} rate {rate}")
+      expect tab.attribute("{spike} rate {rate}", "aria-pressed") == "false"
+    }
+
+    tab.focus("{spike} tip")
+    tip = tab.bounding_box("{spike} tip")
+    expect tip.y >= 0.0 and bottom(tip) <= dock_top(tab) + 1.0
+    column = css("[aria-label='Column {spike[..1]}'] .shaft")
+    (x, y) = (tip.width / 2.0, tip.y + tip.height / 2.0 - tab.bounding_box(column).y)
+    tab.finger_down(column, x, y)
+    tab.finger_move(column, x, y + if spike == "E hanging" { 48.0 } else { -48.0 })
+    tab.finger_up()
+    expect tab.attribute("{spike} tip", "aria-valuenow") == "3"
+  }
+}
+
+test "a tip's knob leaves the middle of its spike in sight, and the tip is as large as ever" {
+  (size, least_width, least_height) = each((upright, 27.75, 32.0), (on_its_side, 69.75, 34.9))
+  tab = open_phone(size)
+  knobs = tab.bounding_boxes(css(".tip span"))
+  expect knobs.size == 14
+  for at, tip in tab.bounding_boxes(css(".tip")) {
+    expect tip.width >= least_width and tip.height >= least_height
+    expect knobs[at].x > tip.x + tip.width / 2.0
+    expect knobs[at].x + knobs[at].width <= tip.x + tip.width + 0.1
+  }
+}
+
+test "a notice covers neither the controls nor a hint" {
+  tab = open_phone(each(upright, on_its_side))
+  tab.visit("/?cave=13")
+  wait(1s)
+  expect bottom(tab.bounding_box(css(".toast"))) <= dock_top(tab)
+  tab.tap("Hint")
+  expect not tab.bounding_box(css(".toast")).overlaps(tab.bounding_box(css(".coach")))
+}
