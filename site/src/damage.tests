@@ -4,25 +4,38 @@ import test_tabs { open_tab }
 import ./rules/cave { Cave }
 import ./rules/draft { Draft }
 import ./rules/progress { Progress }
+import ./rules/samples { ice_in, work_of }
 import ./rules/sketch { Sketch }
 
 with test_tabs
 
 const key = "three-winters.progress"
 
-// Caves 2, 3 and 4 are solved.
+// Caves 2, 3 and 4 are solved, and each has a note of its own.
 fn sound_progress() -> Progress {
   var progress = Progress {}
-  for cave in [Cave.charted(2), Cave.charted(3), Cave.charted(4)] {
+  for number in 2..=4 {
+    cave = Cave.charted(number)
     drafts = cave.puzzle().answer.map(column => Draft.of(column))
-    progress.record(cave, Sketch { drafts }, true)
+    progress.record(cave, work_of(Sketch { drafts }, written: [ice_in("B5", number - 1)]), true)
   }
 
   progress
 }
 
-// The first five are parts of cave 3's record.
-type Part = sketch | second_sketch | column | rates | tick | all_sketches | all_ticks | order
+// The first seven are parts of cave 3's record.
+type Part =
+  | sketch
+  | second_sketch
+  | column
+  | rates
+  | tick
+  | notes
+  | note
+  | all_sketches
+  | all_ticks
+  | all_notes
+  | order
 
 fn damage(progress: Progress, part: Part, junk: Str) -> Text {
   drafts = progress.sketches["3"]
@@ -33,6 +46,9 @@ fn damage(progress: Progress, part: Part, junk: Str) -> Text {
     :column => (entry, entry.replace(json.encode(drafts[1]), junk))
     :rates => (entry, entry.replace(json.encode(drafts[0].hanging.rates), junk))
     :tick => (json.encode(progress.solved), `["2",` + junk + `,"4"]`)
+    :notes => (json.encode(progress.notes["3"]), "{junk}")
+    :note => (json.encode(progress.notes["3"]), "[{junk}]")
+    :all_notes => (json.encode(progress.notes), "{junk}")
     :all_sketches => (json.encode(progress.sketches), "{junk}")
     :all_ticks => (json.encode(progress.solved), "{junk}")
     :order => (json.encode(progress.moved), "{junk}")
@@ -52,9 +68,11 @@ fn expect_the_rest_to_last(part: Part, junk: Str) {
   expect after.sketches.has("1")
   for id, drafts in before.sketches {
     has_lost_sketch =
-      part == :all_sketches or (id == "3" and part is not :tick | :all_ticks | :order)
+      part == :all_sketches or (id == "3" and part is :sketch | :second_sketch | :column | :rates)
+    has_lost_notes = part == :all_notes or (id == "3" and part is :notes | :note)
     has_lost_tick = part == :all_ticks or (id == "3" and part == :tick)
     expect has_lost_sketch or after.sketches.get(id) == drafts
+    expect has_lost_notes or after.notes.get(id) == before.notes[id]
     expect has_lost_tick or after.solved.has(id)
     expect part == :order or after.moved.has(id)
   }

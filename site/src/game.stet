@@ -12,6 +12,7 @@ import ./rules/ice { Column, Rate, Side, Tick, Winter, last_tick, ticks_per_wint
 import ./rules/progress { Progress }
 import ./rules/sketch { Sketch }
 import ./rules/unfinished { Answers }
+import ./rules/work { Work }
 
 live saved = storage.slot(
   "three-winters.progress",
@@ -34,23 +35,23 @@ var resumed = Cave.parse(@last_visited.value) else Cave.charted(1)
 pub live cave = Cave.parse(router.query("cave") else "") else @resumed
 pub live puzzle = @cave.puzzle()
 
-live kept = @progress.sketch(@cave, @puzzle.surveys)
-pub live is_blank = @kept == Sketch.blank(@puzzle.surveys)
-pub var history = History<Sketch>.new()
+live kept = @progress.work(@cave, @puzzle.surveys)
+pub live is_blank = @kept == Work.blank(@puzzle.surveys)
+pub var history = History<Work>.new()
 
-// The sketch as this tab last knew it, which is what its history, hint and drag are about.
-var known: Sketch? = none
+// The work as this tab last knew it, which is what its history, hint and drag are about.
+var known: Work? = none
 
 // A drag is only a preview until it's let go, so one that's interrupted changes nothing.
 data Drag { pointer: Int, column: Int, grip: Grip, depth: F64 }
 
 var drag: Drag? = none
 
-pub live sketch = if @drag is some(drag) { preview(@kept, drag) } else { @kept }
+pub live sketch = if @drag is some(drag) { preview(@kept.sketch, drag) } else { @kept.sketch }
 
-pub live is_solved = @kept.solves(@puzzle)
+pub live is_solved = @kept.sketch.solves(@puzzle)
 
-// A hint is about one sketch, so any change to that puts it away.
+// A hint is about one sketch and its notes, so any change to them puts it away.
 pub var hint: Hint? = none
 
 var time: Tick = 0
@@ -143,7 +144,7 @@ fn preview(take sketch: Sketch, drag: Drag) -> Sketch {
 
 pub fn start_drag(pointer: Int, column: Int, depth: F64) {
   if @drag is not none or @is_solved { return }
-  grip = Grip.at(@kept.drafts[column], @winter, depth) else return
+  grip = Grip.at(@kept.sketch.drafts[column], @winter, depth) else return
   @drag = Drag { pointer, column, grip, depth }
 }
 
@@ -152,7 +153,7 @@ pub fn move_drag(pointer: Int, depth: F64) {
 }
 
 pub fn finish_drag(pointer: Int) {
-  if @drag?.pointer == pointer { commit(@sketch) }
+  if @drag?.pointer == pointer { commit(Work { ..@kept, sketch: @sketch }) }
 }
 
 pub fn cancel_drag() { @drag = none }
@@ -167,13 +168,13 @@ task drop_drag_on_leaving {
 
 pub fn nudge_tip(column: Int, side: Side, down: Int) {
   var changed = @kept
-  nudge(edit changed.drafts[column], side, @winter, down)
+  nudge(edit changed.sketch.drafts[column], side, @winter, down)
   commit(changed)
 }
 
 pub fn toggle_rate(column: Int, side: Side, rate: Rate) {
   var changed = @kept
-  changed.drafts[column].toggle_rate(side, rate)
+  changed.sketch.drafts[column].toggle_rate(side, rate)
   commit(changed)
 }
 
@@ -183,19 +184,19 @@ pub fn ask_for_help() {
 }
 
 fn show_hint() {
-  found = find_hint(@puzzle, @kept) else return
+  found = find_hint(@puzzle, @kept.sketch) else return
   show_time(found.reason.winter().tick)
   @hint = found
 }
 
 fn apply_hint(shown: Hint) {
   var changed = @kept
-  shown.apply(@puzzle, edit changed)
+  shown.apply(@puzzle, edit changed.sketch)
   commit(changed)
 }
 
 pub fn start_over() {
-  commit(Sketch.blank(@puzzle.surveys))
+  commit(Work.blank(@puzzle.surveys))
   show_time(0)
 }
 
@@ -209,18 +210,18 @@ pub fn redo_move() {
   if @history.redo(edit later) { save(later) }
 }
 
-fn commit(take changed: Sketch) {
+fn commit(take changed: Work) {
   cancel_drag()
   if changed == @kept { return }
   @history.record(@kept)
   save(changed)
 }
 
-fn save(changed: Sketch) {
+fn save(changed: Work) {
   cancel_drag()
   grow.stop()
   @hint = none
-  (here, has_won) = (@cave, changed.solves(@puzzle))
+  (here, has_won) = (@cave, changed.sketch.solves(@puzzle))
   @saved.change(it => it.record(here, changed, has_won))
   @known = changed
   if here is :uncharted(_, _) { keep_answer(here, @puzzle.answer) }

@@ -5,6 +5,7 @@ import test_tabs { BrowserTab, open_tab, wait }
 import ./rules/cave { Cave }
 import ./rules/draft { Draft }
 import ./rules/progress { Progress }
+import ./rules/samples { work_of }
 import ./rules/sketch { Sketch }
 
 with test_tabs
@@ -20,7 +21,7 @@ fn press_if_offered(tab: BrowserTab, button: Str) {
 fn solved_save() -> Text {
   var progress = Progress {}
   drafts = Cave.charted(1).puzzle().answer.map(column => Draft.of(column))
-  progress.record(:charted(1), Sketch { drafts }, true)
+  progress.record(:charted(1), work_of(Sketch { drafts }), true)
   json.encode(progress)
 }
 

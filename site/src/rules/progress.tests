@@ -1,5 +1,5 @@
-import ./ice { Rate, Side, Winter }
-import ./samples { two_columns }
+import ./ice { Rate, Side }
+import ./samples { air_in, ice_in, two_columns, work_of }
 
 test "any sketch comes back as it was saved" (moves: List<(Bool, Side, Winter, i8, Rate)>) {
   surveys = Surveys.of(two_columns())
@@ -10,7 +10,7 @@ test "any sketch comes back as it was saved" (moves: List<(Bool, Side, Winter, i
   }
 
   var progress = Progress {}
-  progress.record(:charted(1), sketch, false)
+  progress.record(:charted(1), work_of(sketch), false)
   loaded = json.decode<Progress>(json.encode(progress))
   expect loaded.sketch(:charted(1), surveys) == sketch
   expect loaded.sketch(:charted(2), surveys) == Sketch.blank(surveys)
@@ -36,9 +36,29 @@ test "uncharted caves go from the last moved in, and end with those from an olde
     `{"sketches": {"large-2": [], "small-07": [], "huge-1": [], "large-1": []}}`
   ) else panic("it can't be read")
   for id in ["small-7", "3", "large-512", "medium-8", "small-7"] {
-    progress.record(Cave.parse(id) else panic("it's no cave"), sketch, false)
+    progress.record(Cave.parse(id) else panic("it's no cave"), work_of(sketch), false)
   }
 
   expect progress.uncharted().map(cave => cave.id())
     == ["small-7", "medium-8", "large-512", "large-2", "large-1"]
+}
+
+test "any notes come back as they were saved" (presses: List<(Bool, u8, Winter, Matter)>) {
+  surveys = Surveys.of(two_columns())
+  var work = Work.blank(surveys), progress = Progress {}
+  for (is_second, row, winter, matter) in presses {
+    work.notes.write(Note { column: Int(is_second), row: row % 10, winter, matter })
+  }
+
+  progress.record(:charted(1), work, false)
+  loaded = Progress.parse(json.encode(progress)) else panic("it can't be read")
+  expect loaded.work(:charted(1), surveys) == work
+  expect loaded.work(:charted(2), surveys) == Work.blank(surveys)
+}
+
+test "a saved number that's no note of this cave is left out, and so is one that's contradicted" {
+  progress = Progress.parse(`{"notes": {"1": [310, -310, 330, 312, 0, 20300, 10401, 500, 521]}}`)
+    else panic("it can't be read")
+  expect progress.work(:charted(1), Surveys.of(two_columns())).notes.written
+    == [ice_in("A4", 2), air_in("B5", 1), air_in("A6", 3)]
 }

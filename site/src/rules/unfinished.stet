@@ -7,6 +7,7 @@ import ./progress { Progress, SavedDraft }
 import ./puzzle { Puzzle, answers_alike }
 import ./sketch { Sketch, is_right }
 import ./surveys { Surveys }
+import ./work { Work }
 
 // The answers to caves that have been generated, by id. Any that's lost is just generated again.
 pub data Answers { by_id: Map<Text, List<Column>> = Map() }
@@ -23,13 +24,14 @@ pub type Standing = unfinished | blank_or_solved | in_doubt
 pub fn judge_cave(progress: Progress, answers: Answers, cave: Cave) -> Standing {
   claim if result == :in_doubt { answers.get(cave) is none }
 
-  // Given the answer, the standing is exact. Without it, no unfinished sketch is passed over, and
+  // Given the answer, the standing is exact. Without it, no unfinished work is passed over, and
   // the only other that can be taken for one is a solved sketch that has lost its tick.
   claim every puzzle: Puzzle {
-    every sketch: Sketch {
-      is_solved = is_right(sketch, puzzle.answer)
-      is_unfinished = not is_solved and sketch != Sketch.blank(puzzle.surveys)
-      if sketch.is_of(puzzle.surveys) and progress.holds(cave, sketch) {
+    every work: Work {
+      is_solved = is_right(work.sketch, puzzle.answer)
+      is_begun = work.sketch != Sketch.blank(puzzle.surveys) or work.notes.written.size > 0
+      is_unfinished = is_begun and not is_solved
+      if work.is_of(puzzle.surveys) and progress.holds(cave, work) {
         if answers.get(cave) is some(answer) {
           if answer == puzzle.answer { (result == :unfinished) == is_unfinished }
         } else {
@@ -43,12 +45,15 @@ pub fn judge_cave(progress: Progress, answers: Answers, cave: Cave) -> Standing 
 
   if answers.get(cave) is some(answer) {
     surveys = Surveys.of(answer)
-    sketch = progress.sketch(cave, surveys)
-    is_over = sketch == Sketch.blank(surveys) or has_found(sketch, answer)
+    work = progress.work(cave, surveys)
+    is_over = work == Work.blank(surveys) or has_found(work.sketch, answer)
     return if is_over { :blank_or_solved } else { :unfinished }
   }
 
-  saved = progress.sketches.get(cave.id()) else return :blank_or_solved
+  saved = progress.sketches.get(cave.id()) else {
+    return if progress.notes.has(cave.id()) { :in_doubt } else { :blank_or_solved }
+  }
+
   may_be_blank = saved.size != cave.column_count() or saved.all(it => may_be_untouched(it))
   may_be_solved = progress.has_solved(cave)
     and saved.all(it => it.hanging.is_settled() and it.rising.is_settled())

@@ -1,12 +1,19 @@
 import ./draft { Draft }
+import ./notes { Note }
+import ./samples { ice_in, work_of }
 
 // This cave's first column is a winter 2 pillar.
 const sample = Cave.uncharted(:medium, 7)
 
 // How the sketch stands without its cave's answer, and then with it.
-fn standings(puzzle: Puzzle, sketch: Sketch, has_tick: Bool) -> (Standing, Standing) {
+fn standings(
+  puzzle: Puzzle,
+  sketch: Sketch,
+  has_tick: Bool,
+  written: [Note] = [],
+) -> (Standing, Standing) {
   var progress = Progress {}, answers = Answers {}
-  progress.record(sample, sketch, has_tick)
+  progress.record(sample, work_of(sketch, written: written), has_tick)
   answers.by_id[sample.id()] = puzzle.answer
   (judge_cave(progress, Answers {}, sample), judge_cave(progress, answers, sample))
 }
@@ -39,4 +46,23 @@ test "an answer that has lost its columns isn't used" {
   var answers = Answers {}
   answers.by_id[sample.id()] = []
   expect answers.get(sample) is none
+}
+
+test "a note makes a blank cave unfinished, but not a solved one" {
+  puzzle = sample.puzzle()
+  blank = Sketch.blank(puzzle.surveys)
+  solved = Sketch { drafts: puzzle.answer.map(column => Draft.of(column)) }
+  expect standings(puzzle, blank, false, written: [ice_in("C8", 1)]) == (:in_doubt, :unfinished)
+  expect standings(puzzle, solved, true, written: [ice_in("C8", 1)])
+    == (:in_doubt, :blank_or_solved)
+}
+
+test "notes that outlast a damaged sketch are still listed" {
+  puzzle = sample.puzzle()
+  var progress = Progress {}, answers = Answers {}
+  progress.record(sample, work_of(Sketch.blank(puzzle.surveys), written: [ice_in("C8", 1)]), false)
+  progress.sketches = Map()
+  expect list_caves(progress, answers, :in_doubt) == [sample]
+  answers.by_id[sample.id()] = puzzle.answer
+  expect list_caves(progress, answers, :unfinished) == [sample]
 }

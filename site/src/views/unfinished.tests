@@ -5,6 +5,7 @@ import ../reading { rates, solve_by_hints }
 import ../rules/cave { Cave }
 import ../rules/draft { Draft, Guess }
 import ../rules/progress { Progress, SavedDraft }
+import ../rules/samples { work_of }
 import ../rules/sketch { Sketch }
 
 with test_tabs
@@ -64,7 +65,7 @@ fn record(edit progress: Progress, cave: Cave, change: fn(edit Sketch, [Draft]))
   puzzle = cave.puzzle()
   var sketch = Sketch.blank(puzzle.surveys)
   change(edit sketch, puzzle.answer.map(column => Draft.of(column)))
-  progress.record(cave, sketch, sketch.solves(puzzle))
+  progress.record(cave, work_of(sketch), sketch.solves(puzzle))
 }
 
 test "an older save's unfinished caves come last, without its blank and solved ones" {
