@@ -2,13 +2,17 @@
 import widgets/shortcuts { Command }
 import ./game
 import ./rules/ice { Winter }
+import ./rules/notes { Matter }
 
-pub type Order = show(Winter) | hint | undo | redo
+pub type Order = show(Winter) | choose(Matter?) | hint | undo | redo
 
 pub const all: List<Command<Order>> = [
   Command { id: :show(:first), label: "Show winter 1", keys: "1" },
   Command { id: :show(:second), label: "Show winter 2", keys: "2" },
   Command { id: :show(:third), label: "Show winter 3", keys: "3" },
+  Command { id: :choose(none), label: "Move tips", keys: "t" },
+  Command { id: :choose(:ice), label: "Take the ice pen", keys: "i" },
+  Command { id: :choose(:air), label: "Take the air pen", keys: "a" },
   Command { id: :hint, label: "Get a hint, then make its move", keys: "h" },
   Command { id: :undo, label: "Undo", keys: "mod+z" },
   Command { id: :redo, label: "Redo", keys: "mod+shift+z" },
@@ -21,6 +25,7 @@ pub fn press(key: KeyEvent) {
   order = @listener.press(key, all) else return
   match order {
     :show(winter) => game.show_time(winter.tick)
+    :choose(pen) => game.choose_pen(pen)
     :hint => if not key.repeat { game.ask_for_help() }
     :undo => game.undo_move()
     :redo => game.redo_move()

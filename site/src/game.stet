@@ -9,6 +9,7 @@ import ./rules/generator { CaveSize }
 import ./rules/grip { Grip, nudge }
 import ./rules/hint { Hint, find_hint }
 import ./rules/ice { Column, Rate, Side, Tick, Winter, last_tick, ticks_per_winter }
+import ./rules/notes { Matter, Note }
 import ./rules/progress { Progress }
 import ./rules/sketch { Sketch }
 import ./rules/unfinished { Answers }
@@ -48,6 +49,11 @@ data Drag { pointer: Int, column: Int, grip: Grip, depth: F64 }
 var drag: Drag? = none
 
 pub live sketch = if @drag is some(drag) { preview(@kept.sketch, drag) } else { @kept.sketch }
+
+pub live notes = @kept.notes
+
+// With no pen, a press moves a tip.
+pub var pen: Matter? = none
 
 pub live is_solved = @kept.sketch.solves(@puzzle)
 
@@ -143,7 +149,7 @@ fn preview(take sketch: Sketch, drag: Drag) -> Sketch {
 }
 
 pub fn start_drag(pointer: Int, column: Int, depth: F64) {
-  if @drag is not none or @is_solved { return }
+  if @drag is not none or @is_solved or @pen is not none { return }
   grip = Grip.at(@kept.sketch.drafts[column], @winter, depth) else return
   @drag = Drag { pointer, column, grip, depth }
 }
@@ -167,6 +173,7 @@ task drop_drag_on_leaving {
 }
 
 pub fn nudge_tip(column: Int, side: Side, down: Int) {
+  if @pen is not none { return }
   var changed = @kept
   nudge(edit changed.sketch.drafts[column], side, @winter, down)
   commit(changed)
@@ -175,6 +182,18 @@ pub fn nudge_tip(column: Int, side: Side, down: Int) {
 pub fn toggle_rate(column: Int, side: Side, rate: Rate) {
   var changed = @kept
   changed.sketch.drafts[column].toggle_rate(side, rate)
+  commit(changed)
+}
+
+pub fn choose_pen(chosen: Matter?) {
+  cancel_drag()
+  @pen = chosen
+}
+
+pub fn press_cell(column: Int, row: Int) {
+  note = Note { column, row, winter: @winter, matter: @pen else return }
+  var changed = @kept
+  if changed.notes.written.has(note) { changed.notes.rub_out(note) } else { changed.notes.write(note) }
   commit(changed)
 }
 

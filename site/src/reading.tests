@@ -80,3 +80,41 @@ pub fn solve_by_hints(tab: BrowserTab) {
 
   panic("the hints didn't solve the cave")
 }
+
+// A cell such as "B4", on the sheet of notes.
+pub fn spot(cell: Str) -> Text { css(".spot[data-cell={cell}]") }
+
+// Presses a cell with the "Ice" or the "Air" pen, by the keyboard, and leaves that pen chosen.
+pub fn jot(tab: BrowserTab, pen: Str, cell: Str, winter: Int) {
+  tab.press("{winter}")
+  tab.press_in("{pen} pen", "enter")
+  tab.press_in(spot(cell), "enter")
+}
+
+// The notes that are drawn in a winter, column by column, as a screen reader is given them.
+pub fn noted(tab: BrowserTab, winter: Int) -> List<Text> {
+  tab.press("{winter}")
+  drawn = ".spot:has(.sign:not(.given))"
+  List.filled_by(
+    tab.count(css(drawn)),
+    at => tab.name_of(css(":nth-child({at + 1} of {drawn})")),
+  )
+}
+
+// Finds the middle of a cell such as "B4" in the whole cave, so it may be rock.
+pub fn middle(tab: BrowserTab, cell: Str) -> (F64, F64) {
+  (shaft, x, y) = place(tab, cell[..1], cell[1..].to_int() else panic("the cell has no row"))
+  (box, cave) = (tab.bounding_box(shaft), tab.bounding_box(css(".cave")))
+  (box.x + x - cave.x, box.y + y - cave.y)
+}
+
+// Presses the mouse on the first cell, and lets go on the last.
+pub fn draw(tab: BrowserTab, path: [Str]) {
+  for at, cell in path {
+    (x, y) = middle(tab, cell)
+    tab.point_at(css(".cave"), x, y)
+    if at == 0 { tab.pointer_down() }
+  }
+
+  tab.pointer_up()
+}

@@ -3,6 +3,7 @@ import ../game
 import ../rules/surveys { count_rows }
 import ./controls { ColumnControls }
 import ./picture { Picture }
+import ./sheet { Sheet }
 import ./totals { Totals }
 
 pub view Board() {
@@ -34,6 +35,7 @@ pub view Board() {
     </div>
     <div class="cave">
       <Picture sketch={game.sketch} tick={game.tick} id={0} is_lit={game.is_solved}/>
+      if not game.is_solved { <Sheet/> }
       for at, draft in game.sketch.drafts key at { <ColumnControls at={at} draft={draft}/> }
     </div>
     <Totals/>

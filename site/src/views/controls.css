@@ -13,6 +13,11 @@
 .shaft { position: absolute; inset: 0; touch-action: manipulation }
 .shaft.movable { cursor: pointer }
 
+/* A pen reaches through the tips to the cells beneath. */
+.under-pen { pointer-events: none }
+.under-pen :is(.above, .below) { pointer-events: auto }
+.under-pen .tip { opacity: 0.7 }
+
 .tip {
   position: absolute; left: 0; width: 100%; height: calc(140% / var(--height));
   top: calc(100% * var(--depth) / var(--height)); translate: 0 -50%;

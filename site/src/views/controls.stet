@@ -15,6 +15,7 @@ pub view ColumnControls(at: Int, draft: Draft) {
 
   <div
     class="column"
+    class.under-pen={game.pen is not none}
     role="group"
     aria-label="Column {letter(at)}"
     style.--at={at}
@@ -102,7 +103,8 @@ view Tip(at: Int, draft: Draft, side: Side) {
     class="tip winter-{game.winter.name}"
     class.hinted={is_hinted(at, side)}
     role="slider"
-    tabindex="0"
+    tabindex={if game.pen is none { 0 } else { -1 }}
+    aria-disabled={game.pen is not none}
     aria-label="{spike_name(at, side)} tip"
     aria-orientation="vertical"
     aria-valuemin="1"

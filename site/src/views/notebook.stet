@@ -5,6 +5,7 @@ import ../rules/ice { Winter }
 import ../rules/sketch { judge_row }
 import ../rules/surveys { count_rows }
 import ./legend { Legend }
+import ./pens { Pens }
 import ./tools { Tools }
 import ./words { explain_finding, explain_reason }
 
@@ -25,6 +26,7 @@ pub view Notebook() {
   }
 
   <aside>
+    <Pens/>
     <Tools/>
     <section
       id="coach"

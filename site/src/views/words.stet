@@ -9,6 +9,8 @@ pub fn letter(column: Int) -> Text { "ABCDEFGHIJKL"[column..column + 1] }
 
 pub fn spike_name(column: Int, side: Side) -> Text { "{letter(column)} {side.name}" }
 
+pub fn cell_name(column: Int, row: Int) -> Text { "{letter(column)}{row + 1}" }
+
 // Joins items as a sentence would, as in "A, B and D".
 fn list(items: [Text], conjunction: Str) -> Text {
   last = items.last() else return ""

@@ -1,0 +1,71 @@
+// The player's notes, laid over the picture. With a pen chosen, each cell is a button.
+import ../game
+import ../rules/notes { Entry }
+import ./marks { Mark }
+import ./words { cell_name }
+
+pub view Sheet() {
+  live shafts = game.puzzle.surveys.shafts
+
+  // Tab stops at just this cell, and the arrows lead to the others.
+  var cursor = (0, Int(game.puzzle.surveys.shafts[0].top))
+
+  fn step(across: Int, down: Int) {
+    column = (@cursor.0 + across).clamp(0, @shafts.size - 1)
+    row = (@cursor.1 + down).clamp(@shafts[column].top, @shafts[column].bottom() - 1)
+    @cursor = (column, row)
+    Window.focus("cell-{column}-{row}")
+  }
+
+  <div
+    class="sheet"
+    class.has-pen={game.pen is not none}
+    role="group"
+    aria-label="Notes in winter {game.winter.number}"
+    on.keydown.left.prevent={step(-1, 0)}
+    on.keydown.right.prevent={step(1, 0)}
+    on.keydown.up.prevent={step(0, -1)}
+    on.keydown.down.prevent={step(0, 1)}
+  >
+    for column, shaft in @shafts key column {
+      for row in shaft.top..shaft.bottom() {
+        <Spot
+          column={column}
+          row={row}
+          has_cursor={@cursor == (column, row)}
+          on.reach={@cursor = (column, row)}
+        />
+      }
+    }
+  </div>
+}
+
+view Spot(column: Int, row: Int, has_cursor: Bool, on.reach) {
+  live entry = game.notes.entry(column, row, game.winter)
+
+  if game.pen is none and @entry is :given | :blank { return }
+
+  <button
+    id="cell-{column}-{row}"
+    class="plain spot"
+    data-cell={cell_name(column, row)}
+    aria-label="{cell_name(column, row)}, {describe(@entry)}"
+    aria-disabled={@entry == :given}
+    disabled={game.pen is none}
+    tabindex={if has_cursor { 0 } else { -1 }}
+    style.--at={column}
+    style.--row={row}
+    on.focus={on.reach()}
+    on.click={game.press_cell(column, row)}
+  >
+    <Mark entry={@entry}/>
+  </button>
+}
+
+table describe(entry: Entry) -> Text {
+  :rock            => "rock"
+  :given           => "given ice"
+  :blank           => "blank"
+  :written(matter) => "{matter.name}"
+  :carried(matter) => "carried {matter.name}"
+}

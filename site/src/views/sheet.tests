@@ -1,0 +1,80 @@
+// Notes in the first cave, whose answer is at the top of app.tests.
+import test_tabs { css, open_tab }
+import ../reading { cells, drag_rows, draw, jot, noted, solve, spot }
+
+with test_tabs
+
+test "a note is carried through the winters, until one that contradicts it rubs it out" {
+  tab = open_tab("/")
+  jot(tab, "Ice", "B3", 2)
+  jot(tab, "Air", "B4", 2)
+  expect noted(tab, 2) == ["B3, ice", "B4, air"] and tab.count(css(".sheet .carried")) == 0
+  expect noted(tab, 3) == ["B3, carried ice"] and tab.count(css(".sheet .carried.ice")) == 1
+  expect noted(tab, 1) == ["B4, carried air"] and tab.count(css(".sheet .carried.air")) == 1
+  jot(tab, "Air", "B3", 3)
+  expect noted(tab, 2) == ["B3, carried air", "B4, air"]
+  expect noted(tab, 1) == ["B3, carried air", "B4, carried air"]
+  tab.click("Undo")
+  expect noted(tab, 2) == ["B3, ice", "B4, air"]
+}
+
+test "a pen rubs out its own note, and writes over one that's only carried" {
+  tab = open_tab("/")
+  jot(tab, "Air", "B4", 2)
+  jot(tab, "Air", "B4", 1)
+  jot(tab, "Air", "B4", 2)
+  expect noted(tab, 2) == [] and noted(tab, 1) == ["B4, air"]
+  tab.click(spot("B4"))
+  expect noted(tab, 1) == [] and tab.is_disabled("Clear")
+}
+
+test "rock and given cells take no note, and add no step to Undo" {
+  tab = open_tab("/")
+  tab.click(each("Ice pen", "Air pen"))
+  tab.press("3")
+  for cell in ["B1", "B10", "A5", "A1", "C6"] { draw(tab, [cell]) }
+  tab.press_in(spot("C6"), "enter")
+  expect tab.is_disabled("Undo") and tab.name_of(spot("C6")) == "C6, given ice"
+  tab.press("2")
+  draw(tab, ["C6"])
+  expect noted(tab, 2).size == 1 and tab.is_enabled("Undo")
+}
+
+test "a pen moves no tip, and moving a tip leaves the notes" {
+  tab = open_tab("/")
+  tab.press("a")
+  draw(tab, ["B4"])
+  tab.press_in("B hanging tip", "down")
+  expect cells(tab, 2) == "#........#_"
+  tab.press("t")
+  drag_rows(tab, "B", 4, 2)
+  expect cells(tab, 2) == "##.......#_" and noted(tab, 1) == ["B4, air"]
+}
+
+test "the cells are one stop for Tab, and the arrows go round the rock" {
+  tab = open_tab("/")
+  tab.press("a")
+  tab.press_in("Share", "tab")
+  expect tab.is_focused(spot("A3"))
+  for key in ["left", "up", "right", "up", "up", "up", "right", "down", "enter"] { tab.press(key) }
+  expect noted(tab, 1) == ["C3, air"] and tab.count(css(".spot[tabindex='0']")) == 1
+}
+
+test "a false note doesn't stop a win, and a solved cave hides its notes and takes none" {
+  tab = open_tab("/")
+  jot(tab, "Ice", "B5", 1)
+  tab.press("t")
+  solve(tab)
+  tab.press("i")
+  for tick in 0..=12 {
+    tab.type("Time", "{tick}")
+    expect tab.is_visible("Solved") and tab.count(css(".cave .sign")) == 0
+  }
+
+  draw(tab, ["B3"])
+  tab.click("Caves")
+  expect tab.count("1. The Porch solved") == 1
+  tab.click("Close")
+  tab.click("Undo")
+  expect not tab.is_visible("Solved") and noted(tab, 1) == ["B5, ice"]
+}
