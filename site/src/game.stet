@@ -9,9 +9,9 @@ import ./rules/generator { CaveSize }
 import ./rules/grip { Grip, nudge }
 import ./rules/hint { Hint, find_hint }
 import ./rules/ice { Column, Rate, Side, Tick, Winter, last_tick, ticks_per_winter }
-import ./rules/notes { Matter, Note }
+import ./rules/notes { Matter }
 import ./rules/progress { Progress }
-import ./rules/sketch { Sketch }
+import ./rules/stroke { Point, Stroke }
 import ./rules/unfinished { Answers }
 import ./rules/work { Work }
 
@@ -44,13 +44,15 @@ pub var history = History<Work>.new()
 var known: Work? = none
 
 // A drag is only a preview until it's let go, so one that's interrupted changes nothing.
-data Drag { pointer: Int, column: Int, grip: Grip, depth: F64 }
+data Drag { pointer: Int, held: Held }
+type Held = tip(column: Int, grip: Grip, depth: F64) | pen(Stroke)
 
 var drag: Drag? = none
 
-pub live sketch = if @drag is some(drag) { preview(@kept.sketch, drag) } else { @kept.sketch }
+live drawn = if @drag is some(drag) { preview(@kept, drag.held) } else { @kept }
 
-pub live notes = @kept.notes
+pub live sketch = @drawn.sketch
+pub live notes = @drawn.notes
 
 // With no pen, a press moves a tip.
 pub var pen: Matter? = none
@@ -143,23 +145,43 @@ pub fn toggle_growth() {
   }
 }
 
-fn preview(take sketch: Sketch, drag: Drag) -> Sketch {
-  drag.grip.pull(edit sketch.drafts[drag.column], drag.depth)
-  sketch
+fn preview(take work: Work, held: Held) -> Work {
+  match held {
+    :tip(column, grip, depth) => grip.pull(edit work.sketch.drafts[column], depth)
+    :pen(stroke) => work.notes = stroke.notes
+  }
+
+  work
 }
 
 pub fn start_drag(pointer: Int, column: Int, depth: F64) {
   if @drag is not none or @is_solved or @pen is not none { return }
   grip = Grip.at(@kept.sketch.drafts[column], @winter, depth) else return
-  @drag = Drag { pointer, column, grip, depth }
+  @drag = Drag { pointer, held: :tip(column, grip, depth) }
 }
 
 pub fn move_drag(pointer: Int, depth: F64) {
-  if @drag is some(drag) and drag.pointer == pointer { @drag = Drag { ..drag, depth } }
+  if @drag?.pointer == pointer and @drag?.held is some(:tip(column, grip, _)) {
+    @drag = Drag { pointer, held: :tip(column, grip, depth) }
+  }
+}
+
+pub fn start_stroke(pointer: Int, point: Point) {
+  if @drag is not none or @is_solved { return }
+  stroke = Stroke.begin(@kept.notes, @winter, @pen else return, point) else return
+  @drag = Drag { pointer, held: :pen(stroke) }
+}
+
+pub fn move_stroke(pointer: Int, point: Point) {
+  if @drag?.pointer == pointer and @drag?.held is some(:pen(stroke)) {
+    var longer = stroke
+    longer.extend(point)
+    @drag = Drag { pointer, held: :pen(longer) }
+  }
 }
 
 pub fn finish_drag(pointer: Int) {
-  if @drag?.pointer == pointer { commit(Work { ..@kept, sketch: @sketch }) }
+  if @drag?.pointer == pointer { commit(@drawn) }
 }
 
 pub fn cancel_drag() { @drag = none }
@@ -188,13 +210,6 @@ pub fn toggle_rate(column: Int, side: Side, rate: Rate) {
 pub fn choose_pen(chosen: Matter?) {
   cancel_drag()
   @pen = chosen
-}
-
-pub fn press_cell(column: Int, row: Int) {
-  note = Note { column, row, winter: @winter, matter: @pen else return }
-  var changed = @kept
-  if changed.notes.written.has(note) { changed.notes.rub_out(note) } else { changed.notes.write(note) }
-  commit(changed)
 }
 
 // The first press explains a move, and the second makes it.

@@ -1,8 +1,13 @@
 // The player's notes, laid over the picture. With a pen chosen, each cell is a button.
 import ../game
 import ../rules/notes { Entry }
+import ../rules/stroke { Point }
+import ../rules/surveys { count_rows }
 import ./marks { Mark }
 import ./words { cell_name }
+
+// The keyboard draws as if it were a pointer, with an id that no real one has.
+const keyboard = -2
 
 pub view Sheet() {
   live shafts = game.puzzle.surveys.shafts
@@ -15,6 +20,14 @@ pub view Sheet() {
     row = (@cursor.1 + down).clamp(@shafts[column].top, @shafts[column].bottom() - 1)
     @cursor = (column, row)
     Window.focus("cell-{column}-{row}")
+    game.move_stroke(keyboard, Point.middle_of(column, row))
+  }
+
+  fn point(event: PointerEvent) -> Point {
+    Point {
+      across: event.x / event.width * F64(@shafts.size),
+      down: event.y / event.height * F64(count_rows(@shafts)),
+    }
   }
 
   <div
@@ -22,6 +35,11 @@ pub view Sheet() {
     class.has-pen={game.pen is not none}
     role="group"
     aria-label="Notes in winter {game.winter.number}"
+    on.pointerdown={if event.button == 0 { game.start_stroke(event.id, point(event)) }}
+    on.pointermove={game.move_stroke(event.id, point(event))}
+    on.pointerup={game.finish_drag(event.id)}
+    on.pointercancel={game.cancel_drag()}
+    on.contextmenu.prevent={}
     on.keydown.left.prevent={step(-1, 0)}
     on.keydown.right.prevent={step(1, 0)}
     on.keydown.up.prevent={step(0, -1)}
@@ -43,6 +61,8 @@ pub view Sheet() {
 view Spot(column: Int, row: Int, has_cursor: Bool, on.reach) {
   live entry = game.notes.entry(column, row, game.winter)
 
+  fn lower_pen() { game.start_stroke(keyboard, Point.middle_of(column, row)) }
+
   if game.pen is none and @entry is :given | :blank { return }
 
   <button
@@ -56,7 +76,21 @@ view Spot(column: Int, row: Int, has_cursor: Bool, on.reach) {
     style.--at={column}
     style.--row={row}
     on.focus={on.reach()}
-    on.click={game.press_cell(column, row)}
+    on.blur={if has_cursor { game.finish_drag(keyboard) }}
+    on.keydown.space.prevent={if not event.repeat { lower_pen() }}
+    on.keyup={
+      if event.key == " " {
+        event.prevent_default()
+        game.finish_drag(keyboard)
+      }
+    }
+    on.click={
+      // Enter and a screen reader click without a pointer.
+      if event.click_count == 0 {
+        lower_pen()
+        game.finish_drag(keyboard)
+      }
+    }
   >
     <Mark entry={@entry}/>
   </button>

@@ -1,6 +1,6 @@
 // Notes in the first cave, whose answer is at the top of app.tests.
 import test_tabs { css, open_tab }
-import ../reading { cells, drag_rows, draw, jot, noted, solve, spot }
+import ../reading { cells, drag_rows, draw, jot, middle, noted, solve, spot }
 
 with test_tabs
 
@@ -77,4 +77,72 @@ test "a false note doesn't stop a win, and a solved cave hides its notes and tak
   tab.click("Close")
   tab.click("Undo")
   expect not tab.is_visible("Solved") and noted(tab, 1) == ["B5, ice"]
+}
+
+const six_of_air: List<Text> = ["B4, air", "B5, air", "B6, air", "B7, air", "B8, air", "B9, air"]
+
+test "a drag notes every cell that it crosses, as one move" {
+  tab = open_tab("/")
+  tab.click("Air pen")
+  draw(tab, ["B4", "B9"])
+  expect noted(tab, 1) == six_of_air
+  tab.click("Undo")
+  expect noted(tab, 1) == [] and tab.is_disabled("Undo")
+  tab.click("Redo")
+  expect noted(tab, 1) == six_of_air
+}
+
+test "a drag does to each cell what it did to the first, even if it turns back" {
+  tab = open_tab("/")
+  jot(tab, "Air", "B5", 1)
+  jot(tab, "Ice", "B6", 1)
+  draw(tab, ["B4", "B6", "D6", "A6"])
+  expect noted(tab, 1) == ["B4, ice", "B5, ice", "B6, ice", "C6, ice"]
+  jot(tab, "Air", "B5", 1)
+  tab.click("Ice pen")
+  draw(tab, ["B4", "B11", "B2"])
+  expect noted(tab, 1) == ["B5, air", "C6, ice"]
+  draw(tab, ["B1", "B9"])
+  expect noted(tab, 1) == ["B5, air", "C6, ice"]
+}
+
+test "a finger taps and drags, and an interrupted touch notes nothing" {
+  tab = open_tab("/")
+  tab.tap("Air pen")
+  ((x, from), (_, to)) = (middle(tab, "B4"), middle(tab, "B9"))
+  for is_interrupted in [true, false] {
+    tab.finger_down(css(".cave"), x, from)
+    tab.finger_move(css(".cave"), x, to)
+    expect tab.count(css(".sheet .air")) == 6
+    if is_interrupted { tab.cancel_touch() } else { tab.finger_up() }
+    expect tab.count(css(".sheet .air")) == if is_interrupted { 0 } else { 6 }
+  }
+
+  tab.tap(spot("B9"))
+  expect noted(tab, 1) == six_of_air[..5]
+}
+
+test "Space presses a cell, and drags while it's held, unless Escape cancels that" {
+  tab = open_tab("/")
+  tab.press("a")
+  tab.press_in(spot("C4"), "space")
+  expect noted(tab, 1) == ["C4, air"]
+  for is_canceled in [true, false] {
+    tab.focus(spot("B4"))
+    tab.key_down("space")
+    for _ in 0..5 { tab.press("down") }
+    if is_canceled { tab.press("escape") }
+    tab.key_up("space")
+    expect noted(tab, 1).size == if is_canceled { 1 } else { 7 }
+  }
+
+  tab.press("ctrl+z")
+  expect noted(tab, 1) == ["C4, air"]
+}
+
+test "the other mouse button notes nothing" {
+  tab = open_tab("/")
+  tab.press("a")
+  tab.right_click(spot("B4"))
+  expect tab.is_disabled("Undo")
 }
