@@ -91,13 +91,14 @@ pub fn jot(tab: BrowserTab, pen: Str, cell: Str, winter: Int) {
   tab.press_in(spot(cell), "enter")
 }
 
-// The notes that are drawn in a winter, column by column, as a screen reader is given them.
+// The notes that are drawn in a winter, column by column, as a screen reader is given them but
+// without their flags.
 pub fn noted(tab: BrowserTab, winter: Int) -> List<Text> {
   tab.press("{winter}")
   drawn = ".spot:has(.sign:not(.given))"
   List.filled_by(
     tab.count(css(drawn)),
-    at => tab.name_of(css(":nth-child({at + 1} of {drawn})")),
+    at => tab.name_of(css(":nth-child({at + 1} of {drawn})")).replace(", against your sketch", ""),
   )
 }
 

@@ -9,3 +9,8 @@
 .air { color: #f0d9b5; border-radius: 50% }
 .carried { border: 1px dashed; background: #0b1424 }
 .given { color: #8fb4cf; rotate: none; scale: 0.55 }
+
+.flag {
+  position: absolute; top: 0; left: 0; width: calc(var(--sign, 14px) * 0.65); border-radius: 3px;
+  background: var(--bad); color: #0b1424; font: 800 calc(var(--sign, 14px) * 0.85) / 1.15 var(--font-sans); text-align: center;
+}

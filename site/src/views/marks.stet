@@ -10,3 +10,6 @@ pub view Mark(entry: Entry) {
     class.carried={entry is :carried(_)}
   ></span>
 }
+
+// This goes in the top left corner of the nearest positioned box.
+pub view Flag() { <span class="flag">"!"</span> }

@@ -1,9 +1,10 @@
 // The player's notes, laid over the picture. With a pen chosen, each cell is a button.
 import ../game
-import ../rules/notes { Entry }
+import ../rules/notes { Entry, Note }
+import ../rules/reckoning { is_flagged }
 import ../rules/stroke { Point }
 import ../rules/surveys { count_rows }
-import ./marks { Mark }
+import ./marks { Flag, Mark }
 import ./words { cell_name }
 
 // The keyboard draws as if it were a pointer, with an id that no real one has.
@@ -60,6 +61,8 @@ pub view Sheet() {
 
 view Spot(column: Int, row: Int, has_cursor: Bool, on.reach) {
   live entry = game.notes.entry(column, row, game.winter)
+  live has_flag = @entry is :written(matter) | :carried(matter)
+    and is_flagged(Note { column, row, winter: game.winter, matter }, game.sketch.drafts[column])
 
   fn lower_pen() { game.start_stroke(keyboard, Point.middle_of(column, row)) }
 
@@ -69,7 +72,7 @@ view Spot(column: Int, row: Int, has_cursor: Bool, on.reach) {
     id="cell-{column}-{row}"
     class="plain spot"
     data-cell={cell_name(column, row)}
-    aria-label="{cell_name(column, row)}, {describe(@entry)}"
+    aria-label="{cell_name(column, row)}, {describe(@entry)}{if @has_flag { ", against your sketch" } else { "" }}"
     aria-disabled={@entry == :given}
     disabled={game.pen is none}
     tabindex={if has_cursor { 0 } else { -1 }}
@@ -93,6 +96,7 @@ view Spot(column: Int, row: Int, has_cursor: Bool, on.reach) {
     }
   >
     <Mark entry={@entry}/>
+    if @has_flag { <Flag/> }
   </button>
 }
 

@@ -1,6 +1,6 @@
 // Notes in the first cave, whose answer is at the top of app.tests.
 import test_tabs { css, open_tab }
-import ../reading { cells, drag_rows, draw, jot, middle, noted, solve, spot }
+import ../reading { cells, drag_rows, draw, jot, middle, noted, solve, spot, survey }
 
 with test_tabs
 
@@ -30,14 +30,15 @@ test "a pen rubs out its own note, and writes over one that's only carried" {
 
 test "rock and given cells take no note, and add no step to Undo" {
   tab = open_tab("/")
-  tab.click(each("Ice pen", "Air pen"))
+  (pen, matter) = each(("Ice pen", "ice"), ("Air pen", "air"))
+  tab.click(pen)
   tab.press("3")
   for cell in ["B1", "B10", "A5", "A1", "C6"] { draw(tab, [cell]) }
   tab.press_in(spot("C6"), "enter")
   expect tab.is_disabled("Undo") and tab.name_of(spot("C6")) == "C6, given ice"
   tab.press("2")
   draw(tab, ["C6"])
-  expect noted(tab, 2).size == 1 and tab.is_enabled("Undo")
+  expect noted(tab, 2) == ["C6, {matter}"] and tab.is_enabled("Undo")
 }
 
 test "a pen moves no tip, and moving a tip leaves the notes" {
@@ -71,6 +72,7 @@ test "a false note doesn't stop a win, and a solved cave hides its notes and tak
     expect tab.is_visible("Solved") and tab.count(css(".cave .sign")) == 0
   }
 
+  expect survey(tab, "first") == "1✓ 2✓ 2✓ 3✓ 2✓ 2✓ 2✓ 2✓ 3✓ 3✓ 1✓"
   draw(tab, ["B3"])
   tab.click("Caves")
   expect tab.count("1. The Porch solved") == 1
@@ -145,4 +147,48 @@ test "the other mouse button notes nothing" {
   tab.press("a")
   tab.right_click(spot("B4"))
   expect tab.is_disabled("Undo")
+}
+
+test "a note is flagged while the sketch contradicts it at every remaining rate" {
+  tab = open_tab("/")
+  flags = css(".sheet .flag")
+  jot(tab, "Ice", "B2", 1)
+  expect tab.count(flags) == 1 and tab.name_of(spot("B2")) == "B2, ice, against your sketch"
+  expect tab.attribute("B hanging tip", "aria-valuenow") == "1"
+  tab.press("t")
+  expect tab.count(flags) == 1
+  tab.press_in("B hanging tip", "down")
+  expect tab.count(flags) == 0
+  jot(tab, "Air", "B4", 2)
+  expect tab.count(flags) == 0
+  tab.click("B hanging rate 1")
+  expect tab.count(flags) == 1 and tab.name_of(spot("B4")) == "B4, air, against your sketch"
+  tab.press("1")
+  expect tab.count(flags) == 0
+  jot(tab, "Ice", "B6", 1)
+  tab.press("2")
+  expect tab.name_of(spot("B6")) == "B6, carried ice, against your sketch"
+}
+
+test "with a pen chosen, the totals go by the notes and the givens" {
+  tab = open_tab("/")
+  mark = css(".survey.winter-first li:nth-child(3) .mark")
+  tab.press("i")
+  expect survey(tab, "first") == "1✓ 21 21 31 2✓ 2✓ 2✓ 2✓ 31 31 1✓"
+  expect survey(tab, "third") == "1✓ 21 31 41 3✓ 41 41 41 41 3✓ 1✓"
+  expect tab.name_of(mark) == "1 still to find"
+  for (pen, cell, shown, meaning) in [
+    ("Ice", "B3", "✓", "nothing left to find"),
+    ("Ice", "C3", "+1!", "too much ice, by 1"),
+    ("Air", "B3", "✓", "nothing left to find"),
+    ("Air", "C3", "−1!", "too little room, by 1"),
+  ] {
+    jot(tab, pen, cell, 1)
+    expect tab.texts(mark) == [shown] and tab.name_of(mark) == meaning
+  }
+
+  jot(tab, "Ice", "B5", 1)
+  expect survey(tab, "third") == "1✓ 21 31 41 3+1! 41 41 41 41 3✓ 1✓"
+  tab.press("t")
+  expect survey(tab, "first") == "1✓ 2−1 2−1 3−1 2✓ 2✓ 2✓ 2✓ 3−1 3−1 1✓"
 }

@@ -19,7 +19,11 @@ b { justify-self: end; font-size: 1.1em; font-weight: 650 }
 [data-verdict=matched] .mark { color: var(--good) }
 [data-verdict=open] .mark { color: #8b98b3 }
 [data-verdict=short] .mark { color: var(--lamp) }
-[data-verdict=over] { color: var(--bad) }
+[data-verdict=over], [data-verdict=cramped] { color: var(--bad) }
+
+/* Ice that's still to find has an empty diamond. */
+[data-verdict=to-find] .mark { display: flex; gap: 0.25em; align-items: center; padding-left: 1px; color: #9fe6ff }
+[data-verdict=to-find] .mark::before { content: ""; flex: none; width: 0.55em; height: 0.55em; border: 1px solid; rotate: 45deg }
 
 @container (width < 600px) {
   button small { font-size: 0.56rem; letter-spacing: 0 }

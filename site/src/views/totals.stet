@@ -1,6 +1,8 @@
-// The three surveys' totals, beside the rows that they count.
+// The three surveys' totals, beside the rows that they count. They're marked against the sketch,
+// or against the notes if a pen is chosen.
 import ../game
 import ../rules/ice { Winter }
+import ../rules/reckoning { Reckoning, reckon, row_entries }
 import ../rules/sketch { Verdict, judge_row }
 
 pub view Totals() {
@@ -19,20 +21,19 @@ pub view Totals() {
       </button>
       <ol aria-label="Row totals in winter {winter.number}">
         for reading in game.puzzle.surveys.readings if reading.winter == winter key reading.row {
-          <Total total={reading.total} verdict={judge_row(@options, reading)}/>
+          (kind, mark, meaning) = if game.pen is none or game.is_solved {
+            describe(judge_row(@options, reading))
+          } else {
+            describe_notes(reckon(row_entries(game.notes, reading.row, winter), reading.total))
+          }
+          <li data-verdict={kind}>
+            <b>"{reading.total}"</b>
+            <span class="mark" role="img" aria-label={meaning}>{mark}</span>
+          </li>
         }
       </ol>
     </section>
   }
-}
-
-view Total(total: Int, verdict: Verdict) {
-  (kind, mark, meaning) = describe(verdict)
-
-  <li data-verdict={kind}>
-    <b>"{total}"</b>
-    <span class="mark" role="img" aria-label={meaning}>{mark}</span>
-  </li>
 }
 
 table describe(verdict: Verdict) -> (Text, Text, Text) {
@@ -40,4 +41,11 @@ table describe(verdict: Verdict) -> (Text, Text, Text) {
   :open         => ("open", "?", "depends on the rates")
   :short(cells) => ("short", "−{cells}", "you have {cells} too few")
   :over(cells)  => ("over", "+{cells}", "you have {cells} too many")
+}
+
+table describe_notes(reckoning: Reckoning) -> (Text, Text, Text) {
+  :to_find(0) => ("matched", "✓", "nothing left to find")
+  :to_find(cells) => ("to-find", "{cells}", "{cells} still to find")
+  :too_much_ice(cells) => ("over", "+{cells}!", "too much ice, by {cells}")
+  :too_little_room(cells) => ("cramped", "−{cells}!", "too little room, by {cells}")
 }
