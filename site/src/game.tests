@@ -1,6 +1,8 @@
 // Moves in the first cave, whose answer is at the top of app.tests.
 import test_tabs { BrowserTab, css, open_tab, role, wait }
-import ./reading { cells, drag_rows, place, place_starts, point_at_row, rates, solve, survey }
+import ./reading {
+  cells, drag_rows, jot, noted, place, place_starts, point_at_row, rates, solve, survey,
+}
 
 with test_tabs
 
@@ -241,6 +243,19 @@ test "Undo outlasts a move in another cave, but not one in its own" {
   expect one.is_disabled("Undo") and one.is_disabled("Redo")
 }
 
+test "another tab's note ends Undo and a hint, but only if it's in the same cave" {
+  set_time_limit(120s)
+  (tab, same, other) =
+    (open_tab("/?cave=small-7"), open_tab("/?cave=small-7"), open_tab("/?cave=1"))
+  jot(tab, "Air", "B6", 1)
+  tab.press("h")
+  jot(other, "Ice", "B2", 1)
+  expect tab.is_enabled("Undo") and tab.is_visible("Make that move")
+  jot(same, "Ice", "B7", 1)
+  expect tab.is_disabled("Undo") and tab.is_visible("Hint")
+  expect noted(tab, 1) == ["B6, air", "B7, ice"]
+}
+
 test "a move keeps its Undo, and another cave's sketch that this tab hadn't heard of" {
   (tab, other) = (open_tab("/?cave=1"), open_tab("/?cave=2", browser: "other"))
   other.click("A rising rate 1")
@@ -364,6 +379,24 @@ test "damaged ticks cost no sketch" {
   expect tab.attribute("A hanging tip", "aria-valuenow") == "2"
   tab.visit("/?cave=1")
   expect tab.is_visible("Solved")
+}
+
+test "damaged notes cost no sketch, and no other cave's notes" {
+  set_time_limit(120s)
+  tab = open_tab("/?cave=1")
+  jot(tab, "Ice", "B2", 1)
+  tab.visit("/?cave=small-7")
+  tab.press("t")
+  tab.press_in("B hanging tip", "down")
+  jot(tab, "Air", "B6", 1)
+  text = tab.stored(:local, "three-winters.progress") else panic("nothing was saved")
+  expect text.contains(`"small-7":[10501]`)
+  tab.store(:local, "three-winters.progress", text.replace("[10501]", each("7", "[null]", "[99]")))
+  tab.reload()
+  expect tab.attribute("B hanging tip", "aria-valuenow") == "2" and noted(tab, 1) == []
+  tab.press_in("B hanging tip", "down")
+  tab.visit("/?cave=1")
+  expect noted(tab, 1) == ["B2, ice"]
 }
 
 test "a save that can't be read at all starts afresh" {

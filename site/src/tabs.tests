@@ -2,6 +2,7 @@
 // run in the simulated browser, which is much quicker.
 import json
 import test_tabs { BrowserTab, open_tab, wait }
+import ./reading { jot }
 import ./rules/cave { Cave }
 import ./rules/draft { Draft }
 import ./rules/progress { Progress }
@@ -70,16 +71,20 @@ test "the page opens in whichever cave was last chosen or moved in" (errands: Er
 }
 
 type Deed = move_here | undo_here | redo_here | ask_here | move_in_same_cave | move_in_other_cave
-type Deeds = List<Deed> where it.size <= 8
+type Deeds = List<(Deed, Bool)> where it.size <= 8
+
+fn make_move(tab: BrowserTab, is_note: Bool) {
+  if is_note { jot(tab, "Air", "B5", 1) } else { tab.press_in("B rising rate 1", "enter") }
+}
 
 test "Undo, Redo and a hint last until another tab changes the same cave" (deeds: Deeds) {
   set_time_limit(120s)
   (here, same, other) = (open_tab("/?cave=1"), open_tab("/?cave=1"), open_tab("/?cave=2"))
   var undos = 0, redos = 0, has_hint = false
-  for deed in deeds {
+  for (deed, is_note) in deeds {
     match deed {
       :move_here => {
-        here.press_in("B rising rate 1", "enter")
+        make_move(here, is_note)
         (undos, redos, has_hint) = (undos + 1, 0, false)
       }
       :undo_here => if undos > 0 {
@@ -95,10 +100,10 @@ test "Undo, Redo and a hint last until another tab changes the same cave" (deeds
         has_hint = true
       }
       :move_in_same_cave => {
-        same.press_in("B rising rate 1", "enter")
+        make_move(same, is_note)
         (undos, redos, has_hint) = (0, 0, false)
       }
-      :move_in_other_cave => other.press_in("B rising rate 1", "enter")
+      :move_in_other_cave => make_move(other, is_note)
     }
 
     expect here.is_enabled("Undo") == (undos > 0) and here.is_enabled("Redo") == (redos > 0)

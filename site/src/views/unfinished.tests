@@ -1,7 +1,7 @@
 // The list of unfinished caves, in the dialog that atlas.stet draws.
 import json
 import test_tabs { BrowserTab, becomes_true, css, open_tab }
-import ../reading { rates, solve_by_hints }
+import ../reading { jot, noted, rates, solve_by_hints }
 import ../rules/cave { Cave }
 import ../rules/draft { Draft, Guess }
 import ../rules/progress { Progress, SavedDraft }
@@ -54,6 +54,18 @@ test "clearing or solving a cave takes it off the list, and Undo puts it back" {
   expect listed(tab) == ["Small cave 7"]
 }
 
+test "one note lasts through a reload and makes a cave unfinished, until it's cleared" {
+  set_time_limit(120s)
+  tab = open_tab("/?cave=small-7")
+  jot(tab, "Air", "B6", 1)
+  tab.reload()
+  expect noted(tab, 1) == ["B6, air"] and listed(tab) == ["Small cave 7"]
+  tab.click("Clear")
+  expect noted(tab, 1) == [] and listed(tab) == []
+  tab.click("Undo")
+  expect noted(tab, 1) == ["B6, air"] and listed(tab) == ["Small cave 7"]
+}
+
 // A save as the page wrote it before it kept the order of moves, or any answers.
 fn store_older_save(tab: BrowserTab, progress: Progress) {
   save = json.fill(`{"sketches": ?, "solved": ?}`, progress.sketches, progress.solved)
@@ -96,6 +108,33 @@ test "an older save's unfinished caves come last, without its blank and solved o
   expect becomes_true(60s, () => tab.count(css(".looking")) == 0)
   expect tab.texts(names) == ["Small cave 7", "Medium cave 8", "Medium cave 7"]
   expect [1, 2].map(at => tab.count(css(".unfinished li:nth-child({at}) .ice-column"))) == [4, 6]
+}
+
+test "a save from before there were notes has its sketches, ticks and order, and no notes" {
+  set_time_limit(120s)
+  var progress = Progress {}
+  record(edit progress, :charted(1), (sketch, right) => sketch.drafts = right)
+  for seed in [1, 7, 2] {
+    record(
+      edit progress,
+      :uncharted(:small, seed),
+      (sketch, _) => sketch.drafts[0].toggle_rate(:rising, 1),
+    )
+  }
+
+  tab = open_tab("/?cave=small-7")
+  save = json.fill(
+    `{"sketches": ?, "solved": ?, "moved": ?}`,
+    progress.sketches,
+    progress.solved,
+    progress.moved,
+  )
+  tab.store(:local, "three-winters.progress", save)
+  tab.reload()
+  expect rates(tab, "A rising") == "+2 +3" and [1, 2, 3].all(winter => noted(tab, winter) == [])
+  expect listed(tab) == ["Small cave 2", "Small cave 7", "Small cave 1"]
+  tab.click("Caves")
+  expect tab.count("1. The Porch solved") == 1
 }
 
 test "200 caves are all listed at once, and only the first and those in view are generated and drawn" {
