@@ -7,7 +7,7 @@ import widgets/toasts
 import ./rules/cave { Cave, seed_count }
 import ./rules/generator { CaveSize }
 import ./rules/grip { Grip, nudge }
-import ./rules/hint { Hint, find_hint }
+import ./rules/correction { Correction, find_correction }
 import ./rules/ice { Column, Rate, Side, Tick, Winter, last_tick, ticks_per_winter }
 import ./rules/notes { Matter }
 import ./rules/progress { Progress }
@@ -60,7 +60,7 @@ pub var pen: Matter? = none
 pub live is_solved = @kept.sketch.solves(@puzzle)
 
 // A hint is about one sketch and its notes, so any change to them puts it away.
-pub var hint: Hint? = none
+pub var hint: Correction? = none
 
 var time: Tick = 0
 
@@ -218,12 +218,12 @@ pub fn ask_for_help() {
 }
 
 fn show_hint() {
-  found = find_hint(@puzzle, @kept.sketch) else return
+  found = find_correction(@puzzle, @kept.sketch) else return
   show_time(found.reason.winter().tick)
   @hint = found
 }
 
-fn apply_hint(shown: Hint) {
+fn apply_hint(shown: Correction) {
   var changed = @kept
   shown.apply(@puzzle, edit changed.sketch)
   commit(changed)

@@ -1,7 +1,7 @@
 // How the page names things, so that its labels and its hints agree.
 import ../rules/bound { Bound }
 import ../rules/deduction { Insight }
-import ../rules/hint { Hint }
+import ../rules/correction { Correction }
 import ../rules/ice { Side }
 import ../rules/surveys { Reading }
 
@@ -17,7 +17,7 @@ fn list(items: [Text], conjunction: Str) -> Text {
   if items.size == 1 { last } else { "{items[..items.size - 1].join(", ")} {conjunction} {last}" }
 }
 
-pub fn explain_reason(hint: Hint) -> Text {
+pub fn explain_reason(hint: Correction) -> Text {
   match hint.reason {
     :pillar(winter) =>
       "Column {letter(hint.column)} first becomes a pillar in winter {winter.number}."
@@ -36,7 +36,7 @@ fn explain_row(reading: Reading, seen: Insight, icy: Str) -> Text {
   "{opening} has {cells(reading.total)} of ice. {deduction}"
 }
 
-pub fn explain_finding(hint: Hint) -> Text {
+pub fn explain_finding(hint: Correction) -> Text {
   conclusion = match hint.finding {
     :starts(_, said) => explain_start(said)
     :rates(rates) => "grows by {list(rates.map(rate => "{rate}"), "or")} each winter"

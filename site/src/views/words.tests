@@ -6,7 +6,7 @@ test "a hint says no more about a start than has been deduced" {
 }
 
 test "a hint names its row from 1, and the columns that have ice there" {
-  hint = Hint {
+  hint = Correction {
     reason: :row(Reading { winter: :second, row: 6, total: 3 }, :full, [0, 1, 3]),
     column: 2,
     side: :rising,
@@ -16,6 +16,6 @@ test "a hint names its row from 1, and the columns that have ice there" {
   expect explain_reason(hint)
     == "In winter 2, row 7 has 3 cells of ice. A, B and D must have ice there, which leaves none for any other column."
   expect explain_finding(hint) == "So the rising spike in C grows by 1 or 2 each winter."
-  expect explain_finding(Hint { ..hint, finding: :starts([2], :exactly(2)) })
+  expect explain_finding(Correction { ..hint, finding: :starts([2], :exactly(2)) })
     == "With the other clues, that means the rising spike in C starts 2 cells long."
 }

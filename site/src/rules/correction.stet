@@ -22,10 +22,10 @@ pub fn Reason.winter(self) -> Winter {
 // is what the player is told of the starts.
 pub type Finding = starts(possible: List<Int>, said: Bound) | rates(List<Rate>)
 
-pub data Hint { reason: Reason, column: Int, side: Side, finding: Finding }
+pub data Correction { reason: Reason, column: Int, side: Side, finding: Finding }
 
 // Whether all that the hint says is so in this cavern.
-spec fn Hint.is_true_of(self, cavern: [Column]) -> Bool {
+spec fn Correction.is_true_of(self, cavern: [Column]) -> Bool {
   0 <= @column < cavern.size
     and @finding.is_true_of(cavern[@column].spike(@side))
     and match @reason {
@@ -63,13 +63,13 @@ spec fn Finding.corrects(self, draft: Draft, side: Side) -> Bool {
 }
 
 // Whether the hint is true, and tells the player something that their sketch has missed.
-spec fn Hint.is_for(self, puzzle: Puzzle, sketch: Sketch) -> Bool {
+spec fn Correction.is_for(self, puzzle: Puzzle, sketch: Sketch) -> Bool {
   sketch.is_of(puzzle.surveys)
     and @is_true_of(puzzle.answer)
     and @finding.corrects(sketch.drafts[@column], @side)
 }
 
-pub fn find_hint(puzzle: Puzzle, sketch: Sketch) -> Hint? {
+pub fn find_correction(puzzle: Puzzle, sketch: Sketch) -> Correction? {
   // There's a hint for as long as the cave is unsolved.
   claim if sketch.is_of(puzzle.surveys) { (result is none) == is_right(sketch, puzzle.answer) }
   claim if sketch.is_of(puzzle.surveys) and result is some(hint) { hint.is_for(puzzle, sketch) }
@@ -77,7 +77,7 @@ pub fn find_hint(puzzle: Puzzle, sketch: Sketch) -> Hint? {
   var options = first_options(puzzle.surveys)
   if first_finding(options, sketch) is some((column, side, finding)) {
     winter = sketch.drafts[column].shaft.known_pillar else panic("only a pillar rules anything out")
-    return Hint { reason: :pillar(winter), column, side, finding }
+    return Correction { reason: :pillar(winter), column, side, finding }
   }
 
   loop {
@@ -92,7 +92,7 @@ pub fn find_hint(puzzle: Puzzle, sketch: Sketch) -> Hint? {
     _ = narrow(edit options, reading)
     if first_finding(options, sketch) is some((column, side, finding)) {
       reason = Reason.row(reading, seen, icy_columns(options, reading))
-      return Hint { reason, column, side, finding }
+      return Correction { reason, column, side, finding }
     }
   }
 }
@@ -235,7 +235,7 @@ spec fn undoes_nothing(before: Guess, after: Guess, truth: Spike) -> Bool {
 
 // Brings the sketch into line with the hint, and keeps each true start and rate that the player
 // had. It has to be the sketch that the hint was found for.
-pub fn Hint.apply(self, puzzle: Puzzle, edit sketch: Sketch) {
+pub fn Correction.apply(self, puzzle: Puzzle, edit sketch: Sketch) {
   spec is_due = @is_for(puzzle, old sketch)
   claim if is_due {
     sketch.is_of(puzzle.surveys) and not @finding.corrects(sketch.drafts[@column], @side)

@@ -5,7 +5,7 @@ import ./samples { two_columns }
 
 test "the first hint is the first row that the sketch falls short of" {
   puzzle = Puzzle.of(two_columns()) else panic("the sample is unfair")
-  expect find_hint(puzzle, Sketch.blank(puzzle.surveys)) == Hint {
+  expect find_correction(puzzle, Sketch.blank(puzzle.surveys)) == Correction {
     reason: :row(Reading { winter: :first, row: 1, total: 1 }, :stretched, [0]),
     column: 0,
     side: :hanging,
@@ -15,14 +15,14 @@ test "the first hint is the first row that the sketch falls short of" {
 
 test "a known pillar can rule out a rate before any row is read" {
   puzzle = Puzzle.of([column(0, 6, (1, 1), (1, 1), known_pillar: :third)]) else panic("unfair")
-  hint = find_hint(puzzle, Sketch.blank(puzzle.surveys))
+  hint = find_correction(puzzle, Sketch.blank(puzzle.surveys))
   expect hint?.reason == :pillar(:third) and hint?.finding == :rates([1, 2])
 }
 
 // Follows hints to the end. Each has to be true, and to keep whatever was right before it.
 fn follow_hints(puzzle: Puzzle, take sketch: Sketch) {
   for _ in 0..300 {
-    hint = find_hint(puzzle, sketch) else break
+    hint = find_correction(puzzle, sketch) else break
     truth = puzzle.answer[hint.column].spike(hint.side)
     match hint.finding {
       :starts(starts, _) => expect starts.has(truth.start)
@@ -126,7 +126,7 @@ fn rates_after_hint(left: [Rate]) -> List<Rate> {
   puzzle = Puzzle.of([column(0, 6, (1, 1), (1, 1), known_pillar: :third)]) else panic("unfair")
   var sketch = Sketch.blank(puzzle.surveys)
   sketch.drafts[0].set_rates(:hanging, left)
-  hint = find_hint(puzzle, sketch) else panic("there's no hint")
+  hint = find_correction(puzzle, sketch) else panic("there's no hint")
   hint.apply(puzzle, edit sketch)
   sketch.drafts[0].hanging.rates
 }
