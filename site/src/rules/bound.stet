@@ -2,7 +2,7 @@
 
 pub type Bound = exactly(Int) | at_least(Int) | at_most(Int) | other_than(Int)
 
-pub spec fn Bound.allows(self, start: Int) -> Bool {
+pub fn Bound.allows(self, start: Int) -> Bool {
   match self {
     :exactly(length) => start == length
     :at_least(length) => start >= length

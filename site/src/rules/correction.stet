@@ -22,6 +22,14 @@ pub fn Reason.winter(self) -> Winter {
 // is what the player is told of the starts.
 pub type Finding = starts(possible: List<Int>, said: Bound) | rates(List<Rate>)
 
+// Whether what the player is told is so of this spike.
+pub fn Finding.allows(self, spike: Spike) -> Bool {
+  match self {
+    :starts(_, said) => said.allows(spike.start)
+    :rates(rates) => rates.has(spike.rate)
+  }
+}
+
 pub data Correction { reason: Reason, column: Int, side: Side, finding: Finding }
 
 // Whether all that the hint says is so in this cavern.

@@ -7,7 +7,7 @@ import ./options {
 import ./surveys { Reading, Surveys, fits, suits }
 
 // Every pair of spikes that could stand in the shaft.
-fn all_columns(shaft: Shaft) -> List<Column> {
+pub fn all_columns(shaft: Shaft) -> List<Column> {
   claim every column: Column {
     if suits(shaft, column) { result.has(column) }
   }
