@@ -62,7 +62,7 @@ spec fn are_ascending_lengths(starts: [Int]) -> Bool {
 
 // Whether the finding is about something that's asked for, and rules out a value that the draft
 // has.
-spec fn Finding.corrects(self, draft: Draft, side: Side) -> Bool {
+pub spec fn Finding.corrects(self, draft: Draft, side: Side) -> Bool {
   match self {
     :starts(starts, _) => asks_for_starts(draft.shaft) and not starts.has(draft.guess(side).start)
     :rates(rates) => asks_for_rates(draft.shaft)
@@ -71,7 +71,7 @@ spec fn Finding.corrects(self, draft: Draft, side: Side) -> Bool {
 }
 
 // Whether the hint is true, and tells the player something that their sketch has missed.
-spec fn Correction.is_for(self, puzzle: Puzzle, sketch: Sketch) -> Bool {
+pub spec fn Correction.is_for(self, puzzle: Puzzle, sketch: Sketch) -> Bool {
   sketch.is_of(puzzle.surveys)
     and @is_true_of(puzzle.answer)
     and @finding.corrects(sketch.drafts[@column], @side)
