@@ -1,5 +1,6 @@
 // Finds a short argument for a correction. It only proposes one, and hint.stet checks it.
 import ./correction { Correction }
+import ./growth { reason_out }
 import ./ice { Column, Winter }
 import ./notes { Matter, Note, Notes }
 import ./reckoning { reckon, row_entries }
@@ -223,10 +224,8 @@ fn Search.cite_all(self, take steps: List<Step>) -> List<Step> {
         rivals = @rivals(step)
         notes = column_notes(known, step).sorted_by(note => rivals.count(it => note.fits(it)))
         step.uses = rule_out(rivals, notes).sorted_by(note => (note.winter.number, note.row))
-
-        // The tag is only cited if the step wouldn't follow without it.
-        step.clue = :column(column, false)
-        if not step.is_sound(known.shafts) { step.clue = :column(column, true) }
+        uses_tag = reason_out(known.shafts[column], step.uses, step.outcome).uses_tag()
+        step.clue = :column(column, uses_tag)
       }
     }
 
