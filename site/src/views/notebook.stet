@@ -43,9 +43,11 @@ pub view Notebook() {
         </button>
       } else if game.hint is some(hint) {
         <p>{explain_reason(hint)}</p>
-        <p><strong>{explain_finding(hint)}</strong></p>
+        <p><strong>"{explain_finding(hint)}."</strong></p>
       } else if game.pen is some(matter) {
-        <p>"Press or drag over the cells that must be {matter.name}. Press a note again to rub it out."</p>
+        <p>
+          "Press or drag over the cells that must be {matter.name}. Press a note again to rub it out."
+        </p>
       } else {
         <p>{advice(game.winter, @matched.map(count => count == @rows))}</p>
       }

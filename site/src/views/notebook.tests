@@ -61,10 +61,9 @@ fn true_starts(truth: Spike, sketched: Int) -> List<Text> {
 // Checks the hint that's showing against the answer, and returns its words.
 fn read_hint(tab: BrowserTab, answer: [Column]) -> Text {
   [reason, conclusion] = tab.texts(css(".coach p")) else panic("no hint is showing")
-  side = if conclusion.contains("the hanging spike") { Side.hanging } else { Side.rising }
-  (_, some(about)) =
-    conclusion.cut_text("the {side.name} spike in ") else panic("it names no spike")
-  (letter, some(finding)) = about.cut(' ') else panic("it says nothing")
+  side = if conclusion.contains("hanging spike") { Side.hanging } else { Side.rising }
+  (letter, some(finding)) =
+    conclusion.cut_text("'s {side.name} spike ") else panic("it names no spike")
   at = letters.find(letter) else panic("it names no column")
   (spike, truth) = ("{letter} {side.name}", answer[at].spike(side))
   expect true_reasons(tab, answer, at).has(reason)
@@ -129,7 +128,6 @@ test "a hint keeps its words while its tip is dragged" with test_tabs {
   for (row, drawn) in [(2, "##.......#_"), (7, "#######..#_")] {
     point_at_row(tab, "B", row)
     expect cells(tab, 2) == drawn
-    expect tab.texts(css(".coach strong"))
-      == ["So the hanging spike in B starts at least 2 cells long."]
+    expect tab.texts(css(".coach strong")) == ["B's hanging spike starts at least 2 cells long."]
   }
 }

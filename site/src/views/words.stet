@@ -12,7 +12,7 @@ pub fn spike_name(column: Int, side: Side) -> Text { "{letter(column)} {side.nam
 pub fn cell_name(column: Int, row: Int) -> Text { "{letter(column)}{row + 1}" }
 
 // Joins items as a sentence would, as in "A, B and D".
-fn list(items: [Text], conjunction: Str) -> Text {
+pub fn list(items: [Text], conjunction: Str) -> Text {
   last = items.last() else return ""
   if items.size == 1 { last } else { "{items[..items.size - 1].join(", ")} {conjunction} {last}" }
 }
@@ -42,10 +42,7 @@ pub fn explain_finding(hint: Correction) -> Text {
     :rates(rates) => "grows by {list(rates.map(rate => "{rate}"), "or")} each winter"
   }
 
-  // The first winter speaks of starts and the later ones of rates. Anything else is roundabout.
-  is_direct = (hint.reason.winter() == :first) == (hint.finding is :starts(_, _))
-  link = if is_direct { "So" } else { "With the other clues, that means" }
-  "{link} the {hint.side.name} spike in {letter(hint.column)} {conclusion}."
+  "{letter(hint.column)}'s {hint.side.name} spike {conclusion}"
 }
 
 fn explain_start(bound: Bound) -> Text {

@@ -15,7 +15,5 @@ test "a hint names its row from 1, and the columns that have ice there" {
 
   expect explain_reason(hint)
     == "In winter 2, row 7 has 3 cells of ice. A, B and D must have ice there, which leaves none for any other column."
-  expect explain_finding(hint) == "So the rising spike in C grows by 1 or 2 each winter."
-  expect explain_finding(Correction { ..hint, finding: :starts([2], :exactly(2)) })
-    == "With the other clues, that means the rising spike in C starts 2 cells long."
+  expect explain_finding(hint) == "C's rising spike grows by 1 or 2 each winter"
 }
