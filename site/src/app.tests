@@ -106,8 +106,8 @@ test "a hint lights its row and its spike, and makes the move only when asked" {
   tab.click("Winter 3")
   tab.click("Hint")
   expect tab.texts(css(".coach p")) == [
-    "In winter 1, row 2 has 2 cells of ice. Given the rock and the other clues, only B and C can have ice there.",
     "B's hanging spike starts at least 2 cells long.",
+    "In winter 1, row 2 has 2 cells of ice, and only B and C aren't rock there. So B2 is ice.",
   ]
   expect tab.texts(css(".row-lines .hinted")) == ["2"]
   expect tab.name_of(css(".tip.hinted")) == "B hanging tip" and cells(tab, 2) == "#........#_"

@@ -4,7 +4,7 @@ import ./game
 import ./rules/ice { Winter }
 import ./rules/notes { Matter }
 
-pub type Order = show(Winter) | choose(Matter?) | hint | undo | redo
+pub type Order = show(Winter) | choose(Matter?) | hint | walk(Int) | undo | redo
 
 pub const all: List<Command<Order>> = [
   Command { id: :show(:first), label: "Show winter 1", keys: "1" },
@@ -14,6 +14,8 @@ pub const all: List<Command<Order>> = [
   Command { id: :choose(:ice), label: "Take the ice pen", keys: "i" },
   Command { id: :choose(:air), label: "Take the air pen", keys: "a" },
   Command { id: :hint, label: "Get a hint, then make its move", keys: "h" },
+  Command { id: :walk(1), label: "Next step of a hint", keys: "n" },
+  Command { id: :walk(-1), label: "Back a step", keys: "b" },
   Command { id: :undo, label: "Undo", keys: "mod+z" },
   Command { id: :redo, label: "Redo", keys: "mod+shift+z" },
 ]
@@ -27,6 +29,7 @@ pub fn press(key: KeyEvent) {
     :show(winter) => game.show_time(winter.tick)
     :choose(pen) => game.choose_pen(pen)
     :hint => if not key.repeat { game.ask_for_help() }
+    :walk(distance) => game.walk(distance)
     :undo => game.undo_move()
     :redo => game.redo_move()
   }

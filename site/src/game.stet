@@ -7,10 +7,13 @@ import widgets/toasts
 import ./rules/cave { Cave, seed_count }
 import ./rules/generator { CaveSize }
 import ./rules/grip { Grip, nudge }
-import ./rules/correction { Correction, find_correction }
+import ./rules/correction { Correction }
+import ./rules/growth { winter_of }
+import ./rules/hint { Hint, find_hint }
 import ./rules/ice { Column, Rate, Side, Tick, Winter, last_tick, ticks_per_winter }
-import ./rules/notes { Matter }
+import ./rules/notes { Matter, Note }
 import ./rules/progress { Progress }
+import ./rules/step { Step }
 import ./rules/stroke { Point, Stroke }
 import ./rules/unfinished { Answers }
 import ./rules/work { Work }
@@ -60,7 +63,24 @@ pub var pen: Matter? = none
 pub live is_solved = @kept.sketch.solves(@puzzle)
 
 // A hint is about one sketch and its notes, so any change to them puts it away.
-pub var hint: Correction? = none
+var hinted: (Cave, Hint)? = none
+
+// Its cells may not exist in the next cave, which is drawn before the hint is put away.
+pub live hint: Hint? = if @hinted is some((place, found)) and place == @cave { found } else { none }
+
+pub var steps_walked = 0
+
+pub live correction: Correction? = if @hint is some(:argued(made, _)) { made } else { none }
+pub live step: Step? = if @hint is some(:argued(_, steps)) { steps[@steps_walked] } else { none }
+
+// The notes that the open step uses, and those that it settles or the hint points out.
+pub live used: List<Note> = @step?.uses else []
+
+pub live settled: List<Note> = if @hint is some(:wrong_note(note)) {
+  [note]
+} else {
+  @step?.settles() else []
+}
 
 var time: Tick = 0
 
@@ -108,7 +128,7 @@ pub fn visit_next() {
 fn forget_moves() {
   cancel_drag()
   @history.clear()
-  @hint = none
+  @hinted = none
   @known = @kept
 }
 
@@ -218,14 +238,23 @@ pub fn ask_for_help() {
 }
 
 fn show_hint() {
-  found = find_correction(@puzzle, @kept.sketch) else return
-  show_time(found.reason.winter().tick)
-  @hint = found
+  found = find_hint(@puzzle, @kept) else return
+  @steps_walked = 0
+  @hinted = (@cave, found)
+  if found is :wrong_note(note) { show_time(note.winter.tick) } else { walk(0) }
 }
 
-fn apply_hint(shown: Correction) {
+// Goes so many steps on through the hint's argument, or back.
+pub fn walk(distance: Int) {
+  some(:argued(_, steps)) = @hint else return
+  reached = steps.get(@steps_walked + distance) else return
+  show_time(winter_of(reached, @puzzle.surveys.shafts).tick)
+  @steps_walked += distance
+}
+
+fn apply_hint(shown: Hint) {
   var changed = @kept
-  shown.apply(@puzzle, edit changed.sketch)
+  shown.apply(@puzzle, edit changed)
   commit(changed)
 }
 
@@ -254,7 +283,7 @@ fn commit(take changed: Work) {
 fn save(changed: Work) {
   cancel_drag()
   grow.stop()
-  @hint = none
+  @hinted = none
   (here, has_won) = (@cave, changed.sketch.solves(@puzzle))
   @saved.change(it => it.record(here, changed, has_won))
   @known = changed

@@ -95,7 +95,7 @@ pub fn jot(tab: BrowserTab, pen: Str, cell: Str, winter: Int) {
 // without their flags.
 pub fn noted(tab: BrowserTab, winter: Int) -> List<Text> {
   tab.press("{winter}")
-  drawn = ".spot:has(.sign:not(.given))"
+  drawn = ".spot:has(.sign:not(.given, .proposed))"
   List.filled_by(
     tab.count(css(drawn)),
     at => tab.name_of(css(":nth-child({at + 1} of {drawn})")).replace(", against your sketch", ""),

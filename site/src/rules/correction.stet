@@ -3,20 +3,10 @@ import ./bound { Bound }
 import ./deduction { Insight, all_suit, first_options, insight, is_dead_end, narrow }
 import ./draft { Draft, Guess }
 import ./ice { Column, Length, Rate, Side, Spike, Winter, all_rates }
-import ./options { covers, must_have_ice }
+import ./options { covers }
 import ./puzzle { Puzzle, answers_alike }
 import ./sketch { Sketch, is_right }
-import ./surveys { Reading, asks_for_rates, asks_for_starts, count_ice }
-
-// `icy` lists the columns that turn out to have ice in the row.
-pub type Reason = pillar(Winter) | row(reading: Reading, seen: Insight, icy: List<Int>)
-
-pub fn Reason.winter(self) -> Winter {
-  match self {
-    :pillar(winter) => winter
-    :row(reading, _, _) => reading.winter
-  }
-}
+import ./surveys { Reading, asks_for_rates, asks_for_starts }
 
 // The values that are still possible for a spike, in order. The sketch has one that isn't. `said`
 // is what the player is told of the starts.
@@ -30,19 +20,11 @@ pub fn Finding.allows(self, spike: Spike) -> Bool {
   }
 }
 
-pub data Correction { reason: Reason, column: Int, side: Side, finding: Finding }
+pub data Correction { column: Int, side: Side, finding: Finding }
 
 // Whether all that the hint says is so in this cavern.
 spec fn Correction.is_true_of(self, cavern: [Column]) -> Bool {
-  0 <= @column < cavern.size
-    and @finding.is_true_of(cavern[@column].spike(@side))
-    and match @reason {
-      :pillar(winter) => cavern[@column].joins_in() == winter
-      :row(reading, _, icy) => count_ice(cavern, reading.winter, reading.row) == reading.total
-        and every at: Int {
-          icy.has(at) == (0 <= at < cavern.size and cavern[at].has_ice(reading.winter, reading.row))
-        }
-    }
+  0 <= @column < cavern.size and @finding.is_true_of(cavern[@column].spike(@side))
 }
 
 // The move goes by the order of the starts, so that matters too.
@@ -83,25 +65,19 @@ pub fn find_correction(puzzle: Puzzle, sketch: Sketch) -> Correction? {
   claim if sketch.is_of(puzzle.surveys) and result is some(hint) { hint.is_for(puzzle, sketch) }
 
   var options = first_options(puzzle.surveys)
-  if first_finding(options, sketch) is some((column, side, finding)) {
-    winter = sketch.drafts[column].shaft.known_pillar else panic("only a pillar rules anything out")
-    return Correction { reason: :pillar(winter), column, side, finding }
-  }
-
   loop {
     invariant covers(options, puzzle.answer) and all_suit(puzzle.surveys, options)
-    invariant keeps_up(sketch, options)
 
-    (reading, seen) = next_step(options, puzzle.surveys.readings) else {
+    if first_finding(options, sketch) is some((column, side, finding)) {
+      return Correction { column, side, finding }
+    }
+
+    (reading, _) = next_step(options, puzzle.surveys.readings) else {
       proof dead_end_is_right(puzzle, sketch, options)
       return none
     }
 
     _ = narrow(edit options, reading)
-    if first_finding(options, sketch) is some((column, side, finding)) {
-      reason = Reason.row(reading, seen, icy_columns(options, reading))
-      return Correction { reason, column, side, finding }
-    }
   }
 }
 
@@ -123,7 +99,7 @@ proof fn dead_end_is_right(puzzle: Puzzle, sketch: Sketch, options: List<List<Co
 }
 
 // A person works on the earliest winter that they can, and notes where ice can't be before asking
-// where it must be. In that order, the row that a hint names is one that explains it.
+// where it must be.
 fn next_step(options: [List<Column>], readings: [Reading]) -> (Reading, Insight)? {
   claim if result is some((reading, seen)) {
     readings.has(reading) and insight(options, reading) == seen
@@ -141,17 +117,6 @@ fn next_step(options: [List<Column>], readings: [Reading]) -> (Reading, Insight)
   }
 
   none
-}
-
-fn icy_columns(options: [List<Column>], reading: Reading) -> List<Int> {
-  claim every at: Int {
-    result.has(at)
-      == (0 <= at < options.size and must_have_ice(options[at], reading.winter, reading.row))
-  }
-
-  List
-    .filled_by(options.size, at => at)
-    .filter(at => must_have_ice(options[at], reading.winter, reading.row))
 }
 
 // Whether the sketch has only starts and rates that the options still allow.

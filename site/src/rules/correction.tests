@@ -6,7 +6,6 @@ import ./samples { two_columns }
 test "the first hint is the first row that the sketch falls short of" {
   puzzle = Puzzle.of(two_columns()) else panic("the sample is unfair")
   expect find_correction(puzzle, Sketch.blank(puzzle.surveys)) == Correction {
-    reason: :row(Reading { winter: :first, row: 1, total: 1 }, :stretched, [0]),
     column: 0,
     side: :hanging,
     finding: :starts([2], :exactly(2)),
@@ -16,7 +15,7 @@ test "the first hint is the first row that the sketch falls short of" {
 test "a known pillar can rule out a rate before any row is read" {
   puzzle = Puzzle.of([column(0, 6, (1, 1), (1, 1), known_pillar: :third)]) else panic("unfair")
   hint = find_correction(puzzle, Sketch.blank(puzzle.surveys))
-  expect hint?.reason == :pillar(:third) and hint?.finding == :rates([1, 2])
+  expect hint?.finding == :rates([1, 2])
 }
 
 // Follows hints to the end. Each has to be true, and to keep whatever was right before it.
@@ -27,12 +26,6 @@ fn follow_hints(puzzle: Puzzle, take sketch: Sketch) {
     match hint.finding {
       :starts(starts, _) => expect starts.has(truth.start)
       :rates(rates) => expect rates.has(truth.rate)
-    }
-
-    if hint.reason is :row(reading, _, icy) {
-      for at, column in puzzle.answer {
-        expect icy.has(at) == column.has_ice(reading.winter, reading.row)
-      }
     }
 
     before = copy sketch.drafts[hint.column]

@@ -7,7 +7,7 @@ fn is_sound_in_porch(clue: Clue, uses: List<Note>, outcome: Outcome) -> Bool {
 }
 
 fn b_hanging(finding: Finding) -> Outcome {
-  :conclusion(Correction { reason: :pillar(:first), column: 1, side: :hanging, finding })
+  :conclusion(Correction { column: 1, side: :hanging, finding })
 }
 
 test "a total settles a cell only with the notes that it needs" {

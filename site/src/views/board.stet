@@ -9,7 +9,7 @@ import ./totals { Totals }
 pub view Board() {
   live shafts = game.puzzle.surveys.shafts
   live rows = count_rows(@shafts)
-  live hinted_row = if game.hint?.reason is some(:row(reading, _, _)) {
+  live hinted_row = if game.step?.clue is some(:total(reading)) {
     some(reading.row)
   } else {
     none

@@ -54,6 +54,8 @@
 .rates button[aria-pressed=false] { background: #1b2031; color: #6a7590; text-decoration: line-through }
 .rates.settled button[aria-pressed=true] { background: #bfe9ff; color: #0b1424 }
 
+.cited .letter { color: var(--lamp) }
+.cited .shaft { border-radius: 6px; box-shadow: 0 0 0 1px #ffc46b90 }
 .tip.hinted span { background: var(--lamp); border-color: var(--lamp); color: #0b1424; box-shadow: 0 0 16px 3px #ffc46baa }
 .rates.hinted { border-radius: 6px; outline: 2px solid var(--lamp); outline-offset: 1px }
 

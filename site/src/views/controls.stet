@@ -15,6 +15,7 @@ pub view ColumnControls(at: Int, draft: Draft) {
 
   <div
     class="column"
+    class.cited={game.step?.clue is some(:column(cited, _)) and cited == at}
     class.under-pen={game.pen is not none}
     role="group"
     aria-label="Column {letter(at)}"
@@ -78,7 +79,7 @@ view Rates(at: Int, draft: Draft, side: Side) {
   <div
     class="rates"
     class.settled={guess.is_settled()}
-    class.hinted={is_hinted(at, side) and game.hint?.finding is some(:rates(_))}
+    class.hinted={is_hinted(at, side) and game.correction?.finding is some(:rates(_))}
   >
     for rate in all_rates {
       <button
@@ -122,5 +123,5 @@ view Tip(at: Int, draft: Draft, side: Side) {
 }
 
 fn is_hinted(at: Int, side: Side) -> Bool {
-  game.hint is some(hint) and hint.column == at and hint.side == side
+  game.correction is some(made) and made.column == at and made.side == side
 }

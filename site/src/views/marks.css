@@ -8,6 +8,7 @@
 .ice { color: #9fe6ff; background: currentColor; rotate: 45deg; scale: 0.85 }
 .air { color: #f0d9b5; border-radius: 50% }
 .carried { border: 1px dashed; background: #0b1424 }
+.proposed { color: var(--lamp) }
 .given { color: #8fb4cf; rotate: none; scale: 0.55 }
 
 .flag {

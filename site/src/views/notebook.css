@@ -17,7 +17,6 @@ aside { grid-area: notebook; display: flex; flex-direction: column; gap: 16px; p
 .matched dd { margin: 0; color: #9aa7c2; font-variant-numeric: tabular-nums }
 
 .coach.hint { border-color: #ffc46b80; background: #2a2630 }
-.coach strong { color: var(--lamp); font-weight: 600 }
 
 @media (width < 900px), (height < 500px) {
   aside { width: min(100% - 24px, 520px); margin: 0 auto; padding-top: 10px; gap: 12px; border: 0 }

@@ -7,20 +7,22 @@ import ../rules/surveys { count_rows }
 import ./legend { Legend }
 import ./pens { Pens }
 import ./tools { Tools }
-import ./words { explain_finding, explain_reason }
+import ./walkthrough { Walkthrough }
 
 pub view Notebook() {
   live rows = count_rows(game.puzzle.surveys.shafts)
   live matched = Winter.all.map(winter => count_matched(winter))
 
-  // On a phone, the hint's words lie over the cave, and might hide the row that they cite.
+  // On a phone, the hint's words lie over the cave, and might hide the cells that they cite.
   task reveal_hint {
-    restart on game.hint
+    restart on game.hint, game.steps_walked
 
     await next_draw()
-    if game.hint?.reason is some(:row(reading, _, _)) {
-      Window.scroll_into_view("row-{reading.row}")
+    for note in game.used + game.settled {
+      Window.scroll_into_view("cell-{note.column}-{note.row}")
     }
+
+    if game.step?.clue is some(:total(reading)) { Window.scroll_into_view("row-{reading.row}") }
 
     if game.hint is not none { Window.scroll_into_view("coach") }
   }
@@ -42,8 +44,7 @@ pub view Notebook() {
           "Next cave"<Icon name={icons.arrow_right}/>
         </button>
       } else if game.hint is some(hint) {
-        <p>{explain_reason(hint)}</p>
-        <p><strong>"{explain_finding(hint)}."</strong></p>
+        <Walkthrough hint={hint}/>
       } else if game.pen is some(matter) {
         <p>
           "Press or drag over the cells that must be {matter.name}. Press a note again to rub it out."

@@ -19,28 +19,31 @@ fn cells_text(count: Int) -> Text {
   if count == 1 { "1 cell" } else { "{count} cells" }
 }
 
-// Every reason that would be true of the answer, for the winter that's showing and any row that's
-// lit.
-fn true_reasons(tab: BrowserTab, answer: [Column], at: Int) -> List<Text> {
+// Checks a step that reads a total against the answer, for the winter that's showing and the row
+// that's lit.
+fn expect_true_total(tab: BrowserTab, answer: [Column], words: Str) {
   winter = Winter.all[(tab.value("Time").to_int() else panic("no time is showing")) / 6]
-  lit_row = tab.texts(css(".row-lines .hinted")).first() else {
-    if answer[at].joins_in() != winter { return [] }
-    return ["Column {letters[at]} first becomes a pillar in winter {winter.number}."]
-  }
-
+  lit_row = tab.texts(css(".row-lines .hinted"))[0]
   row = (lit_row.to_int() else panic("a row has no number")) - 1
   var icy = List<Text>()
-  for other, column in answer {
-    if column.has_ice(winter, row) { icy.push(letters[other]) }
+  for at, column in answer {
+    if column.has_ice(winter, row) { icy.push(letters[at]) }
+    cell = "{letters[at]}{lit_row}"
+    is_named = words.cut_text(" So ").1?.contains(cell) == true
+    expect tab.count(css(".argued[data-cell={cell}]")) == Int(is_named)
+    expect not is_named or words.ends_with("ice.") == column.has_ice(winter, row)
   }
 
   opening = "In winter {winter.number}, row {lit_row} has"
-  last = icy.last() else return ["{opening} no ice at all."]
+  last = icy.last() else {
+    expect words.starts_with("{opening} no ice at all.")
+    return
+  }
+
   named = if icy.size == 1 { last } else { "{icy[..icy.size - 1].join(", ")} and {last}" }
-  [
-    "{opening} {cells_text(icy.size)} of ice. {named} must have ice there, which leaves none for any other column.",
-    "{opening} {cells_text(icy.size)} of ice. Given the rock and the other clues, only {named} can have ice there.",
-  ]
+  expect ["{named} already", "only {named} isn't", "only {named} aren't"].any(
+    it => words.starts_with("{opening} {cells_text(icy.size)} of ice, and {it}")
+  )
 }
 
 // Every conclusion that would be true of a spike, and rules out the start that's sketched for it.
@@ -60,13 +63,22 @@ fn true_starts(truth: Spike, sketched: Int) -> List<Text> {
 
 // Checks the hint that's showing against the answer, and returns its words.
 fn read_hint(tab: BrowserTab, answer: [Column]) -> Text {
-  [reason, conclusion] = tab.texts(css(".coach p")) else panic("no hint is showing")
+  [conclusion] = tab.texts(css(".conclusion")) else panic("no hint is showing")
   side = if conclusion.contains("hanging spike") { Side.hanging } else { Side.rising }
   (letter, some(finding)) =
     conclusion.cut_text("'s {side.name} spike ") else panic("it names no spike")
   at = letters.find(letter) else panic("it names no column")
   (spike, truth) = ("{letter} {side.name}", answer[at].spike(side))
-  expect true_reasons(tab, answer, at).has(reason)
+  var reason = ""
+  loop {
+    words = tab.texts(css(".why"))[0]
+    reason.add(words)
+    if tab.count(css(".column.cited")) == 0 { expect_true_total(tab, answer, words) }
+    if tab.is_disabled("Next step") { break }
+    tab.press("n")
+  }
+
+  expect reason.ends_with(conclusion) and tab.name_of(css(".column.cited")) == "Column {letter}"
 
   // Just that spike is lit, and its rates only if the hint is about them.
   is_about_rates = finding.starts_with("grows by ")
@@ -106,7 +118,7 @@ test "each hint on the page is true as it's worded, and shows its own winter, ro
 
   // Between them, these caves call for each kind of hint.
   for words in [
-    "becomes a pillar", "no ice at all", "must have ice", "can have ice", "at least", "at most",
+    "tag says", "no ice at all", "already make", "rock or air", "at least", "at most",
     "grows by",
   ] {
     expect said.contains(words)
@@ -116,8 +128,8 @@ test "each hint on the page is true as it's worded, and shows its own winter, ro
 test "a hint about a row that's already full says so" with test_tabs {
   tab = open_tab("/?cave=7")
   tab.click("Hint")
-  expect tab.texts(css(".coach p"))[0]
-    == "In winter 1, row 3 has 2 cells of ice. D and E must have ice there, which leaves none for any other column."
+  expect tab.texts(css(".why"))[0]
+    == "In winter 1, row 3 has 2 cells of ice, and D and E already make that up. So C3 is air."
 }
 
 test "a hint keeps its words while its tip is dragged" with test_tabs {
@@ -128,6 +140,6 @@ test "a hint keeps its words while its tip is dragged" with test_tabs {
   for (row, drawn) in [(2, "##.......#_"), (7, "#######..#_")] {
     point_at_row(tab, "B", row)
     expect cells(tab, 2) == drawn
-    expect tab.texts(css(".coach strong")) == ["B's hanging spike starts at least 2 cells long."]
+    expect tab.texts(css(".conclusion")) == ["B's hanging spike starts at least 2 cells long."]
   }
 }

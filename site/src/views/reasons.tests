@@ -12,7 +12,7 @@ fn words_for(clue: Clue, uses: List<Note>, outcome: Outcome) -> Text {
 }
 
 fn hanging(column: Int, finding: Finding) -> Outcome {
-  :conclusion(Correction { reason: :pillar(:first), column, side: :hanging, finding })
+  :conclusion(Correction { column, side: :hanging, finding })
 }
 
 test "a total's step names the columns that it counts, and any note from another winter" {

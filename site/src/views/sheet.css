@@ -13,6 +13,14 @@
 .spot[aria-disabled=false] { cursor: crosshair; touch-action: none }
 .spot:focus-visible { outline: 2px solid #fff; outline-offset: -2px }
 
+/* A hint's step has a broken line round the cells that it uses, and a full one round those that it
+   settles. One from another winter has that winter's number. */
+.used, .argued { scroll-margin: 8px 0 var(--hint-room, 0) }
+:is(.used, .argued)::before { content: ""; position: absolute; inset: 1px; border: 2px dashed var(--lamp); border-radius: inherit }
+.spot.argued::before { border-style: solid; background: #ffc46b40 }
+.from { position: absolute; left: -3px; bottom: -2px; display: flex; gap: 1px }
+.from b { padding: 0 2px; border-radius: 3px; background: var(--winter); color: #0b1424; font-size: calc(var(--sign, 14px) * 0.85); line-height: 1.15 }
+
 @container (width < 600px) {
   .sheet { --sign: 11px }
 }

@@ -1,6 +1,6 @@
 // The player's notes, laid over the picture. With a pen chosen, each cell is a button.
 import ../game
-import ../rules/notes { Entry, Note }
+import ../rules/notes { Entry, Note, is_given }
 import ../rules/reckoning { is_flagged }
 import ../rules/stroke { Point }
 import ../rules/surveys { count_rows }
@@ -64,13 +64,22 @@ view Spot(column: Int, row: Int, has_cursor: Bool, on.reach) {
   live has_flag = @entry is :written(matter) | :carried(matter)
     and is_flagged(Note { column, row, winter: game.winter, matter }, game.sketch.drafts[column])
 
+  live used = game.used.filter(note => note.column == column and note.row == row)
+  live settled = game.settled.filter(note => note.column == column and note.row == row)
+  live cited = @used + @settled
+  live is_counted = game.step?.clue is some(:total(reading))
+    and reading.row == row
+    and is_given(game.puzzle.surveys.shafts[column], row, reading.winter)
+
   fn lower_pen() { game.start_stroke(keyboard, Point.middle_of(column, row)) }
 
-  if game.pen is none and @entry is :given | :blank { return }
+  if game.pen is none and @entry is :given | :blank and @cited.is_empty() and not @is_counted { return }
 
   <button
     id="cell-{column}-{row}"
     class="plain spot"
+    class.used={@is_counted or not @used.is_empty()}
+    class.argued={not @settled.is_empty()}
     data-cell={cell_name(column, row)}
     aria-label="{cell_name(column, row)}, {describe(@entry)}{if @has_flag { ", against your sketch" } else { "" }}"
     aria-disabled={@entry == :given}
@@ -97,6 +106,14 @@ view Spot(column: Int, row: Int, has_cursor: Bool, on.reach) {
   >
     <Mark entry={@entry}/>
     if @has_flag { <Flag/> }
+    if @entry == :blank and @cited.first_where(it => it.reaches(column, row, game.winter)) is some(note) {
+      <Mark entry={:written(note.matter)} is_proposed={true}/>
+    }
+    <span class="from" aria-hidden="true">
+      for note in @cited if note.winter != game.winter key note.winter {
+        <b class="winter-{note.winter.name}">"{note.winter.number}"</b>
+      }
+    </span>
   </button>
 }
 

@@ -1,9 +1,7 @@
 // How the page names things, so that its labels and its hints agree.
 import ../rules/bound { Bound }
-import ../rules/deduction { Insight }
 import ../rules/correction { Correction }
 import ../rules/ice { Side }
-import ../rules/surveys { Reading }
 
 pub fn letter(column: Int) -> Text { "ABCDEFGHIJKL"[column..column + 1] }
 
@@ -15,25 +13,6 @@ pub fn cell_name(column: Int, row: Int) -> Text { "{letter(column)}{row + 1}" }
 pub fn list(items: [Text], conjunction: Str) -> Text {
   last = items.last() else return ""
   if items.size == 1 { last } else { "{items[..items.size - 1].join(", ")} {conjunction} {last}" }
-}
-
-pub fn explain_reason(hint: Correction) -> Text {
-  match hint.reason {
-    :pillar(winter) =>
-      "Column {letter(hint.column)} first becomes a pillar in winter {winter.number}."
-    :row(reading, seen, icy) => explain_row(reading, seen, list(icy.map(at => letter(at)), "and"))
-  }
-}
-
-fn explain_row(reading: Reading, seen: Insight, icy: Str) -> Text {
-  opening = "In winter {reading.winter.number}, row {reading.row + 1}"
-  if reading.total == 0 { return "{opening} has no ice at all." }
-  deduction = match seen {
-    :full => "{icy} must have ice there, which leaves none for any other column."
-    :stretched => "Given the rock and the other clues, only {icy} can have ice there."
-  }
-
-  "{opening} has {cells(reading.total)} of ice. {deduction}"
 }
 
 pub fn explain_finding(hint: Correction) -> Text {

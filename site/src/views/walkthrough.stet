@@ -1,0 +1,36 @@
+// An open hint: its conclusion, and one step of its argument at a time.
+import icons { Icon }
+import ../game
+import ../rules/hint { Hint }
+import ./reasons { explain_step, note_name }
+import ./words { explain_finding }
+
+pub view Walkthrough(hint: Hint) {
+  match hint {
+    :wrong_note(note) => <p class="conclusion">"Your note of {note_name(note)} is wrong."</p>
+    :argued(correction, steps) => {
+      step = steps.get(game.steps_walked) else return
+      <div class="argument">
+        <p class="conclusion">"{explain_finding(correction)}."</p>
+        <div class="walk">
+          <button
+            aria-label="Previous step"
+            disabled={game.steps_walked == 0}
+            on.click={game.walk(-1)}
+          >
+            <Icon name={icons.chevron_left}/>"Back"
+          </button>
+          <span>"Step {game.steps_walked + 1} of {steps.size}"</span>
+          <button
+            aria-label="Next step"
+            disabled={game.steps_walked == steps.size - 1}
+            on.click={game.walk(1)}
+          >
+            "Next"<Icon name={icons.chevron_right}/>
+          </button>
+        </div>
+        <p class="why">{explain_step(step, game.puzzle.surveys.shafts)}</p>
+      </div>
+    }
+  }
+}
