@@ -50,3 +50,21 @@ test "holding down H shows a hint, but doesn't make its move" {
   tab.key_up("h")
   expect tab.is_visible("Make that move") and tab.is_disabled("Undo")
 }
+
+test "the help teaches the pens, and their keys choose them" {
+  tab = open_tab("/")
+  for (key, tool) in [("i", "Ice pen"), ("a", "Air pen"), ("t", "Move tips")] {
+    tab.press(key)
+    expect tab.name_of(css(".pens [aria-pressed=true]")) == tool
+  }
+
+  tab.click("Help")
+  for lesson in [
+    "Choose the ice pen",
+    "rub it out",
+    "carried into later winters",
+    "no part in winning",
+  ] {
+    expect tab.has_text(css("dialog"), lesson)
+  }
+}
