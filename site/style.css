@@ -27,6 +27,9 @@ main {
 
 .frame { container-type: inline-size }
 
+/* A notice goes over the foot of the notebook, clear of the slider. */
+.toasts { --toasts-inset: auto auto 12px 12px }
+
 /* The look's grays are tinted to match the rock. */
 main.dark { --background: #10131e; --card: #141827; --popover: #141827; --secondary: #222a40; --muted: #222a40; --accent: #2c3550; --border: #2c3550 }
 
