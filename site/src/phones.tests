@@ -1,5 +1,6 @@
 // The widest and tallest cave, on a phone that's upright and on one that's on its side.
 import test_tabs { BoundingBox, BrowserTab, css, open_blank_tab, role, wait }
+import ./reading { middle, spot }
 
 with test_tabs
 
@@ -33,9 +34,12 @@ test "a phone opens on ten rows or more, and keeps its controls in view as it sc
   for distance in [0.0, 200.0, 2000.0] {
     tab.scroll_by(css("html"), 0.0, distance)
     wait(1s)
-    controls = ["Hint", "Undo", "Time"].map(name => tab.bounding_box(name))
+    controls = ["Hint", "Undo", "Time", "Move tips", "Ice pen", "Air pen"].map(
+      name => tab.bounding_box(name)
+    )
     expect controls.all(box => is_above(box, F64(height), width))
     expect not controls[2].overlaps(tab.bounding_box(css(".tools")))
+    expect not tab.bounding_box(css(".stops")).overlaps(tab.bounding_box(css(".pens")))
     expect not tab.overflows_horizontally(css("html"))
   }
 
@@ -43,18 +47,56 @@ test "a phone opens on ten rows or more, and keeps its controls in view as it sc
   expect is_above(tab.bounding_box(css("aside > dl:last-child")), dock_top(tab), width)
 }
 
-test "each hint's words are in view on a phone, and so is the row that they cite" {
-  set_time_limit(120s)
+test "each step's words and controls are in view on a phone, and so is the row that they cite" {
+  set_time_limit(240s)
   (width, height) = each(upright, on_its_side)
   tab = open_phone((width, height))
-  for _ in 0..12 {
+  limit = dock_top(tab)
+  while not tab.is_visible("Solved") {
     tab.tap("Hint")
-    wait(100ms)
-    words = tab.bounding_box(role(:status))
-    expect is_above(words, dock_top(tab), width)
-    expect tab.bounding_boxes(css(".row-lines .hinted")).all(row => is_above(row, words.y, width))
+    loop {
+      wait(100ms)
+      words = tab.bounding_box(role(:status))
+      heading = tab.bounding_box(css(".survey.current button"))
+      expect is_above(words, limit, width)
+        and is_above(tab.bounding_box(css(".walk")), limit, width)
+      expect tab.count(css(".column.cited")) == 1
+        or tab.bounding_boxes(css(".row-lines .hinted"))
+          .all(row => is_above(row, words.y, width) and row.y >= bottom(heading))
+      if tab.is_disabled("Next step") { break }
+      tab.tap("Next step")
+    }
+
     tab.tap("Make that move")
   }
+}
+
+test "with a pen, a finger draws on the cells and scrolls from elsewhere, under the headings" {
+  (width, height) = each(upright, on_its_side)
+  tab = open_phone((width, height))
+  tab.tap("Air pen")
+  top = tab.bounding_box(css(".board")).y
+  tab.finger_down(spot("E6"), 10.0, 10.0)
+  tab.finger_move(spot("E4"), 10.0, 10.0)
+  tab.finger_up()
+  expect tab.count(css(".sheet .air")) == 3 and tab.bounding_box(css(".board")).y == top
+
+  (part, (x, y)) = if each(true, false) {
+    (".cave", middle(tab, "H3"))
+  } else {
+    (".winter-second ol", (10.0, 60.0))
+  }
+
+  tab.finger_down(css(part), x, y)
+  tab.finger_move(css(part), x, y - 50.0)
+  tab.finger_up()
+  expect tab.count(css(".sheet .air")) == 3 and tab.bounding_box(css(".board")).y < top
+
+  tab.scroll_by(css("html"), 0.0, 200.0)
+  wait(1s)
+  expect tab.bounding_box(css(".board")).y < 0.0
+  expect tab.bounding_boxes(css(".survey button")).count(box => is_above(box, dock_top(tab), width))
+    == 3
 }
 
 test "a finger can reach the highest and the lowest tips and rates, even with a hint open" {

@@ -1,5 +1,6 @@
 .board {
   --rim: 9px;
+  --heading: 45px;
   --survey-width: 54px;
   --numbers-width: 44px;
   --gutter: 28px;
@@ -23,7 +24,7 @@
 .row-lines div { display: flex; align-items: center; padding-left: 4px; color: #7f8aa6; font-size: 0.72rem; border-bottom: 1px solid #ffffff09 }
 .row-lines .pointed { background: #ffffff0d; color: #fff; border-radius: 6px }
 .solved .row-lines div { border-color: transparent }
-.row-lines .hinted { background: #ffc46b1c; color: var(--lamp); border-radius: 6px; box-shadow: 0 0 0 1.5px var(--lamp); scroll-margin: 8px 0 var(--hint-room, 0) }
+.row-lines .hinted { background: #ffc46b1c; color: var(--lamp); border-radius: 6px; box-shadow: 0 0 0 1.5px var(--lamp); scroll-margin: calc(var(--heading) + 2px) 0 var(--hint-room, 0) }
 
 /* Where the columns are too narrow for three rates side by side, the rates are stacked. */
 @container (width < 820px) {

@@ -22,6 +22,6 @@ aside { grid-area: notebook; display: flex; flex-direction: column; gap: 16px; p
   aside { width: min(100% - 24px, 520px); margin: 0 auto; padding-top: 10px; gap: 12px; border: 0 }
   .coach.hint {
     position: fixed; z-index: 5; inset: auto 6px calc(var(--dock) + 4px); gap: 2px; padding: 6px 10px;
-    font-size: 0.85rem; line-height: 1.35;
+    font-size: 0.82rem; line-height: 1.3;
   }
 }

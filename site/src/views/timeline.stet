@@ -13,7 +13,7 @@ pub view Timeline() {
     "Between winters {@number} and {@number + 1}"
   }
 
-  <div class="timeline">
+  <div class="timeline" class.beside-pens={not game.is_solved}>
     if game.puzzle.surveys.shafts.any(shaft => has_made_up_growth(shaft, game.tick)) {
       <p class="guess">
         "Striped growth is a guess. Nobody knows how fast a winter 2 pillar closed."

@@ -13,6 +13,12 @@ button { padding-inline: 0 }
 }
 
 @media (width >= 560px) and (height < 500px) {
-  .tools { inset: auto 8px 0 auto; width: 340px }
+  .tools { inset: auto 8px 0 auto; width: var(--tools) }
   button { height: 36px; min-height: 0 }
+}
+
+/* Where that row is short, a button's word goes under its icon. */
+@media (560px <= width < 740px) and (height < 500px) {
+  .tools { gap: 3px }
+  button { flex-direction: column; gap: 0; padding: 0; font-size: 0.62rem; line-height: 1.2 }
 }

@@ -1,16 +1,17 @@
-.survey { position: relative; width: var(--survey-width); border-radius: 0 0 8px 8px }
+/* The heading stands above the first row, and stays in view as the rows scroll under it. */
+.survey { position: relative; width: var(--survey-width); margin-top: calc(-1 * var(--heading)); border-radius: 8px }
 .survey.current { background: color-mix(in srgb, var(--winter) 13%, transparent) }
 
 button {
-  position: absolute; bottom: 100%; display: grid; gap: 0; justify-items: center;
-  width: 100%; height: auto; padding: 6px 0 4px; border-radius: 8px 8px 0 0;
+  position: sticky; top: 0; z-index: 2; display: grid; gap: 0; justify-items: center;
+  width: 100%; height: var(--heading); padding: 6px 0 4px; border-radius: 8px 8px 0 0; background: var(--rock);
   color: var(--winter); font: 600 1.25rem/1.1 var(--font-heading);
   border-bottom: 2px solid var(--winter);
 }
 button small { color: inherit; font: 500 0.62rem var(--font-sans); letter-spacing: 0.04em }
 .current button { background: var(--winter); color: #0b1424 }
 
-ol { display: grid; grid-template-rows: repeat(var(--rows), minmax(0, 1fr)); height: 100%; margin: 0; padding: 0; list-style: none }
+ol { display: grid; grid-template-rows: repeat(var(--rows), minmax(0, 1fr)); height: calc(100% - var(--heading)); margin: 0; padding: 0; list-style: none }
 li { display: grid; grid-template-columns: 1fr 1fr; gap: 0.3em; align-items: center; margin: 0; line-height: 1; font-variant-numeric: tabular-nums }
 b { justify-self: end; font-size: 1.1em; font-weight: 650 }
 .mark { font-size: 0.74em; font-weight: 600 }
