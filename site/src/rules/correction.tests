@@ -5,11 +5,8 @@ import ./samples { two_columns }
 
 test "the first hint is the first row that the sketch falls short of" {
   puzzle = Puzzle.of(two_columns()) else panic("the sample is unfair")
-  expect find_correction(puzzle, Sketch.blank(puzzle.surveys)) == Correction {
-    column: 0,
-    side: :hanging,
-    finding: :starts([2], :exactly(2)),
-  }
+  expect find_correction(puzzle, Sketch.blank(puzzle.surveys))
+    == Correction { column: 0, side: :hanging, finding: :starts([2], :exactly(2)) }
 }
 
 test "a known pillar can rule out a rate before any row is read" {

@@ -6,7 +6,9 @@ import ./notes { Entry, Note, Notes }
 pub fn is_flagged(note: Note, draft: Draft) -> Bool {
   // A note is flagged just when the sketch contradicts it at every remaining rate.
   claim result == every column: Column {
-    if draft.allows(column) { column.has_ice(note.winter, note.row) == (note.matter == :air) }
+    if draft.allows(column) {
+      column.has_ice(note.winter, note.row) == (note.matter == :air)
+    }
   }
 
   not draft.choices().any(column => note.fits(column))

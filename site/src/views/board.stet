@@ -9,11 +9,7 @@ import ./totals { Totals }
 pub view Board() {
   live shafts = game.puzzle.surveys.shafts
   live rows = count_rows(@shafts)
-  live hinted_row = if game.step?.clue is some(:total(reading)) {
-    some(reading.row)
-  } else {
-    none
-  }
+  live hinted_row = if game.step?.clue is some(:total(reading)) { some(reading.row) } else { none }
 
   var pointed_row: Int? = none
 

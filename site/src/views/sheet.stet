@@ -73,7 +73,9 @@ view Spot(column: Int, row: Int, has_cursor: Bool, on.reach) {
 
   fn lower_pen() { game.start_stroke(keyboard, Point.middle_of(column, row)) }
 
-  if game.pen is none and @entry is :given | :blank and @cited.is_empty() and not @is_counted { return }
+  if game.pen is none and @entry is :given | :blank and @cited.is_empty() and not @is_counted {
+    return
+  }
 
   <button
     id="cell-{column}-{row}"
@@ -106,7 +108,8 @@ view Spot(column: Int, row: Int, has_cursor: Bool, on.reach) {
   >
     <Mark entry={@entry}/>
     if @has_flag { <Flag/> }
-    if @entry == :blank and @cited.first_where(it => it.reaches(column, row, game.winter)) is some(note) {
+    if @entry == :blank
+        and @cited.first_where(it => it.reaches(column, row, game.winter)) is some(note) {
       <Mark entry={:written(note.matter)} is_proposed={true}/>
     }
     <span class="from" aria-hidden="true">

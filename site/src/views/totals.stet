@@ -44,8 +44,8 @@ table describe(verdict: Verdict) -> (Text, Text, Text) {
 }
 
 table describe_notes(reckoning: Reckoning) -> (Text, Text, Text) {
-  :to_find(0) => ("matched", "✓", "nothing left to find")
-  :to_find(cells) => ("to-find", "{cells}", "{cells} still to find")
-  :too_much_ice(cells) => ("over", "+{cells}!", "too much ice, by {cells}")
+  :to_find(0)             => ("matched", "✓", "nothing left to find")
+  :to_find(cells)         => ("to-find", "{cells}", "{cells} still to find")
+  :too_much_ice(cells)    => ("over", "+{cells}!", "too much ice, by {cells}")
   :too_little_room(cells) => ("cramped", "−{cells}!", "too little room, by {cells}")
 }
