@@ -206,6 +206,48 @@ spec fn undoes_nothing(before: Guess, after: Guess, truth: Spike) -> Bool {
     }
 }
 
+// Whether that's so of every spike in the sketch.
+pub spec fn keeps_what_is_right(before: Sketch, after: Sketch, answer: [Column]) -> Bool {
+  every at, truth in answer {
+    every side: Side {
+      undoes_nothing(before.drafts[at].guess(side), after.drafts[at].guess(side), truth.spike(side))
+    }
+  }
+}
+
+// Whether the spike gets just the rates that the hint names, if its true one had been crossed out.
+pub spec fn Correction.restores_named_rates(
+  self,
+  before: Sketch,
+  after: Sketch,
+  answer: [Column],
+) -> Bool {
+  :rates(rates) = @finding else return true
+  before.drafts[@column].guess(@side).rates.has(answer[@column].spike(@side).rate)
+    or every rate: Rate {
+      after.drafts[@column].guess(@side).rates.has(rate) == rates.has(rate)
+    }
+}
+
+// Whether a change does no more than the hint says. It keeps to the hint's column, and changes
+// either starts or that one spike's rates, of which it crosses out none that the hint names.
+pub spec fn Correction.changes_no_more(self, before: Sketch, after: Sketch) -> Bool {
+  keeps_to_column = every at, draft in before.drafts { at == @column or after.drafts[at] == draft }
+  keeps_to_column and every side: Side {
+    was = before.drafts[@column].guess(side)
+    now = after.drafts[@column].guess(side)
+    match @finding {
+      :starts(_, _) => now.rates == was.rates
+      :rates(rates) => now.start == was.start
+        and if side == @side {
+          every rate in was.rates { now.rates.has(rate) == rates.has(rate) }
+        } else {
+          now.rates == was.rates
+        }
+    }
+  }
+}
+
 // Brings the sketch into line with the hint, and keeps each true start and rate that the player
 // had. It has to be the sketch that the hint was found for.
 pub fn Correction.apply(self, puzzle: Puzzle, edit sketch: Sketch) {
@@ -214,47 +256,9 @@ pub fn Correction.apply(self, puzzle: Puzzle, edit sketch: Sketch) {
     sketch.is_of(puzzle.surveys) and not @finding.corrects(sketch.drafts[@column], @side)
   }
 
-  claim if is_due {
-    every at, truth in puzzle.answer {
-      every side: Side {
-        undoes_nothing(
-          (old sketch).drafts[at].guess(side),
-          sketch.drafts[at].guess(side),
-          truth.spike(side),
-        )
-      }
-    }
-  }
-
-  // If the true rate had been crossed out, the spike gets just the rates that the hint names.
-  claim if is_due and @finding is :rates(rates) {
-    (old sketch).drafts[@column].guess(@side).rates.has(puzzle.answer[@column].spike(@side).rate)
-      or every rate: Rate {
-        sketch.drafts[@column].guess(@side).rates.has(rate) == rates.has(rate)
-      }
-  }
-
-  // The move does no more than the hint says. It keeps to the hint's column, and changes either
-  // starts or that one spike's rates, of which it crosses out none that the hint names.
-  claim if is_due {
-    every at, draft in (old sketch).drafts { at == @column or sketch.drafts[at] == draft }
-  }
-
-  claim if is_due {
-    every side: Side {
-      before = (old sketch).drafts[@column].guess(side)
-      after = sketch.drafts[@column].guess(side)
-      match @finding {
-        :starts(_, _) => after.rates == before.rates
-        :rates(rates) => after.start == before.start
-          and if side == @side {
-            every rate in before.rates { after.rates.has(rate) == rates.has(rate) }
-          } else {
-            after.rates == before.rates
-          }
-      }
-    }
-  }
+  claim if is_due { keeps_what_is_right(old sketch, sketch, puzzle.answer) }
+  claim if is_due { @restores_named_rates(old sketch, sketch, puzzle.answer) }
+  claim if is_due { @changes_no_more(old sketch, sketch) }
 
   edit draft = sketch.drafts[@column]
   guess = copy draft.guess(@side)

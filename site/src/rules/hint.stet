@@ -1,6 +1,6 @@
 // A hint points out a false note if there is one, and otherwise argues for a correction.
 import ./argument { argue }
-import ./correction { Correction, find_correction }
+import ./correction { Correction, find_correction, keeps_what_is_right }
 import ./ice { Column }
 import ./notes { Note, Notes, has_place }
 import ./puzzle { Puzzle }
@@ -127,6 +127,17 @@ pub fn Hint.apply(self, puzzle: Puzzle, edit work: Work) {
         work.notes.written.has(note)
           == (before.has(note) or any step in steps { step.settles().has(note) })
       }
+  }
+
+  // The whole move, and not just the correction in it, spares the rest of the player's sketch.
+  claim if is_due {
+    work.sketch.is_of(puzzle.surveys)
+      and keeps_what_is_right((old work).sketch, work.sketch, puzzle.answer)
+  }
+
+  claim if is_due and self is :argued(correction, _) {
+    correction.restores_named_rates((old work).sketch, work.sketch, puzzle.answer)
+      and correction.changes_no_more((old work).sketch, work.sketch)
   }
 
   // It never writes a false note.

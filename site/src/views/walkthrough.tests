@@ -101,6 +101,33 @@ test "walking a long argument to its end and back changes nothing" with test_tab
     and tab.stored(:local, "three-winters.progress") == json.encode(progress)
 }
 
+test "the move of a long argument about B changes only B's sketch" with test_tabs {
+  set_time_limit(120s)
+  puzzle = Cave.charted(7).puzzle()
+  var work = Work.blank(puzzle.surveys), progress = Progress {}
+  for _ in 0..10 {
+    hint = find_hint(puzzle, work) else panic("it's solved")
+    hint.apply(puzzle, edit work)
+    work = work_of(work.sketch)
+  }
+
+  progress.record(:charted(7), work, false)
+  tab = open_tab("/?cave=7")
+  tab.store(:local, "three-winters.progress", json.encode(progress))
+  expect tab.attribute("A hanging tip", "aria-valuenow") == "4"
+  tab.click("Hint")
+  expect tab.texts(css(".conclusion"))[0].starts_with("B's ")
+  expect tab.texts(css(".walk > span")) == ["Step 1 of 23"]
+  tab.click("Make that move")
+  tab.press("1")
+  expect tab.attribute("A hanging tip", "aria-valuenow") == "4"
+
+  saved = tab.stored(:local, "three-winters.progress") else panic("nothing is saved")
+  for at, draft in json.decode<Progress>(saved).work(:charted(7), puzzle.surveys).sketch.drafts {
+    expect (draft != work.sketch.drafts[at]) == (at == 1)
+  }
+}
+
 test "a step names each note that it uses from a column or another winter, and no other clues" {
   set_time_limit(120s)
   ids = List.filled_by(12, at => "{at + 1}") + ["small-7", "medium-8", "large-512"]
