@@ -2,8 +2,10 @@
 import icons { Icon }
 import ../game
 import ../rules/ice { Winter }
+import ../rules/report { Report }
 import ../rules/sketch { judge_row }
 import ../rules/surveys { count_rows }
+import ./field_report { FieldReport }
 import ./legend { Legend }
 import ./pens { Pens }
 import ./tools { Tools }
@@ -39,6 +41,7 @@ pub view Notebook() {
     >
       if game.is_solved {
         <h3>"Solved"</h3>
+        <FieldReport report={Report.of(game.puzzle)}/>
         <p>"Your cavern fits all three surveys. Slide through time to watch it grow."</p>
         <button class="primary" on.click={game.visit_next()}>
           "Next cave"<Icon name={icons.arrow_right}/>

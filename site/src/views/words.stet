@@ -15,13 +15,19 @@ pub fn list(items: [Text], conjunction: Str) -> Text {
   if items.size == 1 { last } else { "{items[..items.size - 1].join(", ")} {conjunction} {last}" }
 }
 
+// Names spikes in a sentence, as in "A's rising and B's hanging spikes".
+pub fn name_spikes(spikes: [(Int, Side)]) -> Text {
+  names = spikes.map(((column, side)) => "{letter(column)}'s {side.name}")
+  "{list(names, "and")} {if spikes.size == 1 { "spike" } else { "spikes" }}"
+}
+
 pub fn explain_finding(hint: Correction) -> Text {
   conclusion = match hint.finding {
     :starts(_, said) => explain_start(said)
     :rates(rates) => "grows by {list(rates.map(rate => "{rate}"), "or")} each winter"
   }
 
-  "{letter(hint.column)}'s {hint.side.name} spike {conclusion}"
+  "{name_spikes([(hint.column, hint.side)])} {conclusion}"
 }
 
 fn explain_start(bound: Bound) -> Text {
