@@ -1,14 +1,20 @@
-// The widest and tallest cave, on a phone that's upright and on one that's on its side.
+// A phone that's upright and one that's on its side, mostly with the widest and tallest cave.
+import json
 import test_tabs { BoundingBox, BrowserTab, css, open_blank_tab, role, wait }
-import ./reading { middle, spot }
+import ./reading { middle, place, solve_by_hints, spot }
+import ./rules/cave { Cave }
+import ./rules/draft { Draft }
+import ./rules/progress { Progress }
+import ./rules/samples { work_of }
+import ./rules/sketch { Sketch }
 
 with test_tabs
 
-fn open_phone(size: (Int, Int)) -> BrowserTab {
+fn open_phone(size: (Int, Int), cave: Str = "11") -> BrowserTab {
   tab = open_blank_tab()
   tab.add_touch_screen()
   tab.resize(size.0, size.1)
-  tab.visit("/?cave=11")
+  tab.visit("/?cave={cave}")
   tab
 }
 
@@ -140,4 +146,74 @@ test "a notice covers neither the controls nor a hint" {
   expect bottom(tab.bounding_box(css(".toast"))) <= dock_top(tab)
   tab.tap("Hint")
   expect not tab.bounding_box(css(".toast")).overlaps(tab.bounding_box(css(".coach")))
+}
+
+test "a win shows Next cave and the whole cave, for as long as it grows" {
+  set_time_limit(120s)
+  (size, cave) = (each(upright, (1280, 800)), each("small-193", "11"))
+  tab = open_phone(size, cave: cave)
+  solve_by_hints(tab)
+  limit = if size == upright { dock_top(tab) } else { F64(size.1) }
+  for distance in [-2000.0, 2000.0] {
+    tab.tap("Undo")
+    tab.scroll_by(css("html"), 0.0, distance)
+    wait(1s)
+    tab.press("ctrl+shift+z")
+    for _ in 0..4 {
+      wait(1500ms)
+      (next, picture) = (tab.bounding_box("Next cave"), tab.bounding_box(css(".cave")))
+      expect is_above(next, limit, size.0) and is_above(picture, limit, size.0)
+      expect not picture.overlaps(tab.bounding_box(css(".coach")))
+      expect tab.count(css(".guess")) == 0 or not tab.bounding_box(css(".guess")).overlaps(next)
+    }
+  }
+
+  // The next cave opens at the top, and so does this one, though it's solved.
+  tab.tap("Next cave")
+  wait(1s)
+  expect is_above(tab.bounding_box("Caves"), limit, size.0)
+  if cave == "11" {
+    tab.tap("Caves")
+    tab.tap(css("a[href$='cave=11']"))
+    wait(1s)
+    expect tab.is_visible("Next cave") and is_above(tab.bounding_box("Caves"), limit, size.0)
+  }
+}
+
+test "a report that names eight spikes can be read whole, and only a phone on its side has to scroll" {
+  set_time_limit(120s)
+  size = each(upright, on_its_side, (1280, 800))
+  tab = open_phone(size, cave: "small-193")
+  solve_by_hints(tab)
+  wait(1s)
+  limit = if size.0 == 1280 { F64(size.1) } else { dock_top(tab) }
+  expect is_above(tab.bounding_box(css(".cave")), limit, size.0)
+  if size == on_its_side {
+    tab.scroll_by(css("html"), 0.0, 300.0)
+    wait(5s)
+  }
+
+  expect is_above(tab.bounding_box(css(".coach")), limit, size.0)
+  expect tab.bounding_boxes(css(".report li")).count(box => is_above(box, limit, size.0)) == 3
+  expect not ["html", ".coach", ".report"].any(part => tab.overflows_horizontally(css(part)))
+}
+
+test "the tap that wins doesn't also press Next cave, which is scrolled to where the finger was" {
+  cave = Cave.uncharted(:small, 68)
+  var sketch = Sketch { drafts: cave.puzzle().answer.map(it => Draft.of(it)) }
+  var progress = Progress {}
+  sketch.drafts[3].set_start(:rising, 4)
+  progress.record(cave, work_of(sketch), false)
+  tab = open_phone(upright, cave: cave.id())
+  tab.store(:local, "three-winters.progress", json.encode(progress))
+
+  (shaft, _, y) = place(tab, "D", 12)
+  box = tab.bounding_box(shaft)
+  x = box.width - 2.0
+  tab.finger_down(shaft, x, y)
+  tab.finger_up()
+  wait(1s)
+  expect tab.address() == "/?cave=small-68"
+  finger = BoundingBox { x: box.x + x, y: box.y + y, width: 1.0, height: 1.0 }
+  expect tab.bounding_box("Next cave").overlaps(finger)
 }

@@ -18,7 +18,7 @@
   width: min(100% - var(--numbers-width), var(--columns) * 116px + 3 * var(--survey-width) + var(--gutter));
   margin: var(--room-above) auto var(--room-below); padding-left: var(--numbers-width);
 }
-.cave { position: relative; flex: 1; margin-right: var(--gutter) }
+.cave { position: relative; flex: 1; margin-right: var(--gutter); scroll-margin: var(--rim) }
 
 .row-lines { position: absolute; inset: 0; z-index: 1; display: grid; grid-template-rows: repeat(var(--rows), minmax(0, 1fr)); pointer-events: none }
 .row-lines div { display: flex; align-items: center; padding-left: 4px; color: #7f8aa6; font-size: 0.72rem; border-bottom: 1px solid #ffffff09 }

@@ -29,7 +29,7 @@ pub view Board() {
         </div>
       }
     </div>
-    <div class="cave">
+    <div id="cave" class="cave">
       <Picture sketch={game.sketch} tick={game.tick} id={0} is_lit={game.is_solved}/>
       if not game.is_solved { <Sheet/> }
       for at, draft in game.sketch.drafts key at { <ColumnControls at={at} draft={draft}/> }

@@ -3,8 +3,9 @@ aside { grid-area: notebook; display: flex; flex-direction: column; gap: 16px; p
 .coach { display: grid; gap: 8px; align-content: start; padding: 14px 16px; border-radius: 12px; background: #1d2438; border: 1px solid #2c3550 }
 .coach p, .coach h3 { margin: 0 }
 .coach h3 { font-size: 1.2rem }
-.coach.solved { border-color: #6fe3b080; background: linear-gradient(140deg, #123a42, #1d2450) }
+.coach.solved { border-color: #6fe3b080; background: linear-gradient(140deg, #123a42, #1d2450); scroll-margin: 4px }
 .coach.solved h3 { color: var(--good) }
+.outcome { display: flex; gap: 8px; justify-content: space-between; align-items: center }
 
 .matched { display: grid; gap: 8px; margin: 0; font-size: 0.82rem }
 .matched div { display: flex; flex-wrap: wrap; justify-content: space-between; gap: 3px }
@@ -20,6 +21,8 @@ aside { grid-area: notebook; display: flex; flex-direction: column; gap: 16px; p
 
 @media (width < 900px), (height < 500px) {
   aside { width: min(100% - 24px, 520px); margin: 0 auto; padding-top: 10px; gap: 12px; border: 0 }
+  .coach.solved { gap: 4px; margin: -10px -6px 0; padding: 6px 10px; font-size: 0.82rem; line-height: 1.3 }
+  .outcome button { height: 36px; min-height: 0 }
   .coach.hint {
     position: fixed; z-index: 5; inset: auto 6px calc(var(--dock) + 4px); gap: 2px; padding: 6px 10px;
     font-size: 0.82rem; line-height: 1.3;

@@ -29,6 +29,24 @@ pub view Notebook() {
     if game.hint is not none { Window.scroll_into_view("coach") }
   }
 
+  // On a phone, the Solved box is below the cave. If there's no room for both, the cave stays in
+  // view.
+  task reveal_win {
+    restart on game.cave
+
+    loop {
+      await until not game.is_solved
+      await until game.is_solved
+
+      // A tap's click comes after its move, and would land on whatever had scrolled under the
+      // finger.
+      await sleep(300ms)
+      if not game.is_solved { continue }
+      Window.scroll_into_view("coach")
+      Window.scroll_into_view("cave")
+    }
+  }
+
   <aside>
     <Pens/>
     <Tools/>
@@ -40,12 +58,14 @@ pub view Notebook() {
       role="status"
     >
       if game.is_solved {
-        <h3>"Solved"</h3>
+        <div class="outcome">
+          <h3>"Solved"</h3>
+          <button class="primary" on.click={game.visit_next()}>
+            "Next cave"<Icon name={icons.arrow_right}/>
+          </button>
+        </div>
         <FieldReport report={Report.of(game.puzzle)}/>
         <p>"Your cavern fits all three surveys. Slide through time to watch it grow."</p>
-        <button class="primary" on.click={game.visit_next()}>
-          "Next cave"<Icon name={icons.arrow_right}/>
-        </button>
       } else if game.hint is some(hint) {
         <Walkthrough hint={hint}/>
       } else if game.pen is some(matter) {
