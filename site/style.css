@@ -40,7 +40,7 @@ main.dark { --background: #10131e; --card: #141827; --popover: #141827; --second
 
 /* On a phone, the page scrolls under a dock, which has the slider and the tools. */
 @media (width < 900px), (height < 500px) {
-  :root { --bar: 48px; --dock: 100px; --pens: 132px; --hint-room: 220px; scroll-padding-bottom: var(--dock) }
+  :root { --bar: 48px; --dock: 100px; --pens: 132px; scroll-padding-bottom: var(--dock) }
   main { grid-template: "masthead" auto "stage" auto "notebook" 1fr / minmax(0, 1fr); padding-bottom: var(--dock) }
   main::after { content: ""; position: fixed; z-index: 4; inset: auto 0 0; height: var(--dock); background: #10131e; box-shadow: 0 -1px #2c3550 }
   .stage { position: static; min-height: 0; padding: 0 4px 8px; box-shadow: none }
@@ -51,7 +51,7 @@ main.dark { --background: #10131e; --card: #141827; --popover: #141827; --second
 
 /* On its side, a phone has them in one row. */
 @media (width >= 560px) and (height < 500px) {
-  :root { --bar: 42px; --dock: 42px; --tools: clamp(230px, 100vw - 400px, 340px); --hint-room: 110px }
+  :root { --bar: 42px; --dock: 42px; --tools: clamp(230px, 100vw - 400px, 340px) }
 }
 
 @media (prefers-reduced-motion: reduce) {

@@ -11,7 +11,7 @@ import ./views/timeline { Timeline }
 const config = site.Config { base: "./" }
 
 view Page() {
-  <main class="dark" on.keydown={commands.press(event)}>
+  <main class="dark" style.--hint-room="{notebook.hint_room}px" on.keydown={commands.press(event)}>
     <title>"{game.cave.name()} · Three Winters in the Cave"</title>
     <Masthead/>
     <div class="stage">

@@ -53,6 +53,16 @@ test "a phone opens on ten rows or more, and keeps its controls in view as it sc
   expect is_above(tab.bounding_box(css("aside > dl:last-child")), dock_top(tab), width)
 }
 
+// Whether the cells that a step cites are all above its words, if they fit there with a small
+// margin.
+fn shows_cited_cells(tab: BrowserTab, room: F64) -> Bool {
+  cited = css(".spot:is(.used, .argued)")
+  if tab.count(cited) == 0 { return true }
+  boxes = tab.bounding_boxes(cited).sorted_by(box => box.y)
+  (top, end) = (boxes[0].y, bottom(boxes[boxes.size - 1]))
+  (top >= 0.0 and end <= room) or end - top + 12.0 > room
+}
+
 test "each step's words and controls are in view on a phone, and so is the row that they cite" {
   set_time_limit(240s)
   (width, height) = each(upright, on_its_side)
@@ -69,11 +79,34 @@ test "each step's words and controls are in view on a phone, and so is the row t
       expect tab.count(css(".column.cited")) == 1
         or tab.bounding_boxes(css(".row-lines .hinted"))
           .all(row => is_above(row, words.y, width) and row.y >= bottom(heading))
+      expect shows_cited_cells(tab, words.y)
       if tab.is_disabled("Next step") { break }
       tab.tap("Next step")
     }
 
     tab.tap("Make that move")
+  }
+}
+
+test "the long words of cave 1's last hint leave the cells that they cite in view" {
+  set_time_limit(120s)
+  (width, height) = each(upright, on_its_side)
+  tab = open_phone((width, height), cave: "1")
+  for _ in 0..22 { tab.press("h") }
+  tab.scroll_by(css("html"), 0.0, each(0.0, -2000.0, 2000.0))
+  wait(1s)
+  tab.tap("Hint")
+  expect tab.texts(css(".conclusion")) == ["C's rising spike grows by 2 each winter."]
+
+  // They stay in view as the phone is turned.
+  for size in [(width, height), on_its_side, upright] {
+    tab.resize(size.0, size.1)
+    wait(100ms)
+    words = tab.bounding_box(role(:status))
+    expect is_above(words, dock_top(tab), size.0)
+    for cell in ["C4", "C7", "C8", "C9"] {
+      expect is_above(tab.bounding_box(spot(cell)), words.y, size.0)
+    }
   }
 }
 

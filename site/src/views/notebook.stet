@@ -1,5 +1,6 @@
 // The panel beside the cave, which says what to do next and how far the player has got.
 import icons { Icon }
+import page
 import ../game
 import ../rules/ice { Winter }
 import ../rules/report { Report }
@@ -11,22 +12,27 @@ import ./pens { Pens }
 import ./tools { Tools }
 import ./walkthrough { Walkthrough }
 
+// This is the style sheets' test for a phone.
+const phone = "(width < 900px), (height < 500px)"
+
+// How many pixels an open hint takes above a phone's dock, with a gap on each side.
+pub var hint_room = 0.0
+
 pub view Notebook() {
   live rows = count_rows(game.puzzle.surveys.shafts)
   live matched = Winter.all.map(winter => count_matched(winter))
 
-  // On a phone, the hint's words lie over the cave, and might hide the cells that they cite.
   task reveal_hint {
+    run while game.hint is not none
     restart on game.hint, game.steps_walked
 
-    await next_draw()
-    for note in game.used + game.settled {
-      Window.scroll_into_view("cell-{note.column}-{note.row}")
+    loop {
+      await reveal_step()
+
+      // The words wrap anew if the phone is turned. Its height also changes as the player scrolls.
+      (width, _) = Window.size()
+      while Window.size().0 == width { await Window.wait_for(["resize"]) }
     }
-
-    if game.step?.clue is some(:total(reading)) { Window.scroll_into_view("row-{reading.row}") }
-
-    if game.hint is not none { Window.scroll_into_view("coach") }
   }
 
   // On a phone, the Solved box is below the cave. If there's no room for both, the cave stays in
@@ -87,6 +93,21 @@ pub view Notebook() {
     </dl>
     <Legend/>
   </aside>
+}
+
+// On a phone, the hint's words lie over the cave, and might hide the cells that they cite.
+fn reveal_step() {
+  await next_draw()
+  words = if Window.matches_media(phone) { page.rect("#coach") } else { none }
+  @hint_room = if words is some(box) { box.height + 8.0 } else { 0.0 }
+
+  await next_draw()
+  for note in game.used + game.settled {
+    Window.scroll_into_view("cell-{note.column}-{note.row}")
+  }
+
+  if game.step?.clue is some(:total(reading)) { Window.scroll_into_view("row-{reading.row}") }
+  Window.scroll_into_view("coach")
 }
 
 fn count_matched(winter: Winter) -> Int {
