@@ -27,4 +27,7 @@ aside { grid-area: notebook; display: flex; flex-direction: column; gap: 16px; p
     position: fixed; z-index: 5; inset: auto 6px calc(var(--dock) + 4px); gap: 2px; padding: 6px 10px;
     font-size: 0.82rem; line-height: 1.3;
   }
+
+  /* The page has to be long enough to scroll the lowest row clear of the longest hint. */
+  aside:has(.coach.hint) { min-height: var(--hint-room) }
 }
