@@ -87,6 +87,7 @@ fn find_leaders(cavern: [Column], measure: Measure) -> Leaders {
 
   var leaders = Leaders { amount: 0, spikes: [], left_out: [] }
   for at, column in cavern {
+    // These are the leaders of the columns so far.
     invariant leaders.are_true_of(cavern[..at], measure)
     invariant leaders.spikes.size > 0 or leaders.amount == 0
 
@@ -184,6 +185,7 @@ spec fn gain_alike(a: [Column], b: [Column]) -> Bool {
       == b.sum(column => timed_growth(column, :rising))
 }
 
+// A winter 2 pillar gains its whole gap at any rates, and every later column's rates are asked for.
 proof fn clues_settle_gain(puzzle: Puzzle, cavern: List<Column>) {
   require fits(puzzle.surveys, cavern)
 
@@ -193,8 +195,5 @@ proof fn clues_settle_gain(puzzle: Puzzle, cavern: List<Column>) {
     new_ice(truth) == new_ice(cavern[at])
       and timed_growth(truth, :hanging) == timed_growth(cavern[at], :hanging)
       and timed_growth(truth, :rising) == timed_growth(cavern[at], :rising)
-  } by {
-    new_ice_narrows_gap(truth, truth.shaft.height)
-    new_ice_narrows_gap(cavern[at], truth.shaft.height)
   }
 }

@@ -106,6 +106,7 @@ proof fn right_sketch_fits(sketch: Sketch, puzzle: Puzzle, cavern: [Column]) {
   claim if is_right(sketch, puzzle.answer) { fits(puzzle.surveys, cavern) }
 
   if is_right(sketch, puzzle.answer) {
+    // Each column keeps its tag, and has the answer's ice.
     prove every at, truth in puzzle.answer {
       suits(truth.shaft, cavern[at]) and has_same_ice(cavern[at], truth)
     } by {

@@ -102,9 +102,7 @@ fn reveal_step() {
   @hint_room = if words is some(box) { box.height + 8.0 } else { 0.0 }
 
   await next_draw()
-  for note in game.used + game.settled {
-    Window.scroll_into_view("cell-{note.column}-{note.row}")
-  }
+  for note in game.used + game.settled { Window.scroll_into_view("cell-{note.column}-{note.row}") }
 
   if game.step?.clue is some(:total(reading)) { Window.scroll_into_view("row-{reading.row}") }
   Window.scroll_into_view("coach")
