@@ -1,5 +1,5 @@
 // A mouse that rests on Hint, and clicks again and again.
-import test_tabs { BrowserTab, css, open_blank_tab, wait }
+import test_tabs { BoundingBox, BrowserTab, css, open_blank_tab, wait }
 import ./reading { rates }
 
 with test_tabs
@@ -46,4 +46,55 @@ test "clicks near an edge of Hint solve the cave, and three too many do nothing"
   expect tab.is_visible("Solved")
   for _ in 0..3 { click_in_place(tab) }
   expect tab.is_visible("Solved") and tab.address() == "/?cave={cave}"
+}
+
+// These cover each layout, and the least window that each is used in.
+const windows: List<(Int, Int)> = [
+  (320, 568), (560, 320), (800, 380), (899, 1200), (900, 500), (1024, 640), (1366, 650),
+  (1920, 1080),
+]
+
+test "the tools never move, whatever the page shows and wherever it's scrolled" {
+  set_time_limit(120s)
+  tab = open_window(windows[each(0..8)], "1")
+  tools = tab.bounding_boxes(css(".tools button"))
+  var presses = 0
+  while not tab.is_visible("Solved") {
+    if presses % 5 == 4 {
+      tab.scroll_by(css("html"), 0.0, if presses % 2 == 0 { 2000.0 } else { -2000.0 })
+    }
+
+    tab.press(["h", "n", "i", "h", "h", "t", "h"][presses % 7])
+    presses += 1
+    wait(500ms)
+    expect tab.bounding_boxes(css(".tools button")) == tools
+  }
+
+  // This cave has a shorter remark, and more rows.
+  tab.press_in("Next cave", "enter")
+  expect tab.is_visible("Fox's Larder") and tab.bounding_boxes(css(".tools button")) == tools
+}
+
+fn is_within(box: BoundingBox, height: Int) -> Bool {
+  box.y > -1.0 and box.y + box.height < F64(height) + 1.0
+}
+
+// Cave 7 has the longest step of the charted caves, and cave 12 the most rows.
+test "beside the cave, each step is in view whole, and so are the cells that it cites" {
+  set_time_limit(240s)
+  ((width, height), cave) = each(((900, 500), "12"), ((900, 500), "7"), ((1024, 640), "7"))
+  tab = open_window((width, height), cave)
+  while not tab.is_visible("Solved") {
+    tab.press("h")
+    loop {
+      words = tab.bounding_box(css(".coach"))
+      expect is_within(words, height) and not words.overlaps(tab.bounding_box(css(".tools")))
+      cited = css(".spot:is(.used, .argued), .row-lines .hinted")
+      expect tab.count(cited) == 0 or tab.bounding_boxes(cited).all(box => is_within(box, height))
+      if tab.is_disabled("Next step") { break }
+      tab.press("n")
+    }
+
+    tab.press("h")
+  }
 }
