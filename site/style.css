@@ -8,27 +8,36 @@
   --lamp: #ffc46b;
   --good: #6fe3b0;
   --bad: #ff8a8a;
+  --notebook: 330px;
+  --dock: calc(2 * var(--control-height) + 32px);
 }
+
+/* Nothing shifts sideways when the page grows long enough for a scroll bar. A dialog locks the page. */
+html:not(:has(dialog)) { overflow-y: scroll }
 
 html, body, main.dark { background: #10131e; color: #e9f1fb }
 
 main {
   display: grid; min-height: 100dvh;
-  grid-template: "masthead stage" auto "notebook stage" 1fr / 330px minmax(0, 1fr);
+  grid-template: "masthead stage" auto "notebook stage" 1fr / var(--notebook) minmax(0, 1fr);
 }
 
+/* The page scrolls under a dock, which keeps the tools still under a pointer. */
+main::after { content: ""; position: fixed; z-index: 4; inset: auto 0 0; width: var(--notebook); height: var(--dock); background: #10131e; box-shadow: 0 -1px #2c3550 }
+
 .stage {
-  /* The cave stays put when the notebook beside it grows, even in the middle of a drag. */
-  position: sticky; top: 0; align-self: start; min-height: 100svh;
-  grid-area: stage; display: flex; flex-direction: column; justify-content: center; padding: 0 20px 16px;
+  /* The cave stays put when the notebook beside it grows or scrolls, even in the middle of a drag.
+     One that's too tall for the window scrolls by itself. */
+  position: sticky; top: 0; align-self: start; height: 100svh; overflow-y: auto; scrollbar-width: thin;
+  grid-area: stage; display: flex; flex-direction: column; justify-content: safe center; padding: 0 20px 16px;
   background: radial-gradient(closest-side, #2a3a6640, transparent), url(./rock.svg), var(--rock);
   box-shadow: inset 0 0 120px #080a12;
 }
 
 .frame { container-type: inline-size }
 
-/* A notice goes over the foot of the notebook, clear of the slider. */
-.toasts { --toasts-inset: auto auto 12px 12px }
+/* A notice goes over the foot of the notebook, clear of the slider and the tools. */
+.toasts { --toasts-inset: auto auto calc(var(--dock) + 12px) 12px }
 
 /* The look's grays are tinted to match the rock. */
 main.dark { --background: #10131e; --card: #141827; --popover: #141827; --secondary: #222a40; --muted: #222a40; --accent: #2c3550; --border: #2c3550 }
@@ -38,12 +47,11 @@ main.dark { --background: #10131e; --card: #141827; --popover: #141827; --second
 .winter-second { --winter: #6fd3f5 }
 .winter-third { --winter: #a59bff }
 
-/* On a phone, the page scrolls under a dock, which has the slider and the tools. */
+/* On a phone, the notebook is below the cave, and the dock has the pens and the slider too. */
 @media (width < 900px), (height < 500px) {
-  :root { --bar: 48px; --dock: 100px; --pens: 132px; scroll-padding-bottom: var(--dock) }
-  main { grid-template: "masthead" auto "stage" auto "notebook" 1fr / minmax(0, 1fr); padding-bottom: var(--dock) }
-  main::after { content: ""; position: fixed; z-index: 4; inset: auto 0 0; height: var(--dock); background: #10131e; box-shadow: 0 -1px #2c3550 }
-  .stage { position: static; min-height: 0; padding: 0 4px 8px; box-shadow: none }
+  :root { --notebook: 100%; --bar: 48px; --dock: 100px; --pens: 132px; scroll-padding-bottom: var(--dock) }
+  main { grid-template: "masthead" auto "stage" auto "notebook" 1fr / minmax(0, 1fr) }
+  .stage { position: static; height: auto; overflow: visible; padding: 0 4px 8px; box-shadow: none }
   .frame { margin: 0 -4px; padding: 0 4px; overflow-x: clip }
   .toasts { --toasts-inset: auto 8px var(--dock) auto }
   main:has(.coach.hint) .toasts { --toasts-inset: auto 8px calc(var(--dock) + var(--hint-room)) auto }

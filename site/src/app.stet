@@ -11,10 +11,16 @@ import ./views/timeline { Timeline }
 const config = site.Config { base: "./" }
 
 view Page() {
+  task show_roof {
+    restart on game.cave
+
+    Window.scroll("stage", 0, 0)
+  }
+
   <main class="dark" style.--hint-room="{notebook.hint_room}px" on.keydown={commands.press(event)}>
     <title>"{game.cave.name()} · Three Winters in the Cave"</title>
     <Masthead/>
-    <div class="stage">
+    <div id="stage" class="stage">
       <div class="frame"><Board key={game.cave.id()}/></div>
       <Timeline/>
     </div>

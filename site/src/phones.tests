@@ -30,6 +30,9 @@ fn is_above(box: BoundingBox, limit: F64, width: Int) -> Bool {
 
 fn dock_top(tab: BrowserTab) -> F64 { tab.bounding_box(css(".timeline")).y }
 
+// In a larger window, the dock has just these.
+fn tools_top(tab: BrowserTab) -> F64 { tab.bounding_box(css(".tools")).y }
+
 test "a phone opens on ten rows or more, and keeps its controls in view as it scrolls" {
   (width, height) = each(upright, on_its_side)
   tab = open_phone((width, height))
@@ -186,7 +189,7 @@ test "a win shows Next cave and the whole cave, for as long as it grows" {
   (size, cave) = (each(upright, (1280, 800)), each("small-193", "11"))
   tab = open_phone(size, cave: cave)
   solve_by_hints(tab)
-  limit = if size == upright { dock_top(tab) } else { F64(size.1) }
+  limit = if size == upright { dock_top(tab) } else { tools_top(tab) }
   for distance in [-2000.0, 2000.0] {
     tab.tap("Undo")
     tab.scroll_by(css("html"), 0.0, distance)
@@ -219,7 +222,7 @@ test "a report that names eight spikes can be read whole, and only a phone on it
   tab = open_phone(size, cave: "small-193")
   solve_by_hints(tab)
   wait(1s)
-  limit = if size.0 == 1280 { F64(size.1) } else { dock_top(tab) }
+  limit = if size.0 == 1280 { tools_top(tab) } else { dock_top(tab) }
   expect is_above(tab.bounding_box(css(".cave")), limit, size.0)
   if size == on_its_side {
     tab.scroll_by(css("html"), 0.0, 300.0)
