@@ -10,7 +10,7 @@ import ./rules/sketch { Sketch }
 
 with test_tabs
 
-fn open_phone(size: (Int, Int), cave: Str = "11") -> BrowserTab {
+pub fn open_phone(size: (Int, Int), cave: Str = "11") -> BrowserTab {
   tab = open_blank_tab()
   tab.add_touch_screen()
   tab.resize(size.0, size.1)
@@ -18,8 +18,8 @@ fn open_phone(size: (Int, Int), cave: Str = "11") -> BrowserTab {
   tab
 }
 
-const upright = (360, 740)
-const on_its_side = (800, 380)
+pub const upright = (360, 740)
+pub const on_its_side = (800, 380)
 
 fn bottom(box: BoundingBox) -> F64 { box.y + box.height }
 

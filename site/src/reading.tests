@@ -47,6 +47,11 @@ pub fn drag_rows(tab: BrowserTab, letter: Str, from: Int, to: Int) {
   tab.pointer_up()
 }
 
+// The length that's shown for a spike, such as "A hanging".
+pub fn tip(tab: BrowserTab, spike: Str) -> Text {
+  tab.attribute("{spike} tip", "aria-valuenow") else panic("the tip has no length")
+}
+
 // The rates that aren't crossed out for a spike, such as "A hanging".
 pub fn rates(tab: BrowserTab, spike: Str) -> Text {
   tab.texts(css("[aria-label^='{spike} rate'][aria-pressed=true]")).join(" ")
