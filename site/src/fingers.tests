@@ -1,7 +1,12 @@
 // Where a finger's press lands, when other controls are within its reach.
+import json
 import test_tabs { BrowserTab, css }
 import ./phones { open_phone, upright }
 import ./reading { middle, tip }
+import ./rules/cave { Cave }
+import ./rules/progress { Progress }
+import ./rules/work { Work }
+import ./views/words { cell_name }
 
 with test_tabs
 
@@ -18,4 +23,60 @@ test "a tap well inside a cell moves that column's tip, and not the next one's" 
   expect tip(tab, "E hanging") == "5" and tip(tab, "F hanging") == "1"
   tap_cell(tab, "D6", -6.0)
   expect tip(tab, "D hanging") == "4" and tip(tab, "C hanging") == "1"
+}
+
+// Reads the work that's saved for the widest cave, and then takes back the move, if there was one.
+fn take_back(tab: BrowserTab) -> Work {
+  saved = tab.stored(:local, "three-winters.progress") else json.encode(Progress {})
+  tab.press("ctrl+z")
+  json.decode<Progress>(saved).work(:charted(11), Cave.charted(11).puzzle().surveys)
+}
+
+// A column is 28 pixels wide.
+test "a tap in any cell does just what a click does there" {
+  set_time_limit(240s)
+  (tool, reach) = each(("t", 10.0), ("t", 13.0), ("i", 13.0))
+  surveys = Cave.charted(11).puzzle().surveys
+  tab = open_phone(upright)
+  tab.press(tool)
+  var moves = 0
+  for column, shaft in surveys.shafts {
+    for row in shaft.top..shaft.bottom() {
+      (x, y) = middle(tab, cell_name(column, row))
+      for aside in [-reach, reach] {
+        tab.point_at(css(".cave"), x + aside, y)
+        tab.pointer_down()
+        tab.pointer_up()
+        clicked = take_back(tab)
+        tab.finger_down(css(".cave"), x + aside, y)
+        tab.finger_up()
+        expect take_back(tab) == clicked
+        moves += Int(clicked != Work.blank(surveys))
+      }
+    }
+  }
+
+  // Columns A to G have 69 cells between their tips.
+  expect moves == 2 * 69
+}
+
+test "a finger on open air scrolls the page, even beside the next column's tip or rates" {
+  tab = open_phone(upright)
+  (x, y) = middle(tab, each("E5", "D13", "D15"))
+  top = tab.bounding_box(css(".cave")).y
+  tab.finger_down(css(".cave"), x + 12.0, y)
+  tab.finger_move(css(".cave"), x + 12.0, y - 70.0)
+  tab.finger_up()
+  expect tab.bounding_box(css(".cave")).y < top and tab.is_disabled("Undo")
+}
+
+test "a finger on a tip drags it, even beside the next column's tip or rates" {
+  tab = open_phone(upright)
+  (cell, aside) = each(("D3", -12.0), ("F4", 12.0), ("G4", -12.0), ("E1", 12.0))
+  (x, y) = middle(tab, cell)
+  top = tab.bounding_box(css(".cave")).y
+  tab.finger_down(css(".cave"), x + aside, y)
+  tab.finger_move(css(".cave"), x + aside, y + 46.0)
+  tab.finger_up()
+  expect tab.bounding_box(css(".cave")).y == top and tip(tab, "{cell[..1]} hanging") == "3"
 }
