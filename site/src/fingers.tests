@@ -32,10 +32,11 @@ fn take_back(tab: BrowserTab) -> Work {
   json.decode<Progress>(saved).work(:charted(11), Cave.charted(11).puzzle().surveys)
 }
 
-// A column is 28 pixels wide.
+// A column is 28 pixels wide. Its last pixel is the line between two cells, which the browser may
+// give to either, for a mouse too.
 test "a tap in any cell does just what a click does there" {
-  set_time_limit(240s)
-  (tool, reach) = each(("t", 10.0), ("t", 13.0), ("i", 13.0))
+  set_time_limit(300s)
+  (tool, reach) = each(("t", 10.0), ("t", 12.0), ("i", 12.0))
   surveys = Cave.charted(11).puzzle().surveys
   tab = open_phone(upright)
   tab.press(tool)

@@ -1,16 +1,18 @@
 .column {
-  position: absolute; z-index: 2; user-select: none; -webkit-user-select: none;
+  position: absolute; user-select: none; -webkit-user-select: none;
   left: calc(100% * var(--at) / var(--columns)); width: calc(100% / var(--columns));
   top: calc(100% * var(--top) / var(--rows)); height: calc(100% * var(--height) / var(--rows));
 }
 
-.above { position: absolute; inset: auto 0 calc(100% + var(--chip-gap)); display: flex; flex-direction: column; gap: 3px; align-items: center }
-.below { position: absolute; inset: calc(100% + var(--chip-gap)) 0 auto; display: grid; justify-items: center }
+/* A tag can be wider than its column, so these lie under the next column's cells. */
+.above, .below { position: absolute; z-index: 1 }
+.above { inset: auto 0 calc(100% + var(--chip-gap)); display: flex; flex-direction: column; gap: 3px; align-items: center }
+.below { inset: calc(100% + var(--chip-gap)) 0 auto; display: grid; justify-items: center }
 .heading { display: flex; flex-direction: var(--rate-flow, row); gap: 0 6px; align-items: center }
 .letter { color: #b9c6e0; font: 600 1rem/1.2 var(--font-heading) }
 
 /* A finger on the open air may still scroll the page, but one on a tip always drags it. */
-.shaft { position: absolute; inset: 0; touch-action: manipulation }
+.shaft { position: absolute; inset: 0; z-index: 2; touch-action: manipulation }
 .shaft.movable { cursor: pointer }
 
 /* A pen reaches through the tips to the cells beneath. */

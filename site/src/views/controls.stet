@@ -6,6 +6,7 @@ import ../rules/grip { tip_depth }
 import ../rules/ice { Side, Winter, all_rates }
 import ../rules/sketch { PillarVerdict, judge_pillar }
 import ../rules/surveys { asks_for_rates }
+import ./touch_pad { TouchPad }
 import ./words { cells, letter, spike_name }
 
 pub view ColumnControls(at: Int, draft: Draft) {
@@ -41,6 +42,7 @@ pub view ColumnControls(at: Int, draft: Draft) {
       on.pointercancel={game.cancel_drag()}
       on.contextmenu.prevent={}
     >
+      <TouchPad/>
       if @can_move {
         for side in Side.all { <Tip at={at} draft={draft} side={side}/> }
       }

@@ -5,6 +5,7 @@ import ../rules/reckoning { is_flagged }
 import ../rules/stroke { Point }
 import ../rules/surveys { count_rows }
 import ./marks { Flag, Mark }
+import ./touch_pad { TouchPad }
 import ./words { cell_name }
 
 // The keyboard draws as if it were a pointer, with an id that no real one has.
@@ -46,6 +47,7 @@ pub view Sheet() {
     on.keydown.up.prevent={step(0, -1)}
     on.keydown.down.prevent={step(0, 1)}
   >
+    <TouchPad/>
     for column, shaft in @shafts key column {
       for row in shaft.top..shaft.bottom() {
         <Spot
