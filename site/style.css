@@ -12,6 +12,9 @@
   --dock: calc(2 * var(--control-height) + 32px);
 }
 
+/* The browser would otherwise move the cave, to keep the notebook still as its words change. */
+html { overflow-anchor: none }
+
 /* Nothing shifts sideways when the page grows long enough for a scroll bar. A dialog locks the page. */
 html:not(:has(dialog)) { overflow-y: scroll }
 
@@ -28,7 +31,7 @@ main::after { content: ""; position: fixed; z-index: 4; inset: auto 0 0; width: 
 .stage {
   /* The cave stays put when the notebook beside it grows or scrolls, even in the middle of a drag.
      One that's too tall for the window scrolls by itself. */
-  position: sticky; top: 0; align-self: start; height: 100svh; overflow-y: auto; scrollbar-width: thin;
+  position: fixed; inset: 0 0 auto var(--notebook); height: 100svh; overflow-y: auto; scrollbar-width: thin;
   grid-area: stage; display: flex; flex-direction: column; justify-content: safe center; padding: 0 20px 16px;
   background: radial-gradient(closest-side, #2a3a6640, transparent), url(./rock.svg), var(--rock);
   box-shadow: inset 0 0 120px #080a12;

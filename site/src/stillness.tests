@@ -5,7 +5,7 @@ import ./reading { middle, place_starts, tip }
 
 with test_tabs
 
-// A step scrolls its target into view, unless that's the whole page.
+// A step scrolls its target into view, so these tests aim at one that fills the window.
 fn whole_page() -> Text { css("main") }
 
 // Finds the middle of a cell in the whole page.
@@ -40,7 +40,12 @@ test "at the foot of the page, a tip that's dragged with a waver lands where it 
   expect tab.texts(css(".matched dd"))[0] == "11 of 11 rows"
 }
 
-// Drags down column C, with the page scrolled to `slack` pixels from its foot, or as near to that
+fn point_at_cell(tab: BrowserTab, cell: Str) {
+  (x, y) = locate(tab, cell)
+  tab.point_at(whole_page(), x, y)
+}
+
+// Drags in column C, with the page scrolled to `slack` pixels from its foot, or as near to that
 // as leaves the rows in view.
 fn expect_still_drag(tab: BrowserTab, rows: [Int], slack: F64) {
   tab.scroll_by(css("aside"), 0.0, 2000.0)
@@ -48,11 +53,11 @@ fn expect_still_drag(tab: BrowserTab, rows: [Int], slack: F64) {
   highest = tab.bounding_box(css("#row-{(rows.min() else panic("there's no row")) - 1}"))
   tab.scroll_by(whole_page(), 0.0, min(-slack, highest.y))
   wait(500ms)
+  point_at_cell(tab, "C{rows[0]}")
   (before, saved) = (tab.bounding_box(css(".cave")), tab.stored(:local, "three-winters.progress"))
-  for at, row in rows {
-    (x, y) = locate(tab, "C{row}")
-    tab.point_at(whole_page(), x, y)
-    if at == 0 { tab.pointer_down() }
+  tab.pointer_down()
+  for row in rows {
+    point_at_cell(tab, "C{row}")
     wait(100ms)
     expect tab.bounding_box(css(".cave")) == before
   }

@@ -42,6 +42,10 @@
 
 @media (width < 900px), (height < 500px) {
   .board { --other-height: 210px }
+
+  /* A drag can shorten the notebook below, and a page that's too short is scrolled back. So this
+     props the page open, down to where the window ended at the last press. */
+  .cave::after { content: ""; position: absolute; top: 0; width: 1px; height: calc(100dvh - var(--pressed-top)); pointer-events: none }
 }
 
 /* A phone on its side has no height to spare, so its rates stay side by side where they can. */

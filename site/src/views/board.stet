@@ -13,6 +13,9 @@ pub view Board() {
 
   var pointed_row: Int? = none
 
+  // How far down the window the cave was when it was last pressed.
+  var pressed_top: F64? = none
+
   <div
     class="board"
     class.crowded={@shafts.size > 5}
@@ -29,7 +32,12 @@ pub view Board() {
         </div>
       }
     </div>
-    <div id="cave" class="cave">
+    <div
+      id="cave"
+      class="cave"
+      style.--pressed-top={if @pressed_top is some(top) { "{top}px" }}
+      on.pointerdown={@pressed_top = event.client_y - event.y}
+    >
       <Picture sketch={game.sketch} tick={game.tick} id={0} is_lit={game.is_solved}/>
       if not game.is_solved { <Sheet/> }
       for at, draft in game.sketch.drafts key at { <ColumnControls at={at} draft={draft}/> }
