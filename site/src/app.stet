@@ -4,6 +4,7 @@ import widgets/tooltips
 import ./commands
 import ./game
 import ./views/board { Board }
+import ./views/cover { Cover }
 import ./views/masthead { Masthead }
 import ./views/notebook { Notebook }
 import ./views/timeline { Timeline }
@@ -25,6 +26,7 @@ view Page() {
       <Timeline/>
     </div>
     <Notebook/>
+    <Cover/>
     <toasts.ToastList/>
     <tooltips.Tooltips/>
   </main>

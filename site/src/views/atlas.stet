@@ -10,10 +10,16 @@ import ../rules/ice { last_tick }
 import ../rules/sketch { Sketch }
 import ../rules/surveys { Surveys }
 import ../rules/unfinished { list_caves }
+import ./cover
 import ./picture { Picture }
 
 pub view Atlas(on.close) {
-  <Dialog class="atlas" aria-label="Choose a cave" on.close={on.close()}>
+  <Dialog
+    class="atlas"
+    aria-label="Choose a cave"
+    on.close={on.close()}
+    on.click={cover.put_over(event)}
+  >
     <header>
       <hgroup>
         <h2>"Charted caves"</h2>

@@ -8,13 +8,19 @@ import ../rules/draft { Draft }
 import ../rules/ice { Column, Winter }
 import ../rules/sketch { Sketch }
 import ../rules/surveys { Surveys }
+import ./cover
 import ./marks { Mark }
 import ./picture { Picture }
 
 const example: List<Column> = [column(0, 8, (1, 1), (2, 1)), column(1, 7, (1, 2), (1, 1))]
 
 pub view Help(on.close) {
-  <Dialog class="help" aria-label="How to play" on.close={on.close()}>
+  <Dialog
+    class="help"
+    aria-label="How to play"
+    on.close={on.close()}
+    on.click={cover.put_over(event)}
+  >
     <header>
       <h2>"How to play"</h2>
       <button class="ghost icon" aria-label="Close" on.click={on.close()}>

@@ -6,6 +6,7 @@ import ../rules/ice { Winter }
 import ../rules/report { Report }
 import ../rules/sketch { judge_row }
 import ../rules/surveys { count_rows }
+import ./cover
 import ./field_report { FieldReport }
 import ./legend { Legend }
 import ./pens { Pens }
@@ -66,7 +67,13 @@ pub view Notebook() {
       if game.is_solved {
         <div class="outcome">
           <h3>"Solved"</h3>
-          <button class="primary" on.click={game.visit_next()}>
+          <button
+            class="primary"
+            on.click={
+              cover.put_over(event)
+              game.visit_next()
+            }
+          >
             "Next cave"<Icon name={icons.arrow_right}/>
           </button>
         </div>
