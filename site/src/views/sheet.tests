@@ -1,5 +1,5 @@
 // Notes in the first cave, whose answer is at the top of app.tests.
-import test_tabs { css, open_tab }
+import test_tabs { BrowserTab, css, open_tab }
 import ../reading { cells, drag_rows, draw, jot, middle, noted, solve, spot, survey }
 
 with test_tabs
@@ -140,6 +140,33 @@ test "Space presses a cell, and drags while it's held, unless Escape cancels tha
 
   tab.press("ctrl+z")
   expect noted(tab, 1) == ["C4, air"]
+}
+
+fn drag_right_from(tab: BrowserTab, cell: Str) {
+  tab.focus(spot(cell))
+  tab.key_down("space")
+  tab.press("right")
+  tab.key_up("space")
+}
+
+test "a keyboard drag up to a higher floor leaves the cells that it skips" {
+  tab = open_tab("/?cave=8")
+  jot(tab, "Air", "A12", 1)
+  tab.press("i")
+  drag_right_from(tab, "A13")
+  expect noted(tab, 1) == ["A12, air", "A13, ice"] and tab.is_focused(spot("B10"))
+  tab.click("Undo")
+  expect noted(tab, 1) == ["A12, air"]
+}
+
+test "a keyboard drag down to a lower roof neither writes nor rubs out the cells that it skips" {
+  tab = open_tab("/?cave=8")
+  tab.press("i")
+  drag_right_from(tab, "D4")
+  expect noted(tab, 1) == ["D4, ice"] and tab.is_focused(spot("E7"))
+  jot(tab, "Ice", "D5", 1)
+  drag_right_from(tab, "D4")
+  expect noted(tab, 1) == ["D5, ice"]
 }
 
 test "the other mouse button notes nothing" {
