@@ -1,10 +1,8 @@
 // Where a finger's press lands, when other controls are within its reach.
-import json
 import test_tabs { BrowserTab, css }
 import ./phones { open_phone, upright }
-import ./reading { middle, tip }
+import ./reading { middle, saved_work, tip }
 import ./rules/cave { Cave }
-import ./rules/progress { Progress }
 import ./rules/work { Work }
 import ./views/words { cell_name }
 
@@ -27,9 +25,9 @@ test "a tap well inside a cell moves that column's tip, and not the next one's" 
 
 // Reads the work that's saved for the widest cave, and then takes back the move, if there was one.
 fn take_back(tab: BrowserTab) -> Work {
-  saved = tab.stored(:local, "three-winters.progress") else json.encode(Progress {})
+  saved = saved_work(tab, :charted(11))
   tab.press("ctrl+z")
-  json.decode<Progress>(saved).work(:charted(11), Cave.charted(11).puzzle().surveys)
+  saved
 }
 
 // A column is 28 pixels wide. Its last pixel is the line between two cells, which the browser may

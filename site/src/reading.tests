@@ -1,5 +1,14 @@
 // Helpers for the page tests, which read the board back as text and point at its cells.
+import json
 import test_tabs { BrowserTab, css }
+import ./rules/cave { Cave }
+import ./rules/progress { Progress }
+import ./rules/work { Work }
+
+pub fn saved_work(tab: BrowserTab, cave: Cave) -> Work {
+  saved = tab.stored(:local, "three-winters.progress") else json.encode(Progress {})
+  json.decode<Progress>(saved).work(cave, cave.puzzle().surveys)
+}
 
 // A survey's totals from top to bottom, each with its mark.
 pub fn survey(tab: BrowserTab, winter: Str) -> Text {

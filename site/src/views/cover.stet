@@ -22,5 +22,12 @@ pub action put_over(click: PointerEvent) {
 // It lies under an open dialog, so it does no harm if the click left that open.
 pub view Cover() {
   (x, y) = @covered else return
-  <div class="cover" role="presentation" style.left="{x}px" style.top="{y}px" on.mousedown.prevent={}></div>
+
+  <div
+    class="cover"
+    role="presentation"
+    style.left="{x}px"
+    style.top="{y}px"
+    on.mousedown.prevent={}
+  ></div>
 }

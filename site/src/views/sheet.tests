@@ -1,6 +1,12 @@
 // Notes in the first cave, whose answer is at the top of app.tests.
+import json
 import test_tabs { BrowserTab, css, open_tab }
-import ../reading { cells, drag_rows, draw, jot, middle, noted, solve, spot, survey }
+import ../reading { cells, drag_rows, draw, jot, middle, noted, saved_work, solve, spot, survey }
+import ../rules/cave { Cave, CaveNumber }
+import ../rules/notes { Matter }
+import ../rules/progress { Progress }
+import ../rules/samples { ice_in }
+import ../rules/work { Work }
 
 with test_tabs
 
@@ -167,6 +173,51 @@ test "a keyboard drag down to a lower roof neither writes nor rubs out the cells
   jot(tab, "Ice", "D5", 1)
   drag_right_from(tab, "D4")
   expect noted(tab, 1) == ["D5, ice"]
+}
+
+type Arrow = left | right | up | down
+
+test "a keyboard drag acts on just the cells that have had the focus, as one move" (
+  number: CaveNumber,
+  start: u8,
+  arrows: [Arrow; 6],
+  old_pen: Matter,
+) {
+  set_time_limit(120s)
+  cave = Cave.charted(number)
+  surveys = cave.puzzle().surveys
+
+  // Every cell has a note, so the ice pen either rubs them out or writes over them.
+  var before = Work.blank(surveys), progress = Progress {}
+  for column, shaft in surveys.shafts {
+    for row in shaft.top..shaft.bottom() {
+      before.notes.write(Note { column, row, winter: :first, matter: old_pen })
+    }
+  }
+
+  progress.record(cave, before, false)
+  tab = open_tab("/?cave={number}")
+  tab.store(:local, "three-winters.progress", json.encode(progress))
+  tab.press("i")
+  first = before.notes.written[Int(start) % before.notes.written.size]
+  var visited: List<Note> = [Note { ..first, matter: :ice }]
+  tab.focus(spot(cell_name(first.column, first.row)))
+  tab.key_down("space")
+  for arrow in arrows {
+    tab.press(arrow.name)
+    visited.push(ice_in(tab.attribute(css(":focus"), "data-cell") else panic("it's no cell"), 1))
+  }
+
+  tab.key_up("space")
+  after = saved_work(tab, cave).notes.written
+  for note in before.notes.written {
+    as_ice = Note { ..note, matter: :ice }
+    expect after.has(note) == not visited.has(as_ice)
+    expect old_pen == :ice or after.has(as_ice) == visited.has(as_ice)
+  }
+
+  tab.press("ctrl+z")
+  expect saved_work(tab, cave) == before
 }
 
 test "the other mouse button notes nothing" {
