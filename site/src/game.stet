@@ -193,9 +193,17 @@ pub fn start_stroke(pointer: Int, point: Point) {
 }
 
 pub fn move_stroke(pointer: Int, point: Point) {
+  lengthen_stroke(pointer, (edit stroke) => stroke.extend(point))
+}
+
+pub fn jump_stroke(pointer: Int, column: Int, row: Int) {
+  lengthen_stroke(pointer, (edit stroke) => stroke.jump(column, row))
+}
+
+fn lengthen_stroke(pointer: Int, change: fn(edit Stroke)) {
   if @drag?.pointer == pointer and @drag?.held is some(:pen(stroke)) {
     var longer = stroke
-    longer.extend(point)
+    change(edit longer)
     @drag = Drag { pointer, held: :pen(longer) }
   }
 }

@@ -44,7 +44,24 @@ pub fn Stroke.extend(edit self, to: Point) {
   }
 }
 
-fn Stroke.touch(edit self, point: Point) {
-  note = point.note(@winter, @pen) else return
+// The keyboard's cursor goes straight to a cell, and crosses none on the way.
+pub fn Stroke.jump(edit self, column: Int, row: Int) {
+  claim every note: Note {
+    if note.column != column or note.row != row {
+      @notes.written.has(note) == (old @notes).written.has(note)
+    }
+  }
+
+  claim if has_place(@notes.shafts, Note { column, row, winter: @winter, matter: @pen }) {
+    @notes.written.has(Note { column, row, winter: @winter, matter: @pen }) == not old @rubs_out
+  }
+
+  @point = Point.middle_of(column, row)
+  @apply(Note { column, row, winter: @winter, matter: @pen })
+}
+
+fn Stroke.touch(edit self, point: Point) { @apply(point.note(@winter, @pen) else return) }
+
+fn Stroke.apply(edit self, note: Note) {
   if @rubs_out { @notes.rub_out(note) } else { @notes.write(note) }
 }

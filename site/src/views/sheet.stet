@@ -22,7 +22,7 @@ pub view Sheet() {
     row = (@cursor.1 + down).clamp(@shafts[column].top, @shafts[column].bottom() - 1)
     @cursor = (column, row)
     Window.focus("cell-{column}-{row}")
-    game.move_stroke(keyboard, Point.middle_of(column, row))
+    game.jump_stroke(keyboard, column, row)
   }
 
   fn point(event: PointerEvent) -> Point {
