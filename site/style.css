@@ -10,6 +10,7 @@
   --bad: #ff8a8a;
   --notebook: 330px;
   --dock: calc(2 * var(--control-height) + 32px);
+  scroll-padding-bottom: var(--dock);
 }
 
 /* The browser would otherwise move the cave, to keep the notebook still as its words change. */
@@ -52,7 +53,7 @@ main.dark { --background: #10131e; --card: #141827; --popover: #141827; --second
 
 /* On a phone, the notebook is below the cave, and the dock has the pens and the slider too. */
 @media (width < 900px), (height < 500px) {
-  :root { --notebook: 100%; --bar: 48px; --dock: 100px; --pens: 132px; scroll-padding-bottom: var(--dock) }
+  :root { --notebook: 100%; --bar: 48px; --dock: 100px; --pens: 132px }
   main { grid-template: "masthead" auto "stage" auto "notebook" 1fr / minmax(0, 1fr) }
   .stage { position: static; height: auto; overflow: visible; padding: 0 4px 8px; box-shadow: none }
   .frame { margin: 0 -4px; padding: 0 4px; overflow-x: clip }

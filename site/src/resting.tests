@@ -98,3 +98,14 @@ test "beside the cave, each step is in view whole, and so are the cells that it 
     tab.press("h")
   }
 }
+
+test "a cave that's too tall for the window scrolls by itself, and the next one opens at its roof" {
+  tab = open_window((900, 500), "12")
+  (top, masthead) = (tab.bounding_box(css(".board")).y, tab.bounding_box("Caves"))
+  tab.scroll_by(css(".stage"), 0.0, 100.0)
+  wait(1s)
+  expect tab.bounding_box(css(".board")).y == top - 100.0 and tab.bounding_box("Caves") == masthead
+  tab.click("Caves")
+  tab.click("11. Hall of Teeth")
+  expect tab.bounding_box(css(".board")).y == top
+}

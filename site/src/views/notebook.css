@@ -1,9 +1,9 @@
 aside { grid-area: notebook; display: flex; flex-direction: column; gap: 16px; padding: 16px 0 20px; margin: 0 24px var(--dock); border-top: 1px solid #262d44 }
 
-.coach { display: grid; gap: 8px; align-content: start; padding: 14px 16px; border-radius: 12px; background: #1d2438; border: 1px solid #2c3550 }
+.coach { display: grid; gap: 8px; align-content: start; padding: 14px 16px; border-radius: 12px; background: #1d2438; border: 1px solid #2c3550; scroll-margin: 4px }
 .coach p, .coach h3 { margin: 0 }
 .coach h3 { font-size: 1.2rem }
-.coach.solved { border-color: #6fe3b080; background: linear-gradient(140deg, #123a42, #1d2450); scroll-margin: 4px }
+.coach.solved { border-color: #6fe3b080; background: linear-gradient(140deg, #123a42, #1d2450) }
 .coach.solved h3 { color: var(--good) }
 .outcome { display: flex; gap: 8px; justify-content: space-between; align-items: center }
 
@@ -19,14 +19,10 @@ aside { grid-area: notebook; display: flex; flex-direction: column; gap: 16px; p
 
 .coach.hint { border-color: #ffc46b80; background: #2a2630 }
 
-/* Beside the cave, the box is scrolled clear of the dock. A low window has smaller words, so that
-   the longest step fits. */
-@media (width >= 900px) and (height >= 500px) {
-  .coach, .coach.solved, .coach button { scroll-margin: 4px 0 calc(var(--dock) + 4px) }
-
-  @media (height < 640px) {
-    .coach { margin-inline: -16px; padding: 8px 12px; font-size: 0.82rem; line-height: 1.3 }
-  }
+/* A low window has smaller words, so that the longest step fits above the dock. A touch screen's
+   words and buttons start out larger. */
+@media (width >= 900px) and (height >= 500px) and ((height < 640px) or ((pointer: coarse) and (height < 800px))) {
+  .coach { margin-inline: -16px; padding: 8px 12px; font-size: 0.82rem; line-height: 1.3 }
 }
 
 @media (width < 900px), (height < 500px) {
