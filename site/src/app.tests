@@ -1,12 +1,7 @@
-// These play the first cave, whose answer is below. Each spike is written as start + rate.
-//
-//     column   rows   hanging   rising
-//       A      3-9                        a pillar from the start
-//       B      1-10    2 + 1     1 + 2
-//       C      2-11    3 + 1     3 + 2    known to join in winter 3
-//       D      4-10                       a pillar from the start
 import test_tabs { css, open_tab, role, wait }
-import ./reading { cells, drag_rows, place_starts, solve, survey }
+import ./tests/helpers/play { place_starts, solve }
+import ./tests/helpers/pointer { drag_rows }
+import ./tests/helpers/screen { cells, survey }
 
 with test_tabs
 

@@ -1,7 +1,9 @@
 // A double press on something that goes away at the first press, and uncovers the page beneath.
 import test_tabs { BrowserTab, css, open_tab, wait }
-import ./phones { on_its_side, open_phone, upright }
-import ./reading { drag_rows, solve_by_hints, tip }
+import ./tests/helpers/play { solve_by_hints }
+import ./tests/helpers/pointer { drag_rows }
+import ./tests/helpers/screen { tip }
+import ./tests/helpers/windows { laptop, on_its_side, open_window, upright }
 
 with test_tabs
 
@@ -55,8 +57,8 @@ fn press_twice(tab: BrowserTab, target: Str, by_touch: Bool) {
 
 test "a double press on anything in Caves that opens a cave does nothing else" {
   set_time_limit(240s)
-  (size, by_touch) = each(((1280, 800), false), (upright, true))
-  tab = open_phone(size, cave: "small-7")
+  (size, by_touch) = each((laptop, false), (upright, true))
+  tab = open_window(size, cave: "small-7")
   tab.set_frame_rate(4)
   tab.press_in("A hanging tip", "down")
   tab.press(each("t", "i"))
@@ -81,7 +83,7 @@ test "a double press on anything in Caves that opens a cave does nothing else" {
 test "a double press on Next cave does nothing else" {
   set_time_limit(120s)
   by_touch = each(false, true)
-  tab = open_phone(on_its_side)
+  tab = open_window(on_its_side)
   tab.set_frame_rate(4)
   solve_by_hints(tab)
   wait(1s)
@@ -90,7 +92,7 @@ test "a double press on Next cave does nothing else" {
 }
 
 test "a double click beside a dialog only closes it" {
-  tab = open_phone(on_its_side)
+  tab = open_window(on_its_side)
   cell = tab.bounding_box(css("[aria-label='Column A'] .shaft"))
   tab.click("Help")
   box = tab.bounding_box(css("dialog"))

@@ -1,9 +1,11 @@
 // Where a finger's press lands, when other controls are within its reach.
 import test_tabs { BrowserTab, css }
-import ./phones { open_phone, upright }
-import ./reading { middle, saved_work, tip }
 import ./rules/cave { Cave }
 import ./rules/work { Work }
+import ./tests/helpers/pointer { middle }
+import ./tests/helpers/saves { saved_work }
+import ./tests/helpers/screen { tip }
+import ./tests/helpers/windows { open_window, upright }
 import ./views/words { cell_name }
 
 with test_tabs
@@ -16,7 +18,7 @@ fn tap_cell(tab: BrowserTab, cell: Str, aside: F64) {
 }
 
 test "a tap well inside a cell moves that column's tip, and not the next one's" {
-  tab = open_phone(upright)
+  tab = open_window(upright)
   tap_cell(tab, "E5", 6.0)
   expect tip(tab, "E hanging") == "5" and tip(tab, "F hanging") == "1"
   tap_cell(tab, "D6", -6.0)
@@ -36,7 +38,7 @@ test "a tap in any cell does just what a click does there" {
   set_time_limit(300s)
   (tool, reach) = each(("t", 10.0), ("t", 12.0), ("i", 12.0))
   surveys = Cave.charted(11).puzzle().surveys
-  tab = open_phone(upright)
+  tab = open_window(upright)
   tab.press(tool)
   var moves = 0
   for column, shaft in surveys.shafts {
@@ -60,7 +62,7 @@ test "a tap in any cell does just what a click does there" {
 }
 
 test "a finger on open air scrolls the page, even beside the next column's tip or rates" {
-  tab = open_phone(upright)
+  tab = open_window(upright)
   (x, y) = middle(tab, each("E5", "D13", "D15"))
   top = tab.bounding_box(css(".cave")).y
   tab.finger_down(css(".cave"), x + 12.0, y)
@@ -70,7 +72,7 @@ test "a finger on open air scrolls the page, even beside the next column's tip o
 }
 
 test "a finger on a tip drags it, even beside the next column's tip or rates" {
-  tab = open_phone(upright)
+  tab = open_window(upright)
   (cell, aside) = each(("D3", -12.0), ("F4", 12.0), ("G4", -12.0), ("E1", 12.0))
   (x, y) = middle(tab, cell)
   top = tab.bounding_box(css(".cave")).y

@@ -1,8 +1,8 @@
-// Moves in the first cave, whose answer is at the top of app.tests.
+// Moves in the first cave.
 import test_tabs { BrowserTab, css, open_tab, role, wait }
-import ./reading {
-  cells, drag_rows, jot, noted, place, place_starts, point_at_row, rates, solve, survey,
-}
+import ./tests/helpers/play { jot, place_starts, solve }
+import ./tests/helpers/pointer { drag_rows, place, point_at_row }
+import ./tests/helpers/screen { cells, noted, rates, survey }
 
 with test_tabs
 

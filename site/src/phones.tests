@@ -1,41 +1,23 @@
 // A phone that's upright and one that's on its side, mostly with the widest and tallest cave.
 import json
-import test_tabs { BoundingBox, BrowserTab, css, open_blank_tab, role, wait }
-import ./reading { middle, place, solve_by_hints, spot }
+import test_tabs { BoundingBox, BrowserTab, css, role, wait }
 import ./rules/cave { Cave }
 import ./rules/draft { Draft }
 import ./rules/progress { Progress }
 import ./rules/samples { work_of }
 import ./rules/sketch { Sketch }
+import ./tests/helpers/play { solve_by_hints }
+import ./tests/helpers/pointer { middle, place }
+import ./tests/helpers/screen { spot }
+import ./tests/helpers/windows {
+  bottom, dock_top, is_above, laptop, on_its_side, open_window, tools_top, upright,
+}
 
 with test_tabs
 
-pub fn open_phone(size: (Int, Int), cave: Str = "11") -> BrowserTab {
-  tab = open_blank_tab()
-  tab.add_touch_screen()
-  tab.resize(size.0, size.1)
-  tab.visit("/?cave={cave}")
-  tab
-}
-
-pub const upright = (360, 740)
-pub const on_its_side = (800, 380)
-
-fn bottom(box: BoundingBox) -> F64 { box.y + box.height }
-
-// Whether the box is on the screen, and ends above this height.
-fn is_above(box: BoundingBox, limit: F64, width: Int) -> Bool {
-  box.x >= 0.0 and box.x + box.width <= F64(width) and box.y >= 0.0 and bottom(box) <= limit
-}
-
-fn dock_top(tab: BrowserTab) -> F64 { tab.bounding_box(css(".timeline")).y }
-
-// In a larger window, the dock has just these.
-fn tools_top(tab: BrowserTab) -> F64 { tab.bounding_box(css(".tools")).y }
-
 test "a phone opens on ten rows or more, and keeps its controls in view as it scrolls" {
   (width, height) = each(upright, on_its_side)
-  tab = open_phone((width, height))
+  tab = open_window((width, height))
   for part in [".row-lines div", ".winter-first li", ".winter-second li", ".winter-third li"] {
     expect tab.bounding_boxes(css(part)).count(box => is_above(box, dock_top(tab), width)) >= 10
   }
@@ -69,7 +51,7 @@ fn shows_cited_cells(tab: BrowserTab, room: F64) -> Bool {
 test "each step's words and controls are in view on a phone, and so is the row that they cite" {
   set_time_limit(240s)
   (width, height) = each(upright, on_its_side)
-  tab = open_phone((width, height))
+  tab = open_window((width, height))
   limit = dock_top(tab)
   while not tab.is_visible("Solved") {
     tab.tap("Hint")
@@ -94,7 +76,7 @@ test "each step's words and controls are in view on a phone, and so is the row t
 test "the long words of cave 1's last hint leave the cells that they cite in view" {
   set_time_limit(120s)
   (width, height) = each(upright, on_its_side)
-  tab = open_phone((width, height), cave: "1")
+  tab = open_window((width, height), cave: "1")
   for _ in 0..22 { tab.press("h") }
   tab.scroll_by(css("html"), 0.0, each(0.0, -2000.0, 2000.0))
   wait(1s)
@@ -115,7 +97,7 @@ test "the long words of cave 1's last hint leave the cells that they cite in vie
 
 test "with a pen, a finger draws on the cells and scrolls from elsewhere, under the headings" {
   (width, height) = each(upright, on_its_side)
-  tab = open_phone((width, height))
+  tab = open_window((width, height))
   tab.tap("Air pen")
   top = tab.bounding_box(css(".board")).y
   tab.finger_down(spot("E6"), 10.0, 10.0)
@@ -143,7 +125,7 @@ test "with a pen, a finger draws on the cells and scrolls from elsewhere, under 
 
 test "a finger can reach the highest and the lowest tips and rates, even with a hint open" {
   set_time_limit(120s)
-  tab = open_phone(each(upright, on_its_side))
+  tab = open_window(each(upright, on_its_side))
   for spike in ["E hanging", "D rising"] {
     for rate in [1, 3] {
       tab.tap("Hint")
@@ -165,7 +147,7 @@ test "a finger can reach the highest and the lowest tips and rates, even with a 
 
 test "a tip's knob leaves the middle of its spike in sight, and the tip is as large as ever" {
   (size, least_width, least_height) = each((upright, 27.75, 32.0), (on_its_side, 69.75, 34.9))
-  tab = open_phone(size)
+  tab = open_window(size)
   knobs = tab.bounding_boxes(css(".tip span"))
   expect knobs.size == 14
   for at, tip in tab.bounding_boxes(css(".tip")) {
@@ -176,7 +158,7 @@ test "a tip's knob leaves the middle of its spike in sight, and the tip is as la
 }
 
 test "a notice covers neither the controls nor a hint" {
-  tab = open_phone(each(upright, on_its_side))
+  tab = open_window(each(upright, on_its_side))
   tab.visit("/?cave=13")
   wait(1s)
   expect bottom(tab.bounding_box(css(".toast"))) <= dock_top(tab)
@@ -186,8 +168,8 @@ test "a notice covers neither the controls nor a hint" {
 
 test "a win shows Next cave and the whole cave, for as long as it grows" {
   set_time_limit(120s)
-  (size, cave) = (each(upright, (1280, 800)), each("small-193", "11"))
-  tab = open_phone(size, cave: cave)
+  (size, cave) = (each(upright, laptop), each("small-193", "11"))
+  tab = open_window(size, cave: cave)
   solve_by_hints(tab)
   limit = if size == upright { dock_top(tab) } else { tools_top(tab) }
   for distance in [-2000.0, 2000.0] {
@@ -218,11 +200,11 @@ test "a win shows Next cave and the whole cave, for as long as it grows" {
 
 test "a report that names eight spikes can be read whole, and only a phone on its side has to scroll" {
   set_time_limit(120s)
-  size = each(upright, on_its_side, (1280, 800))
-  tab = open_phone(size, cave: "small-193")
+  size = each(upright, on_its_side, laptop)
+  tab = open_window(size, cave: "small-193")
   solve_by_hints(tab)
   wait(1s)
-  limit = if size.0 == 1280 { tools_top(tab) } else { dock_top(tab) }
+  limit = if size == laptop { tools_top(tab) } else { dock_top(tab) }
   expect is_above(tab.bounding_box(css(".cave")), limit, size.0)
   if size == on_its_side {
     tab.scroll_by(css("html"), 0.0, 300.0)
@@ -240,7 +222,7 @@ test "the tap that wins doesn't also press Next cave, which is scrolled to where
   var progress = Progress {}
   sketch.drafts[3].set_start(:rising, 4)
   progress.record(cave, work_of(sketch), false)
-  tab = open_phone(upright, cave: cave.id())
+  tab = open_window(upright, cave: cave.id())
   tab.store(:local, "three-winters.progress", json.encode(progress))
 
   (shaft, _, y) = place(tab, "D", 12)

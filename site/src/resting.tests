@@ -1,16 +1,9 @@
 // A mouse that rests on Hint, and clicks again and again.
-import test_tabs { BoundingBox, BrowserTab, css, open_blank_tab, wait }
-import ./reading { rates }
+import test_tabs { BoundingBox, BrowserTab, css, wait }
+import ./tests/helpers/screen { rates }
+import ./tests/helpers/windows { bottom, open_window }
 
 with test_tabs
-
-fn open_window(size: (Int, Int), cave: Str) -> BrowserTab {
-  tab = open_blank_tab()
-  tab.resize(size.0, size.1)
-  tab.visit("/?cave={cave}")
-  tab.set_frame_rate(4)
-  tab
-}
 
 // The point is given as shares of the button's width and height.
 fn rest_on_hint(tab: BrowserTab, across: F64, down: F64) {
@@ -25,7 +18,8 @@ fn click_in_place(tab: BrowserTab) {
 }
 
 test "eight clicks on either end of Hint show four hints and make them" {
-  tab = open_window((1366, 650), "1")
+  tab = open_window((1366, 650), cave: "1", has_touch: false)
+  tab.set_frame_rate(4)
   rest_on_hint(tab, each(0.85, 0.15), 0.5)
   for _ in 0..8 { click_in_place(tab) }
   tab.press("1")
@@ -36,7 +30,8 @@ test "eight clicks on either end of Hint show four hints and make them" {
 test "clicks near an edge of Hint solve the cave, and three too many do nothing" {
   set_time_limit(240s)
   cave = each("1", "12")
-  tab = open_window(each((1366, 650), (1280, 720)), cave)
+  tab = open_window(each((1366, 650), (1280, 720)), cave: cave, has_touch: false)
+  tab.set_frame_rate(4)
   rest_on_hint(tab, 0.85, each(0.05, 0.95))
   for _ in 0..120 {
     if tab.is_visible("Solved") { break }
@@ -49,14 +44,15 @@ test "clicks near an edge of Hint solve the cave, and three too many do nothing"
 }
 
 // These cover each layout, and the least window that each is used in.
-const windows: List<(Int, Int)> = [
+const window_sizes: List<(Int, Int)> = [
   (320, 568), (560, 320), (800, 380), (899, 1200), (900, 500), (1024, 640), (1366, 650),
   (1920, 1080),
 ]
 
 test "the tools never move, whatever the page shows and wherever it's scrolled" {
   set_time_limit(120s)
-  tab = open_window(windows[each(0..8)], "1")
+  tab = open_window(window_sizes[each(0..8)], cave: "1", has_touch: false)
+  tab.set_frame_rate(4)
   tools = tab.bounding_boxes(css(".tools button"))
   var presses = 0
   while not tab.is_visible("Solved") {
@@ -76,14 +72,15 @@ test "the tools never move, whatever the page shows and wherever it's scrolled" 
 }
 
 fn is_within(box: BoundingBox, height: Int) -> Bool {
-  box.y > -1.0 and box.y + box.height < F64(height) + 1.0
+  box.y > -1.0 and bottom(box) < F64(height) + 1.0
 }
 
 // Cave 7 has the longest step of the charted caves, and cave 12 the most rows.
 test "beside the cave, each step is in view whole, and so are the cells that it cites" {
   set_time_limit(240s)
   ((width, height), cave) = each(((900, 500), "12"), ((900, 500), "7"), ((1024, 640), "7"))
-  tab = open_window((width, height), cave)
+  tab = open_window((width, height), cave: cave, has_touch: false)
+  tab.set_frame_rate(4)
   while not tab.is_visible("Solved") {
     tab.press("h")
     loop {
@@ -100,7 +97,8 @@ test "beside the cave, each step is in view whole, and so are the cells that it 
 }
 
 test "a cave that's too tall for the window scrolls by itself, and the next one opens at its roof" {
-  tab = open_window((900, 500), "12")
+  tab = open_window((900, 500), cave: "12", has_touch: false)
+  tab.set_frame_rate(4)
   (top, masthead) = (tab.bounding_box(css(".board")).y, tab.bounding_box("Caves"))
   tab.scroll_by(css(".stage"), 0.0, 100.0)
   wait(1s)

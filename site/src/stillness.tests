@@ -1,7 +1,9 @@
 // The cave stays still under a drag, though the notebook's words change as it goes.
 import test_tabs { BrowserTab, css, wait }
-import ./phones { on_its_side, open_phone, upright }
-import ./reading { middle, place_starts, tip }
+import ./tests/helpers/play { place_starts }
+import ./tests/helpers/pointer { middle }
+import ./tests/helpers/screen { tip }
+import ./tests/helpers/windows { on_its_side, open_window, upright }
 
 with test_tabs
 
@@ -15,7 +17,7 @@ fn locate(tab: BrowserTab, cell: Str) -> (F64, F64) {
 }
 
 test "at the foot of the page, a tip that's dragged with a waver lands where it was put" {
-  tab = open_phone(upright, cave: "1")
+  tab = open_window(upright, cave: "1")
   for cell in ["B2", "C4"] {
     (x, y) = locate(tab, cell)
     tab.finger_down(whole_page(), x, y)
@@ -70,7 +72,7 @@ fn expect_still_drag(tab: BrowserTab, rows: [Int], slack: F64) {
 
 test "no drag moves the cave, whatever it does to the notebook and wherever the page is scrolled" {
   set_time_limit(120s)
-  tab = open_phone(each(upright, (320, 568), on_its_side, (900, 500), (1366, 650)), cave: "1")
+  tab = open_window(each(upright, (320, 568), on_its_side, (900, 500), (1366, 650)), cave: "1")
   slack = each(0.0, 10.0, 120.0)
   tab.set_frame_rate(10)
   place_starts(tab)

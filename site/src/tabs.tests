@@ -2,12 +2,12 @@
 // run in the simulated browser, which is much quicker.
 import json
 import test_tabs { BrowserTab, open_tab, wait }
-import ./reading { jot }
 import ./rules/cave { Cave }
 import ./rules/draft { Draft }
 import ./rules/progress { Progress }
 import ./rules/samples { work_of }
 import ./rules/sketch { Sketch }
+import ./tests/helpers/play { jot }
 
 with test_tabs
 

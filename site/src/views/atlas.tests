@@ -1,5 +1,6 @@
 import test_tabs { css, open_tab, wait }
-import ../reading { cells, solve }
+import ../tests/helpers/play { solve }
+import ../tests/helpers/screen { cells }
 
 with test_tabs
 

@@ -1,7 +1,7 @@
 import test_tabs { BrowserTab, css, open_tab, role }
-import ../reading { solve_by_hints }
 import ../rules/cave { Cave }
 import ../rules/ice { Side, all_rates }
+import ../tests/helpers/play { solve_by_hints }
 import ./words { spike_name }
 
 with test_tabs

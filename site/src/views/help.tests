@@ -1,5 +1,5 @@
 import test_tabs { css, open_tab }
-import ../reading { cells }
+import ../tests/helpers/screen { cells }
 
 with test_tabs
 

@@ -1,7 +1,8 @@
 import test_tabs { BrowserTab, css, open_tab }
-import ../reading { cells, point_at_row }
 import ../rules/cave { Cave }
 import ../rules/ice { Column, Side, Spike }
+import ../tests/helpers/pointer { point_at_row }
+import ../tests/helpers/screen { cells }
 
 test "when every total matches and the cave isn't solved, the advice points to the pillars" {
   expect advice(:second, [true, true, true])

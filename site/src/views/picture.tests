@@ -1,6 +1,7 @@
 // These measure what the browser has drawn, against the numbered rows.
 import test_tabs { BoundingBox, BrowserTab, css, open_tab }
-import ../reading { place_starts, point_at_row, solve, solve_by_hints }
+import ../tests/helpers/play { place_starts, solve, solve_by_hints }
+import ../tests/helpers/pointer { point_at_row }
 
 with test_tabs
 

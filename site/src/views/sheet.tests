@@ -1,12 +1,15 @@
-// Notes in the first cave, whose answer is at the top of app.tests.
+// Notes in the first cave.
 import json
 import test_tabs { BrowserTab, css, open_tab }
-import ../reading { cells, drag_rows, draw, jot, middle, noted, saved_work, solve, spot, survey }
 import ../rules/cave { Cave, CaveNumber }
 import ../rules/notes { Matter }
 import ../rules/progress { Progress }
 import ../rules/samples { ice_in }
 import ../rules/work { Work }
+import ../tests/helpers/play { jot, solve }
+import ../tests/helpers/pointer { drag_rows, draw, middle }
+import ../tests/helpers/saves { saved_work }
+import ../tests/helpers/screen { cells, noted, spot, survey }
 
 with test_tabs
 

@@ -1,12 +1,13 @@
 // The list of unfinished caves, in the dialog that atlas.stet draws.
 import json
 import test_tabs { BrowserTab, becomes_true, css, open_tab }
-import ../reading { jot, noted, rates, solve_by_hints }
 import ../rules/cave { Cave }
 import ../rules/draft { Draft, Guess }
 import ../rules/progress { Progress, SavedDraft }
 import ../rules/samples { work_of }
 import ../rules/sketch { Sketch }
+import ../tests/helpers/play { jot, solve_by_hints }
+import ../tests/helpers/screen { noted, rates }
 
 with test_tabs
 

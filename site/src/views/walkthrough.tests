@@ -1,12 +1,13 @@
 import json
 import test_tabs { BrowserTab, css, open_tab }
-import ../reading { cells, jot, noted, rates }
 import ../rules/cave { Cave }
 import ../rules/correction { find_correction }
 import ../rules/hint { find_hint }
 import ../rules/progress { Progress }
 import ../rules/samples { work_of }
 import ../rules/work { Work }
+import ../tests/helpers/play { jot }
+import ../tests/helpers/screen { cells, noted, rates }
 import ./words { cell_name }
 
 // The cells that are lit in one way, column by column.
