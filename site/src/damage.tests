@@ -2,22 +2,18 @@
 import json { Sample }
 import test_tabs { open_tab }
 import ./rules/cave { Cave }
-import ./rules/draft { Draft }
 import ./rules/progress { Progress }
-import ./rules/samples { ice_in, work_of }
-import ./rules/sketch { Sketch }
+import ./rules/samples { ice_in, solved_work }
+import ./tests/helpers/saves { record, saved_progress, store_text }
 
 with test_tabs
-
-const key = "three-winters.progress"
 
 // Caves 2, 3 and 4 are solved, and each has a note of its own.
 fn sound_progress() -> Progress {
   var progress = Progress {}
   for number in 2..=4 {
     cave = Cave.charted(number)
-    drafts = cave.puzzle().answer.map(column => Draft.of(column))
-    progress.record(cave, work_of(Sketch { drafts }, written: [ice_in("B5", number - 1)]), true)
+    record(edit progress, cave, solved_work(cave, written: [ice_in("B5", number - 1)]))
   }
 
   progress
@@ -62,9 +58,9 @@ fn damage(progress: Progress, part: Part, junk: Str) -> Text {
 fn expect_the_rest_to_last(part: Part, junk: Str) {
   before = sound_progress()
   tab = open_tab("/?cave=1")
-  tab.store(:local, key, damage(before, part, junk))
+  store_text(tab, damage(before, part, junk))
   tab.press_in("B rising rate 1", "enter")
-  after = json.decode<Progress>(tab.stored(:local, key) else "")
+  after = saved_progress(tab)
   expect after.sketches.has("1")
   for id, drafts in before.sketches {
     has_lost_sketch =

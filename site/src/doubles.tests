@@ -2,6 +2,7 @@
 import test_tabs { BrowserTab, css, open_tab, wait }
 import ./tests/helpers/play { solve_by_hints }
 import ./tests/helpers/pointer { drag_rows }
+import ./tests/helpers/saves { saved_text }
 import ./tests/helpers/screen { tip }
 import ./tests/helpers/windows { laptop, on_its_side, open_window, upright }
 
@@ -40,7 +41,7 @@ fn tap_twice(tab: BrowserTab, target: Str) {
 
 // Presses twice, and expects that the second press did nothing at all.
 fn press_twice(tab: BrowserTab, target: Str, by_touch: Bool) {
-  saved = tab.stored(:local, "three-winters.progress")
+  saved = saved_text(tab)
   tool = tab.attribute(css(".pens [aria-pressed=true]"), "aria-label")
   if by_touch {
     tap_twice(tab, target)
@@ -50,7 +51,7 @@ fn press_twice(tab: BrowserTab, target: Str, by_touch: Bool) {
   }
 
   wait(1s)
-  expect tab.stored(:local, "three-winters.progress") == saved and tab.is_disabled("Undo")
+  expect saved_text(tab) == saved and tab.is_disabled("Undo")
   expect tab.count(css("dialog")) == 0 and tab.is_visible("Hint") and tab.value("Time") == "0"
   expect tab.attribute(css(".pens [aria-pressed=true]"), "aria-label") == tool
 }

@@ -2,6 +2,7 @@
 import test_tabs { BrowserTab, css, open_tab, role, wait }
 import ./tests/helpers/play { jot, place_starts, solve }
 import ./tests/helpers/pointer { drag_rows, place, point_at_row }
+import ./tests/helpers/saves { damage_save, saved_text, store_text }
 import ./tests/helpers/screen { cells, noted, rates, survey }
 
 with test_tabs
@@ -259,12 +260,7 @@ test "another tab's note ends Undo and a hint, but only if it's in the same cave
 test "a move keeps its Undo, and another cave's sketch that this tab hadn't heard of" {
   (tab, other) = (open_tab("/?cave=1"), open_tab("/?cave=2", browser: "other"))
   other.click("A rising rate 1")
-  tab.store(
-    :local,
-    "three-winters.progress",
-    other.stored(:local, "three-winters.progress"),
-    is_heard: false,
-  )
+  store_text(tab, saved_text(other) else panic("nothing was saved"), is_heard: false)
   tab.click("B rising rate 1")
   expect tab.is_enabled("Undo")
   tab.visit("/?cave=2")
@@ -340,7 +336,7 @@ test "a tap puts the nearer tip in its cell, but a swipe through the air only sc
 
 test "a damaged save is a blank cave" {
   tab = open_tab("/")
-  tab.store(:local, "three-winters.progress", `{"sketches": {"1": [{"hanging": 4}]}}`)
+  store_text(tab, `{"sketches": {"1": [{"hanging": 4}]}}`)
   tab.store(:local, "three-winters.cave", `"nowhere"`)
   tab.reload()
   expect tab.is_visible("The Porch") and tab.is_disabled("Clear")
@@ -354,10 +350,7 @@ fn play_and_damage(sound: Str, damaged: Str) -> BrowserTab {
   solve(tab)
   tab.visit("/?cave=2")
   tab.press_in("A hanging tip", "down")
-  text = tab.stored(:local, "three-winters.progress") else panic("nothing was saved")
-  expect text.contains(sound)
-  tab.store(:local, "three-winters.progress", text.replace(sound, damaged))
-  tab.reload()
+  damage_save(tab, sound, damaged)
   tab
 }
 
@@ -389,10 +382,7 @@ test "damaged notes cost no sketch, and no other cave's notes" {
   tab.press("t")
   tab.press_in("B hanging tip", "down")
   jot(tab, "Air", "B6", 1)
-  text = tab.stored(:local, "three-winters.progress") else panic("nothing was saved")
-  expect text.contains(`"small-7":[10501]`)
-  tab.store(:local, "three-winters.progress", text.replace("[10501]", each("7", "[null]", "[99]")))
-  tab.reload()
+  damage_save(tab, `"small-7":[10501]`, `"small-7":` + each("7", "[null]", "[99]"))
   expect tab.attribute("B hanging tip", "aria-valuenow") == "2" and noted(tab, 1) == []
   tab.press_in("B hanging tip", "down")
   tab.visit("/?cave=1")

@@ -1,13 +1,10 @@
 // A phone that's upright and one that's on its side, mostly with the widest and tallest cave.
-import json
 import test_tabs { BoundingBox, BrowserTab, css, role, wait }
 import ./rules/cave { Cave }
-import ./rules/draft { Draft }
-import ./rules/progress { Progress }
-import ./rules/samples { work_of }
-import ./rules/sketch { Sketch }
+import ./rules/samples { solved_work }
 import ./tests/helpers/play { solve_by_hints }
 import ./tests/helpers/pointer { middle, place }
+import ./tests/helpers/saves { store_work }
 import ./tests/helpers/screen { spot }
 import ./tests/helpers/windows {
   bottom, dock_top, is_above, laptop, on_its_side, open_window, tools_top, upright,
@@ -218,12 +215,10 @@ test "a report that names eight spikes can be read whole, and only a phone on it
 
 test "the tap that wins doesn't also press Next cave, which is scrolled to where the finger was" {
   cave = Cave.uncharted(:small, 68)
-  var sketch = Sketch { drafts: cave.puzzle().answer.map(it => Draft.of(it)) }
-  var progress = Progress {}
-  sketch.drafts[3].set_start(:rising, 4)
-  progress.record(cave, work_of(sketch), false)
+  var work = solved_work(cave)
+  work.sketch.drafts[3].set_start(:rising, 4)
   tab = open_window(upright, cave: cave.id())
-  tab.store(:local, "three-winters.progress", json.encode(progress))
+  store_work(tab, cave, work)
 
   (shaft, _, y) = place(tab, "D", 12)
   box = tab.bounding_box(shaft)

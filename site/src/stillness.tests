@@ -2,6 +2,7 @@
 import test_tabs { BrowserTab, css, wait }
 import ./tests/helpers/play { place_starts }
 import ./tests/helpers/pointer { middle }
+import ./tests/helpers/saves { saved_text }
 import ./tests/helpers/screen { tip }
 import ./tests/helpers/windows { on_its_side, open_window, upright }
 
@@ -56,7 +57,7 @@ fn expect_still_drag(tab: BrowserTab, rows: [Int], slack: F64) {
   tab.scroll_by(whole_page(), 0.0, min(-slack, highest.y))
   wait(500ms)
   point_at_cell(tab, "C{rows[0]}")
-  (before, saved) = (tab.bounding_box(css(".cave")), tab.stored(:local, "three-winters.progress"))
+  (before, saved) = (tab.bounding_box(css(".cave")), saved_text(tab))
   tab.pointer_down()
   for row in rows {
     point_at_cell(tab, "C{row}")
@@ -67,7 +68,7 @@ fn expect_still_drag(tab: BrowserTab, rows: [Int], slack: F64) {
   tab.pointer_up()
   wait(250ms)
   expect tab.bounding_box(css(".cave")) == before
-  expect tab.stored(:local, "three-winters.progress") != saved
+  expect saved_text(tab) != saved
 }
 
 test "no drag moves the cave, whatever it does to the notebook and wherever the page is scrolled" {

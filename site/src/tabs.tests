@@ -1,13 +1,9 @@
 // Generated sessions, in which two tabs share what's saved. They only use the keyboard, so they can
 // run in the simulated browser, which is much quicker.
-import json
 import test_tabs { BrowserTab, open_tab, wait }
-import ./rules/cave { Cave }
-import ./rules/draft { Draft }
-import ./rules/progress { Progress }
-import ./rules/samples { work_of }
-import ./rules/sketch { Sketch }
+import ./rules/samples { solved_work }
 import ./tests/helpers/play { jot }
+import ./tests/helpers/saves { store_work }
 
 with test_tabs
 
@@ -18,18 +14,10 @@ fn press_if_offered(tab: BrowserTab, button: Str) {
   if tab.count(button) > 0 and not tab.is_disabled(button) { tab.press_in(button, "enter") }
 }
 
-// A save in which the first cave is solved.
-fn solved_save() -> Text {
-  var progress = Progress {}
-  drafts = Cave.charted(1).puzzle().answer.map(column => Draft.of(column))
-  progress.record(:charted(1), work_of(Sketch { drafts }), true)
-  json.encode(progress)
-}
-
 test "time never moves by itself in a cave that's unsolved" (steps: Steps) {
   set_time_limit(120s)
   tabs = [open_tab("/"), open_tab("/")]
-  tabs[0].store(:local, "three-winters.progress", solved_save())
+  store_work(tabs[0], :charted(1), solved_work(:charted(1)))
   tabs[0].press_in("Play", "enter")
   for (is_second, step) in steps {
     tab = tabs[Int(is_second)]

@@ -1,4 +1,5 @@
-// A small cavern that the tests of the rules share.
+// Caverns, notes and work that many tests share.
+import ./cave { Cave }
 import ./charts { column }
 import ./ice { Column, Winter }
 import ./notes { Matter, Note, Notes }
@@ -36,4 +37,8 @@ pub fn work_of(sketch: Sketch, written: [Note] = []) -> Work {
   var notes = Notes.blank(sketch.drafts.map(draft => draft.shaft))
   for note in written { notes.write(note) }
   Work { sketch, notes }
+}
+
+pub fn solved_work(cave: Cave, written: [Note] = []) -> Work {
+  work_of(Sketch.of(cave.puzzle().answer), written: written)
 }

@@ -19,6 +19,9 @@ pub fn Sketch.blank(surveys: Surveys) -> Sketch {
   Sketch { drafts: surveys.shafts.map(shaft => Draft.blank(shaft)) }
 }
 
+// The sketch in which every start and rate is settled as this cavern has it.
+pub fn Sketch.of(cavern: [Column]) -> Sketch { Sketch { drafts: cavern.map(it => Draft.of(it)) } }
+
 pub fn Sketch.options(self) -> List<List<Column>> {
   // Rows are judged by just the caverns that the sketch allows, and there's always one.
   claim every cavern: List<Column> {

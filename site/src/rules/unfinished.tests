@@ -1,4 +1,3 @@
-import ./draft { Draft }
 import ./notes { Note }
 import ./samples { ice_in, work_of }
 
@@ -21,7 +20,7 @@ fn standings(
 test "most unfinished sketches are known without their answers, and the rest with them" {
   puzzle = sample.puzzle()
   blank = Sketch.blank(puzzle.surveys)
-  solved = Sketch { drafts: puzzle.answer.map(column => Draft.of(column)) }
+  solved = Sketch.of(puzzle.answer)
   var begun = copy blank, pillar_moved = copy blank, reopened = copy solved, spoiled = copy solved
   begun.drafts[1].toggle_rate(:rising, 1)
   pillar_moved.drafts[0].set_start(:hanging, 2)
@@ -51,7 +50,7 @@ test "an answer that has lost its columns isn't used" {
 test "a note makes a blank cave unfinished, but not a solved one" {
   puzzle = sample.puzzle()
   blank = Sketch.blank(puzzle.surveys)
-  solved = Sketch { drafts: puzzle.answer.map(column => Draft.of(column)) }
+  solved = Sketch.of(puzzle.answer)
   expect standings(puzzle, blank, false, written: [ice_in("C8", 1)]) == (:in_doubt, :unfinished)
   expect standings(puzzle, solved, true, written: [ice_in("C8", 1)])
     == (:in_doubt, :blank_or_solved)

@@ -1,5 +1,6 @@
 import test_tabs { css, open_tab, wait }
 import ../tests/helpers/play { solve }
+import ../tests/helpers/saves { store_text }
 import ../tests/helpers/screen { cells }
 
 with test_tabs
@@ -67,7 +68,7 @@ test "Next cave keeps an uncharted cave's size, and goes on to large ones after 
   expect tab.address().starts_with("/?cave=medium-") and not tab.is_visible("Solved")
 
   others = `["2", "3", "4", "5", "6", "7", "8", "9", "10", "11", "12"]`
-  tab.store(:local, "three-winters.progress", `{"sketches": {}, "solved": ` + others + "}")
+  store_text(tab, `{"sketches": {}, "solved": ` + others + "}")
   tab.visit("/?cave=1")
   solve(tab)
   tab.click("Next cave")

@@ -2,6 +2,7 @@ import test_tabs { BrowserTab, css, open_tab, role }
 import ../rules/cave { Cave }
 import ../rules/ice { Side, all_rates }
 import ../tests/helpers/play { solve_by_hints }
+import ../tests/helpers/saves { saved_text }
 import ./words { spike_name }
 
 with test_tabs
@@ -78,7 +79,7 @@ test "the report is the same by hand and by hints, all along the slider, and aft
 
   tab = open_tab("/?cave=small-68", browser: "other")
   solve_by_hand(tab, :uncharted(:small, 68))
-  saved = tab.stored(:local, "three-winters.progress")
+  saved = saved_text(tab)
   for tick in 0..=12 {
     tab.type("Time", "{tick}")
     expect lines(tab) == expected
@@ -86,8 +87,7 @@ test "the report is the same by hand and by hints, all along the slider, and aft
 
   tab.reload()
   expect lines(tab) == expected
-  expect tab.stored(:local, "three-winters.progress") == saved
-    and tab.address() == "/?cave=small-68"
+  expect saved_text(tab) == saved and tab.address() == "/?cave=small-68"
 }
 
 // This would find a report that's hidden from the eye, too.
@@ -109,7 +109,7 @@ test "there's a report for just as long as the cave is solved" {
   expect lines(tab) == report
   tab.click("Clear")
   expect not has_report(tab)
-  expect tab.stored(:local, "three-winters.progress")?.contains(`"solved":["small-4"]`) == true
+  expect saved_text(tab)?.contains(`"solved":["small-4"]`) == true
 
   solve_by_hand(tab, :uncharted(:small, 4))
   expect lines(tab) == report

@@ -4,7 +4,6 @@ import widgets/dialog { Dialog }
 import widgets/shortcuts
 import ../commands
 import ../rules/charts { column }
-import ../rules/draft { Draft }
 import ../rules/ice { Column, Winter }
 import ../rules/sketch { Sketch }
 import ../rules/surveys { Surveys }
@@ -82,7 +81,7 @@ pub view Help(on.close) {
 view Example(winter: Winter) {
   <figure class="winter-{winter.name}">
     <div class="small-cave">
-      <Picture sketch={sketch_of(example)} tick={winter.tick} id={100 + winter.number}/>
+      <Picture sketch={Sketch.of(example)} tick={winter.tick} id={100 + winter.number}/>
     </div>
     <div class="totals">
       for reading in Surveys.of(example).readings if reading.winter == winter key reading.row {
@@ -92,5 +91,3 @@ view Example(winter: Winter) {
     <figcaption>"Winter {winter.number}"</figcaption>
   </figure>
 }
-
-fn sketch_of(cavern: [Column]) -> Sketch { Sketch { drafts: cavern.map(it => Draft.of(it)) } }

@@ -1,14 +1,12 @@
 // Notes in the first cave.
-import json
 import test_tabs { BrowserTab, css, open_tab }
 import ../rules/cave { Cave, CaveNumber }
 import ../rules/notes { Matter }
-import ../rules/progress { Progress }
 import ../rules/samples { ice_in }
 import ../rules/work { Work }
 import ../tests/helpers/play { jot, solve }
 import ../tests/helpers/pointer { drag_rows, draw, middle }
-import ../tests/helpers/saves { saved_work }
+import ../tests/helpers/saves { saved_work, store_work }
 import ../tests/helpers/screen { cells, noted, spot, survey }
 
 with test_tabs
@@ -191,16 +189,15 @@ test "a keyboard drag acts on just the cells that have had the focus, as one mov
   surveys = cave.puzzle().surveys
 
   // Every cell has a note, so the ice pen either rubs them out or writes over them.
-  var before = Work.blank(surveys), progress = Progress {}
+  var before = Work.blank(surveys)
   for column, shaft in surveys.shafts {
     for row in shaft.top..shaft.bottom() {
       before.notes.write(Note { column, row, winter: :first, matter: old_pen })
     }
   }
 
-  progress.record(cave, before, false)
   tab = open_tab("/?cave={number}")
-  tab.store(:local, "three-winters.progress", json.encode(progress))
+  store_work(tab, cave, before)
   tab.press("i")
   first = before.notes.written[Int(start) % before.notes.written.size]
   var visited: List<Note> = [Note { ..first, matter: :ice }]

@@ -2,11 +2,12 @@
 import json
 import test_tabs { BrowserTab, becomes_true, css, open_tab }
 import ../rules/cave { Cave }
-import ../rules/draft { Draft, Guess }
+import ../rules/draft { Guess }
 import ../rules/progress { Progress, SavedDraft }
-import ../rules/samples { work_of }
+import ../rules/samples { solved_work, work_of }
 import ../rules/sketch { Sketch }
 import ../tests/helpers/play { jot, solve_by_hints }
+import ../tests/helpers/saves { record, store_text }
 import ../tests/helpers/screen { noted, rates }
 
 with test_tabs
@@ -70,35 +71,28 @@ test "one note lasts through a reload and makes a cave unfinished, until it's cl
 // A save as the page wrote it before it kept the order of moves, or any answers.
 fn store_older_save(tab: BrowserTab, progress: Progress) {
   save = json.fill(`{"sketches": ?, "solved": ?}`, progress.sketches, progress.solved)
-  tab.store(:local, "three-winters.progress", save)
+  store_text(tab, save)
   tab.reload()
 }
 
-fn record(edit progress: Progress, cave: Cave, change: fn(edit Sketch, [Draft])) {
-  puzzle = cave.puzzle()
-  var sketch = Sketch.blank(puzzle.surveys)
-  change(edit sketch, puzzle.answer.map(column => Draft.of(column)))
-  progress.record(cave, work_of(sketch), sketch.solves(puzzle))
+fn record_sketch(edit progress: Progress, cave: Cave, change: fn(edit Sketch)) {
+  var sketch = Sketch.blank(cave.puzzle().surveys)
+  change(edit sketch)
+  record(edit progress, cave, work_of(sketch))
 }
+
+fn move_first_tip(edit sketch: Sketch) { sketch.drafts[0].set_start(:hanging, 2) }
 
 test "an older save's unfinished caves come last, without its blank and solved ones" {
   set_time_limit(120s)
   var progress = Progress {}
-  record(
-    edit progress,
-    :uncharted(:medium, 8),
-    (sketch, _) => sketch.drafts[0].set_start(:hanging, 2),
-  )
-  record(edit progress, :uncharted(:small, 1), (_, _) => {})
-  record(edit progress, :uncharted(:small, 2), (sketch, right) => sketch.drafts = right)
+  record_sketch(edit progress, :uncharted(:medium, 8), move_first_tip)
+  record_sketch(edit progress, :uncharted(:small, 1), _ => {})
+  record(edit progress, :uncharted(:small, 2), solved_work(:uncharted(:small, 2)))
 
   // Only the winter 2 pillar's tip has been moved, so it takes the cave to tell that it isn't
   // blank.
-  record(
-    edit progress,
-    :uncharted(:medium, 7),
-    (sketch, _) => sketch.drafts[0].set_start(:hanging, 2),
-  )
+  record_sketch(edit progress, :uncharted(:medium, 7), move_first_tip)
 
   tab = open_tab("/?cave=small-7")
   store_older_save(tab, progress)
@@ -114,12 +108,12 @@ test "an older save's unfinished caves come last, without its blank and solved o
 test "a save from before there were notes has its sketches, ticks and order, and no notes" {
   set_time_limit(120s)
   var progress = Progress {}
-  record(edit progress, :charted(1), (sketch, right) => sketch.drafts = right)
+  record(edit progress, :charted(1), solved_work(:charted(1)))
   for seed in [1, 7, 2] {
-    record(
+    record_sketch(
       edit progress,
       :uncharted(:small, seed),
-      (sketch, _) => sketch.drafts[0].toggle_rate(:rising, 1),
+      it => it.drafts[0].toggle_rate(:rising, 1),
     )
   }
 
@@ -130,7 +124,7 @@ test "a save from before there were notes has its sketches, ticks and order, and
     progress.solved,
     progress.moved,
   )
-  tab.store(:local, "three-winters.progress", save)
+  store_text(tab, save)
   tab.reload()
   expect rates(tab, "A rising") == "+2 +3" and [1, 2, 3].all(winter => noted(tab, winter) == [])
   expect listed(tab) == ["Small cave 2", "Small cave 7", "Small cave 1"]

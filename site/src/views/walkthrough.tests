@@ -1,12 +1,11 @@
-import json
 import test_tabs { BrowserTab, css, open_tab }
 import ../rules/cave { Cave }
 import ../rules/correction { find_correction }
 import ../rules/hint { find_hint }
-import ../rules/progress { Progress }
 import ../rules/samples { work_of }
 import ../rules/work { Work }
 import ../tests/helpers/play { jot }
+import ../tests/helpers/saves { saved_text, saved_work, store_work }
 import ../tests/helpers/screen { cells, noted, rates }
 import ./words { cell_name }
 
@@ -75,15 +74,15 @@ test "a hint only points out a false note, and its move only rubs that out" with
 test "walking a long argument to its end and back changes nothing" with test_tabs {
   set_time_limit(120s)
   puzzle = Cave.charted(12).puzzle()
-  var work = Work.blank(puzzle.surveys), progress = Progress {}
+  var work = Work.blank(puzzle.surveys)
   for _ in 0..14 {
     correction = find_correction(puzzle, work.sketch) else panic("it's solved")
     correction.apply(puzzle, edit work.sketch)
   }
 
-  progress.record(:charted(12), work, false)
   tab = open_tab("/?cave=12")
-  tab.store(:local, "three-winters.progress", json.encode(progress))
+  store_work(tab, :charted(12), work)
+  saved = saved_text(tab)
   tab.press("h")
   var said = tab.texts(css(".why"))
   while tab.is_enabled("Next step") {
@@ -98,23 +97,21 @@ test "walking a long argument to its end and back changes nothing" with test_tab
     tab.press("b")
   }
 
-  expect tab.is_disabled("Undo")
-    and tab.stored(:local, "three-winters.progress") == json.encode(progress)
+  expect tab.is_disabled("Undo") and saved_text(tab) == saved
 }
 
 test "the move of a long argument about B changes only B's sketch" with test_tabs {
   set_time_limit(120s)
   puzzle = Cave.charted(7).puzzle()
-  var work = Work.blank(puzzle.surveys), progress = Progress {}
+  var work = Work.blank(puzzle.surveys)
   for _ in 0..10 {
     hint = find_hint(puzzle, work) else panic("it's solved")
     hint.apply(puzzle, edit work)
     work = work_of(work.sketch)
   }
 
-  progress.record(:charted(7), work, false)
   tab = open_tab("/?cave=7")
-  tab.store(:local, "three-winters.progress", json.encode(progress))
+  store_work(tab, :charted(7), work)
   expect tab.attribute("A hanging tip", "aria-valuenow") == "4"
   tab.click("Hint")
   expect tab.texts(css(".conclusion"))[0].starts_with("B's ")
@@ -123,8 +120,7 @@ test "the move of a long argument about B changes only B's sketch" with test_tab
   tab.press("1")
   expect tab.attribute("A hanging tip", "aria-valuenow") == "4"
 
-  saved = tab.stored(:local, "three-winters.progress") else panic("nothing is saved")
-  for at, draft in json.decode<Progress>(saved).work(:charted(7), puzzle.surveys).sketch.drafts {
+  for at, draft in saved_work(tab, :charted(7)).sketch.drafts {
     expect (draft != work.sketch.drafts[at]) == (at == 1)
   }
 }
