@@ -1,6 +1,6 @@
 import test_tabs { css, open_tab, role, wait }
 import ./tests/helpers/play { place_starts, solve }
-import ./tests/helpers/pointer { drag_rows }
+import ./tests/helpers/pointer { drag_over }
 import ./tests/helpers/screen { cells, survey }
 
 with test_tabs
@@ -92,7 +92,7 @@ test "the slider takes over from the growth, and draws each spike at its length"
 test "a solved cave can't be spoiled by a stray press" {
   tab = open_tab("/")
   solve(tab)
-  drag_rows(tab, "B", 2, 5)
+  drag_over(tab, ["B2", "B5"])
   expect tab.is_visible("Solved") and tab.is_disabled("B hanging rate 2")
 }
 

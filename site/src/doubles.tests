@@ -1,7 +1,7 @@
 // A double press on something that goes away at the first press, and uncovers the page beneath.
 import test_tabs { BrowserTab, css, open_tab, wait }
 import ./tests/helpers/play { solve_by_hints }
-import ./tests/helpers/pointer { drag_rows }
+import ./tests/helpers/pointer { click_cell, click_in_place, shaft_of, whole_page }
 import ./tests/helpers/saves { saved_text }
 import ./tests/helpers/screen { tip }
 import ./tests/helpers/windows { laptop, on_its_side, open_window, upright }
@@ -10,8 +10,7 @@ with test_tabs
 
 fn click_twice(tab: BrowserTab) {
   for _ in 0..2 {
-    tab.pointer_down()
-    tab.pointer_up()
+    click_in_place(tab)
     wait(250ms)
   }
 }
@@ -23,7 +22,7 @@ test "a double click on a card just opens its cave, and a click a second later i
   click_twice(tab)
   expect tab.address() == "/?cave=8" and tip(tab, "E hanging") == "1" and tab.is_disabled("Undo")
   wait(500ms)
-  drag_rows(tab, "E", 9, 9)
+  click_cell(tab, "E9")
   expect tip(tab, "E hanging") == "3"
 }
 
@@ -35,7 +34,7 @@ fn tap_twice(tab: BrowserTab, target: Str) {
   tab.finger_up()
   wait(250ms)
   (x, y) = (box.x + box.width / 2.0 + 5.0, box.y + box.height / 2.0 - 5.0)
-  tab.finger_down(css("main"), x, y - tab.bounding_box(css("main")).y)
+  tab.finger_down(whole_page, x, y - tab.bounding_box(whole_page).y)
   tab.finger_up()
 }
 
@@ -94,7 +93,7 @@ test "a double press on Next cave does nothing else" {
 
 test "a double click beside a dialog only closes it" {
   tab = open_window(on_its_side)
-  cell = tab.bounding_box(css("[aria-label='Column A'] .shaft"))
+  cell = tab.bounding_box(shaft_of("A"))
   tab.click("Help")
   box = tab.bounding_box(css("dialog"))
   tab.point_at(css("dialog"), cell.x + 10.0 - box.x, cell.y + 40.0 - box.y)

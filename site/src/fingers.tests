@@ -2,7 +2,7 @@
 import test_tabs { BrowserTab, css }
 import ./rules/cave { Cave }
 import ./rules/work { Work }
-import ./tests/helpers/pointer { middle }
+import ./tests/helpers/pointer { click_cell, slide_to_cell, tap_cell, touch_cell }
 import ./tests/helpers/saves { saved_work }
 import ./tests/helpers/screen { tip }
 import ./tests/helpers/windows { open_window, upright }
@@ -10,18 +10,11 @@ import ./views/words { cell_name }
 
 with test_tabs
 
-// Taps so many pixels to the right of a cell's middle.
-fn tap_cell(tab: BrowserTab, cell: Str, aside: F64) {
-  (x, y) = middle(tab, cell)
-  tab.finger_down(css(".cave"), x + aside, y)
-  tab.finger_up()
-}
-
 test "a tap well inside a cell moves that column's tip, and not the next one's" {
   tab = open_window(upright)
-  tap_cell(tab, "E5", 6.0)
+  tap_cell(tab, "E5", right: 6.0)
   expect tip(tab, "E hanging") == "5" and tip(tab, "F hanging") == "1"
-  tap_cell(tab, "D6", -6.0)
+  tap_cell(tab, "D6", right: -6.0)
   expect tip(tab, "D hanging") == "4" and tip(tab, "C hanging") == "1"
 }
 
@@ -43,14 +36,11 @@ test "a tap in any cell does just what a click does there" {
   var moves = 0
   for column, shaft in surveys.shafts {
     for row in shaft.top..shaft.bottom() {
-      (x, y) = middle(tab, cell_name(column, row))
+      cell = cell_name(column, row)
       for aside in [-reach, reach] {
-        tab.point_at(css(".cave"), x + aside, y)
-        tab.pointer_down()
-        tab.pointer_up()
+        click_cell(tab, cell, right: aside)
         clicked = take_back(tab)
-        tab.finger_down(css(".cave"), x + aside, y)
-        tab.finger_up()
+        tap_cell(tab, cell, right: aside)
         expect take_back(tab) == clicked
         moves += Int(clicked != Work.blank(surveys))
       }
@@ -63,10 +53,10 @@ test "a tap in any cell does just what a click does there" {
 
 test "a finger on open air scrolls the page, even beside the next column's tip or rates" {
   tab = open_window(upright)
-  (x, y) = middle(tab, each("E5", "D13", "D15"))
+  cell = each("E5", "D13", "D15")
   top = tab.bounding_box(css(".cave")).y
-  tab.finger_down(css(".cave"), x + 12.0, y)
-  tab.finger_move(css(".cave"), x + 12.0, y - 70.0)
+  touch_cell(tab, cell, right: 12.0)
+  slide_to_cell(tab, cell, right: 12.0, down: -70.0)
   tab.finger_up()
   expect tab.bounding_box(css(".cave")).y < top and tab.is_disabled("Undo")
 }
@@ -74,10 +64,9 @@ test "a finger on open air scrolls the page, even beside the next column's tip o
 test "a finger on a tip drags it, even beside the next column's tip or rates" {
   tab = open_window(upright)
   (cell, aside) = each(("D3", -12.0), ("F4", 12.0), ("G4", -12.0), ("E1", 12.0))
-  (x, y) = middle(tab, cell)
   top = tab.bounding_box(css(".cave")).y
-  tab.finger_down(css(".cave"), x + aside, y)
-  tab.finger_move(css(".cave"), x + aside, y + 46.0)
+  touch_cell(tab, cell, right: aside)
+  slide_to_cell(tab, cell, right: aside, down: 46.0)
   tab.finger_up()
   expect tab.bounding_box(css(".cave")).y == top and tip(tab, "{cell[..1]} hanging") == "3"
 }

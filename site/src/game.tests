@@ -1,7 +1,9 @@
 // Moves in the first cave.
 import test_tabs { BrowserTab, css, open_tab, role, wait }
 import ./tests/helpers/play { jot, place_starts, solve }
-import ./tests/helpers/pointer { drag_rows, place, point_at_row }
+import ./tests/helpers/pointer {
+  drag_over, point_at_cell, shaft_of, slide_to_cell, tap_cell, touch_cell,
+}
 import ./tests/helpers/saves { damage_save, saved_text, store_text }
 import ./tests/helpers/screen { cells, noted, rates, survey }
 
@@ -9,25 +11,25 @@ with test_tabs
 
 test "dragging a tip sets its start, and the totals follow before it's let go" {
   tab = open_tab("/")
-  point_at_row(tab, "C", 2)
+  point_at_cell(tab, "C2")
   tab.pointer_down()
-  point_at_row(tab, "C", 5)
+  point_at_cell(tab, "C5")
   expect survey(tab, "first") == "1✓ 2−1 2✓ 3✓ 2+1 2✓ 2✓ 2✓ 3−1 3−1 1✓"
-  point_at_row(tab, "C", 4)
+  point_at_cell(tab, "C4")
   tab.pointer_up()
-  drag_rows(tab, "C", 11, 9)
+  drag_over(tab, ["C11", "C9"])
   expect cells(tab, 3) == "_###....###"
   expect tab.texts(css(".tip")) == ["1", "1", "3", "3"]
 }
 
 test "a tip that's dragged through the other pushes it, and lets it back" {
   tab = open_tab("/")
-  drag_rows(tab, "B", 10, 7)
-  point_at_row(tab, "B", 1)
+  drag_over(tab, ["B10", "B7"])
+  point_at_cell(tab, "B1")
   tab.pointer_down()
-  point_at_row(tab, "B", 11)
+  point_at_cell(tab, "B11")
   expect tab.texts(css(".tip")) == ["9", "1", "1", "1"]
-  point_at_row(tab, "B", 2)
+  point_at_cell(tab, "B2")
   tab.pointer_up()
   expect cells(tab, 2) == "##....####_"
 }
@@ -35,7 +37,7 @@ test "a tip that's dragged through the other pushes it, and lets it back" {
 test "dragging a tip in a later winter sets its rate and leaves its start" {
   tab = open_tab("/")
   tab.click("Winter 2")
-  drag_rows(tab, "B", 9, 8)
+  drag_over(tab, ["B9", "B8"])
   expect cells(tab, 2) == "##??...###_" and rates(tab, "B rising") == "+2"
   tab.click("Winter 3")
   expect cells(tab, 2) == "###??#####_"
@@ -45,23 +47,21 @@ test "dragging a tip in a later winter sets its rate and leaves its start" {
 
 test "Escape puts back a tip that's being dragged" {
   tab = open_tab("/")
-  point_at_row(tab, "B", 4)
+  point_at_cell(tab, "B4")
   tab.pointer_down()
   expect cells(tab, 2) == "####.....#_"
   tab.press("escape")
-  point_at_row(tab, "B", 5)
+  point_at_cell(tab, "B5")
   tab.pointer_up()
   expect cells(tab, 2) == "#........#_"
 }
 
 test "a second finger doesn't steal a drag, and an interrupted touch changes nothing" {
   tab = open_tab("/")
-  (shaft, x, y) = place(tab, "B", 1)
-  tab.finger_down(shaft, x, y)
-  tab.finger_move(shaft, x, place(tab, "B", 3).2)
-  other = place(tab, "C", 11)
-  tab.finger_down(other.0, other.1, other.2, finger: 2)
-  tab.finger_move(other.0, other.1, place(tab, "C", 8).2, finger: 2)
+  touch_cell(tab, "B1")
+  slide_to_cell(tab, "B3")
+  touch_cell(tab, "C11", finger: 2)
+  slide_to_cell(tab, "C8", finger: 2)
   tab.finger_up(finger: 2)
   expect cells(tab, 2) == "###......#_" and cells(tab, 3) == "_#........#"
   tab.cancel_touch()
@@ -119,10 +119,10 @@ test "a known pillar's tag says when the sketch joins it in the wrong winter" {
   tab = open_tab("/")
   tag = css(".pillar-tag.winter-third")
   expect tab.attribute(tag, "data-verdict") == "open"
-  drag_rows(tab, "C", 2, 8)
+  drag_over(tab, ["C2", "C8"])
   expect tab.name_of(tag)
     == "Still open in winter 2, and a pillar in winter 3. Yours doesn't join then."
-  drag_rows(tab, "C", 8, 6)
+  drag_over(tab, ["C8", "C6"])
   for rate in ["hanging rate 2", "hanging rate 3", "rising rate 3"] { tab.click("C {rate}") }
   expect tab.attribute(tag, "data-verdict") == "kept"
 }
@@ -171,9 +171,9 @@ test "an untouched cave's warned tag keeps its hourglass and its winter" {
 
 test "a whole drag is one step to undo, and one that goes nowhere is none" {
   tab = open_tab("/")
-  drag_rows(tab, "B", 1, 1)
+  drag_over(tab, ["B1", "B1"])
   expect tab.is_disabled("Undo") and tab.is_disabled("Clear")
-  drag_rows(tab, "B", 2, 4)
+  drag_over(tab, ["B2", "B4"])
   tab.click("Undo")
   expect cells(tab, 2) == "#........#_" and tab.is_disabled("Undo")
   tab.click("Redo")
@@ -299,7 +299,7 @@ test "going back to a smaller cave drops the drag and the hint" {
   tab.click("Caves")
   tab.click("12. The Cathedral")
   tab.click("Hint")
-  point_at_row(tab, "H", 8)
+  point_at_cell(tab, "H8")
   tab.pointer_down()
   always(() => tab.count(css(".cave")) == 1 and tab.count(css(".coach")) == 1, () => tab.back())
   tab.pointer_up()
@@ -308,12 +308,12 @@ test "going back to a smaller cave drops the drag and the hint" {
 
 test "changing the winter, or leaving the window, drops a drag" {
   tab = open_tab("/")
-  point_at_row(tab, "B", 4)
+  point_at_cell(tab, "B4")
   tab.pointer_down()
   tab.press("2")
   tab.pointer_up()
   expect tab.is_disabled("Clear")
-  point_at_row(tab, "B", 4)
+  point_at_cell(tab, "B4")
   tab.pointer_down()
   tab.hide()
   tab.show()
@@ -324,12 +324,10 @@ test "changing the winter, or leaving the window, drops a drag" {
 test "a tap puts the nearer tip in its cell, but a swipe through the air only scrolls" {
   tab = open_tab("/")
   tab.resize(390, 700)
-  (shaft, x, y) = place(tab, "B", 7)
-  tab.finger_down(shaft, x, y)
-  tab.finger_up()
+  tap_cell(tab, "B7")
   expect cells(tab, 2) == "#.....####_"
-  tab.finger_down(shaft, x, place(tab, "B", 4).2)
-  tab.finger_move(shaft, x, 0.0)
+  touch_cell(tab, "B4")
+  slide_to_cell(tab, "B1")
   tab.finger_up()
   expect cells(tab, 2) == "#.....####_"
 }
@@ -400,7 +398,7 @@ test "a save that can't be read at all starts afresh" {
 test "a tip shows its length only once its rate is settled" {
   tab = open_tab("/")
   tab.click("Winter 2")
-  drag_rows(tab, "B", 9, 8)
+  drag_over(tab, ["B9", "B8"])
   expect tab.texts(css(".tip")) == ["?", "3", "?", "?"]
 }
 
@@ -423,7 +421,7 @@ test "a tip allows for being cut short by the other spike" {
 
 test "the other mouse button moves nothing" {
   tab = open_tab("/")
-  tab.right_click(place(tab, "B", 5).0)
+  tab.right_click(shaft_of("B"))
   expect cells(tab, 2) == "#........#_"
 }
 

@@ -3,7 +3,7 @@ import test_tabs { BoundingBox, BrowserTab, css, role, wait }
 import ./rules/cave { Cave }
 import ./rules/samples { solved_work }
 import ./tests/helpers/play { solve_by_hints }
-import ./tests/helpers/pointer { middle, place }
+import ./tests/helpers/pointer { middle_of, shaft_of, slide_to_cell, tap_cell, touch_cell }
 import ./tests/helpers/saves { store_work }
 import ./tests/helpers/screen { spot }
 import ./tests/helpers/windows {
@@ -102,14 +102,14 @@ test "with a pen, a finger draws on the cells and scrolls from elsewhere, under 
   tab.finger_up()
   expect tab.count(css(".sheet .air")) == 3 and tab.bounding_box(css(".board")).y == top
 
-  (part, (x, y)) = if each(true, false) {
-    (".cave", middle(tab, "H3"))
+  if each(true, false) {
+    touch_cell(tab, "H3")
+    slide_to_cell(tab, "H3", down: -50.0)
   } else {
-    (".winter-second ol", (10.0, 60.0))
+    tab.finger_down(css(".winter-second ol"), 10.0, 60.0)
+    tab.finger_move(css(".winter-second ol"), 10.0, 10.0)
   }
 
-  tab.finger_down(css(part), x, y)
-  tab.finger_move(css(part), x, y - 50.0)
   tab.finger_up()
   expect tab.count(css(".sheet .air")) == 3 and tab.bounding_box(css(".board")).y < top
 
@@ -133,7 +133,7 @@ test "a finger can reach the highest and the lowest tips and rates, even with a 
     tab.focus("{spike} tip")
     tip = tab.bounding_box("{spike} tip")
     expect tip.y >= 0.0 and bottom(tip) <= dock_top(tab) + 1.0
-    column = css("[aria-label='Column {spike[..1]}'] .shaft")
+    column = shaft_of(spike[..1])
     (x, y) = (tip.width / 2.0, tip.y + tip.height / 2.0 - tab.bounding_box(column).y)
     tab.finger_down(column, x, y)
     tab.finger_move(column, x, y + if spike == "E hanging" { 48.0 } else { -48.0 })
@@ -220,13 +220,11 @@ test "the tap that wins doesn't also press Next cave, which is scrolled to where
   tab = open_window(upright, cave: cave.id())
   store_work(tab, cave, work)
 
-  (shaft, _, y) = place(tab, "D", 12)
-  box = tab.bounding_box(shaft)
-  x = box.width - 2.0
-  tab.finger_down(shaft, x, y)
-  tab.finger_up()
+  (x, y) = middle_of(tab, "D12")
+  near_edge = tab.bounding_box(shaft_of("D")).width / 2.0 - 2.0
+  tap_cell(tab, "D12", right: near_edge, within: shaft_of("D"))
   wait(1s)
   expect tab.address() == "/?cave=small-68"
-  finger = BoundingBox { x: box.x + x, y: box.y + y, width: 1.0, height: 1.0 }
+  finger = BoundingBox { x: x + near_edge, y, width: 1.0, height: 1.0 }
   expect tab.bounding_box("Next cave").overlaps(finger)
 }

@@ -1,5 +1,6 @@
 // A mouse that rests on Hint, and clicks again and again.
 import test_tabs { BoundingBox, BrowserTab, css, wait }
+import ./tests/helpers/pointer { click_in_place }
 import ./tests/helpers/screen { rates }
 import ./tests/helpers/windows { bottom, open_window }
 
@@ -11,9 +12,8 @@ fn rest_on_hint(tab: BrowserTab, across: F64, down: F64) {
   tab.point_at("Hint", across * box.width, down * box.height)
 }
 
-fn click_in_place(tab: BrowserTab) {
-  tab.pointer_down()
-  tab.pointer_up()
+fn click_and_wait(tab: BrowserTab) {
+  click_in_place(tab)
   wait(500ms)
 }
 
@@ -21,7 +21,7 @@ test "eight clicks on either end of Hint show four hints and make them" {
   tab = open_window((1366, 650), cave: "1", has_touch: false)
   tab.set_frame_rate(4)
   rest_on_hint(tab, each(0.85, 0.15), 0.5)
-  for _ in 0..8 { click_in_place(tab) }
+  for _ in 0..8 { click_and_wait(tab) }
   tab.press("1")
   expect tab.texts(css(".tip")) == ["2", "1", "1", "2"]
   expect rates(tab, "B hanging") == "+1" and rates(tab, "B rising") == "+1 +2"
@@ -35,11 +35,11 @@ test "clicks near an edge of Hint solve the cave, and three too many do nothing"
   rest_on_hint(tab, 0.85, each(0.05, 0.95))
   for _ in 0..120 {
     if tab.is_visible("Solved") { break }
-    click_in_place(tab)
+    click_and_wait(tab)
   }
 
   expect tab.is_visible("Solved")
-  for _ in 0..3 { click_in_place(tab) }
+  for _ in 0..3 { click_and_wait(tab) }
   expect tab.is_visible("Solved") and tab.address() == "/?cave={cave}"
 }
 

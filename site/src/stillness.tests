@@ -1,40 +1,26 @@
 // The cave stays still under a drag, though the notebook's words change as it goes.
 import test_tabs { BrowserTab, css, wait }
 import ./tests/helpers/play { place_starts }
-import ./tests/helpers/pointer { middle }
+import ./tests/helpers/pointer { point_at_cell, slide_to_cell, tap_cell, touch_cell, whole_page }
 import ./tests/helpers/saves { saved_text }
 import ./tests/helpers/screen { tip }
 import ./tests/helpers/windows { on_its_side, open_window, upright }
 
 with test_tabs
 
-// A step scrolls its target into view, so these tests aim at one that fills the window.
-fn whole_page() -> Text { css("main") }
-
-// Finds the middle of a cell in the whole page.
-fn locate(tab: BrowserTab, cell: Str) -> (F64, F64) {
-  ((x, y), cave) = (middle(tab, cell), tab.bounding_box(css(".cave")))
-  (cave.x + x, cave.y + y - tab.bounding_box(whole_page()).y)
-}
-
 test "at the foot of the page, a tip that's dragged with a waver lands where it was put" {
   tab = open_window(upright, cave: "1")
-  for cell in ["B2", "C4"] {
-    (x, y) = locate(tab, cell)
-    tab.finger_down(whole_page(), x, y)
-    tab.finger_up()
-  }
+  for cell in ["B2", "C4"] { tap_cell(tab, cell, within: whole_page) }
 
   tab.scroll_by(css("html"), 0.0, 2000.0)
   wait(1s)
   before = tab.bounding_box(css(".cave"))
-  ((x, from), (_, to)) = (locate(tab, "C11"), locate(tab, "C9"))
-  tab.finger_down(whole_page(), x, from)
+  touch_cell(tab, "C11", within: whole_page)
   expect before.y < 0.0 and tab.bounding_box(css(".cave")) == before
-  tab.finger_move(whole_page(), x, to)
+  slide_to_cell(tab, "C9", within: whole_page)
   for waver in 1..=each(3, 4) {
     expect tab.bounding_box(css(".cave")) == before
-    tab.finger_move(whole_page(), x, to + F64(waver % 2))
+    slide_to_cell(tab, "C9", down: F64(waver % 2), within: whole_page)
   }
 
   tab.finger_up()
@@ -43,24 +29,19 @@ test "at the foot of the page, a tip that's dragged with a waver lands where it 
   expect tab.texts(css(".matched dd"))[0] == "11 of 11 rows"
 }
 
-fn point_at_cell(tab: BrowserTab, cell: Str) {
-  (x, y) = locate(tab, cell)
-  tab.point_at(whole_page(), x, y)
-}
-
 // Drags in column C, with the page scrolled to `slack` pixels from its foot, or as near to that
 // as leaves the rows in view.
 fn expect_still_drag(tab: BrowserTab, rows: [Int], slack: F64) {
   tab.scroll_by(css("aside"), 0.0, 2000.0)
   wait(500ms)
   highest = tab.bounding_box(css("#row-{(rows.min() else panic("there's no row")) - 1}"))
-  tab.scroll_by(whole_page(), 0.0, min(-slack, highest.y))
+  tab.scroll_by(whole_page, 0.0, min(-slack, highest.y))
   wait(500ms)
-  point_at_cell(tab, "C{rows[0]}")
+  point_at_cell(tab, "C{rows[0]}", within: whole_page)
   (before, saved) = (tab.bounding_box(css(".cave")), saved_text(tab))
   tab.pointer_down()
   for row in rows {
-    point_at_cell(tab, "C{row}")
+    point_at_cell(tab, "C{row}", within: whole_page)
     wait(100ms)
     expect tab.bounding_box(css(".cave")) == before
   }

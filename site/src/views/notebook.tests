@@ -1,7 +1,7 @@
 import test_tabs { BrowserTab, css, open_tab }
 import ../rules/cave { Cave }
 import ../rules/ice { Column, Side, Spike }
-import ../tests/helpers/pointer { point_at_row }
+import ../tests/helpers/pointer { point_at_cell }
 import ../tests/helpers/screen { cells }
 
 test "when every total matches and the cave isn't solved, the advice points to the pillars" {
@@ -136,10 +136,10 @@ test "a hint about a row that's already full says so" with test_tabs {
 test "a hint keeps its words while its tip is dragged" with test_tabs {
   tab = open_tab("/")
   tab.click("Hint")
-  point_at_row(tab, "B", 1)
+  point_at_cell(tab, "B1")
   tab.pointer_down()
   for (row, drawn) in [(2, "##.......#_"), (7, "#######..#_")] {
-    point_at_row(tab, "B", row)
+    point_at_cell(tab, "B{row}")
     expect cells(tab, 2) == drawn
     expect tab.texts(css(".conclusion")) == ["B's hanging spike starts at least 2 cells long."]
   }

@@ -1,7 +1,7 @@
 // These measure what the browser has drawn, against the numbered rows.
 import test_tabs { BoundingBox, BrowserTab, css, open_tab }
 import ../tests/helpers/play { place_starts, solve, solve_by_hints }
-import ../tests/helpers/pointer { point_at_row }
+import ../tests/helpers/pointer { point_at_cell }
 
 with test_tabs
 
@@ -59,7 +59,7 @@ test "a solved cave's card shows it fully grown" {
 test "the row under the pointer is the one that's lit" {
   tab = open_tab("/")
   for row in [1, 6, 10] {
-    point_at_row(tab, "B", row)
+    point_at_cell(tab, "B{row}")
     expect tab.texts(css(".row-lines .pointed")) == ["{row}"]
   }
 }

@@ -5,7 +5,7 @@ import ../rules/notes { Matter }
 import ../rules/samples { ice_in }
 import ../rules/work { Work }
 import ../tests/helpers/play { jot, solve }
-import ../tests/helpers/pointer { drag_rows, draw, middle }
+import ../tests/helpers/pointer { click_cell, drag_over, slide_to_cell, touch_cell }
 import ../tests/helpers/saves { saved_work, store_work }
 import ../tests/helpers/screen { cells, noted, spot, survey }
 
@@ -40,22 +40,22 @@ test "rock and given cells take no note, and add no step to Undo" {
   (pen, matter) = each(("Ice pen", "ice"), ("Air pen", "air"))
   tab.click(pen)
   tab.press("3")
-  for cell in ["B1", "B10", "A5", "A1", "C6"] { draw(tab, [cell]) }
+  for cell in ["B1", "B10", "A5", "A1", "C6"] { click_cell(tab, cell) }
   tab.press_in(spot("C6"), "enter")
   expect tab.is_disabled("Undo") and tab.name_of(spot("C6")) == "C6, given ice"
   tab.press("2")
-  draw(tab, ["C6"])
+  click_cell(tab, "C6")
   expect noted(tab, 2) == ["C6, {matter}"] and tab.is_enabled("Undo")
 }
 
 test "a pen moves no tip, and moving a tip leaves the notes" {
   tab = open_tab("/")
   tab.press("a")
-  draw(tab, ["B4"])
+  click_cell(tab, "B4")
   tab.press_in("B hanging tip", "down")
   expect cells(tab, 2) == "#........#_"
   tab.press("t")
-  drag_rows(tab, "B", 4, 2)
+  drag_over(tab, ["B4", "B2"])
   expect cells(tab, 2) == "##.......#_" and noted(tab, 1) == ["B4, air"]
 }
 
@@ -80,7 +80,7 @@ test "a false note doesn't stop a win, and a solved cave hides its notes and tak
   }
 
   expect survey(tab, "first") == "1✓ 2✓ 2✓ 3✓ 2✓ 2✓ 2✓ 2✓ 3✓ 3✓ 1✓"
-  draw(tab, ["B3"])
+  click_cell(tab, "B3")
   tab.click("Caves")
   expect tab.count("1. The Porch solved") == 1
   tab.click("Close")
@@ -93,7 +93,7 @@ const six_of_air: List<Text> = ["B4, air", "B5, air", "B6, air", "B7, air", "B8,
 test "a drag notes every cell that it crosses, as one move" {
   tab = open_tab("/")
   tab.click("Air pen")
-  draw(tab, ["B4", "B9"])
+  drag_over(tab, ["B4", "B9"])
   expect noted(tab, 1) == six_of_air
   tab.click("Undo")
   expect noted(tab, 1) == [] and tab.is_disabled("Undo")
@@ -105,23 +105,22 @@ test "a drag does to each cell what it did to the first, even if it turns back" 
   tab = open_tab("/")
   jot(tab, "Air", "B5", 1)
   jot(tab, "Ice", "B6", 1)
-  draw(tab, ["B4", "B6", "D6", "A6"])
+  drag_over(tab, ["B4", "B6", "D6", "A6"])
   expect noted(tab, 1) == ["B4, ice", "B5, ice", "B6, ice", "C6, ice"]
   jot(tab, "Air", "B5", 1)
   tab.click("Ice pen")
-  draw(tab, ["B4", "B11", "B2"])
+  drag_over(tab, ["B4", "B11", "B2"])
   expect noted(tab, 1) == ["B5, air", "C6, ice"]
-  draw(tab, ["B1", "B9"])
+  drag_over(tab, ["B1", "B9"])
   expect noted(tab, 1) == ["B5, air", "C6, ice"]
 }
 
 test "a finger taps and drags, and an interrupted touch notes nothing" {
   tab = open_tab("/")
   tab.tap("Air pen")
-  ((x, from), (_, to)) = (middle(tab, "B4"), middle(tab, "B9"))
   for is_interrupted in [true, false] {
-    tab.finger_down(css(".cave"), x, from)
-    tab.finger_move(css(".cave"), x, to)
+    touch_cell(tab, "B4")
+    slide_to_cell(tab, "B9")
     expect tab.count(css(".sheet .air")) == 6
     if is_interrupted { tab.cancel_touch() } else { tab.finger_up() }
     expect tab.count(css(".sheet .air")) == if is_interrupted { 0 } else { 6 }
