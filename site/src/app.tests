@@ -1,5 +1,5 @@
 import test_tabs { css, open_tab, role, wait }
-import ./tests/helpers/play { place_starts, solve }
+import ./tests/helpers/play { place_starts, solve, solve_by_hints }
 import ./tests/helpers/pointer { drag_over }
 import ./tests/helpers/screen { cells, survey }
 
@@ -121,12 +121,7 @@ test "a hint is put away once the player makes a move of their own" {
 
 test "hints can finish a new cave" {
   tab = open_tab("/?cave=small-1")
-  for _ in 0..100 {
-    if tab.is_visible("Solved") { break }
-    tab.click("Hint")
-    tab.click("Make that move")
-  }
-
+  solve_by_hints(tab)
   expect tab.is_visible("Solved")
   tab.click("Next cave")
   expect tab.address().starts_with("/?cave=small-") and not tab.is_visible("Solved")

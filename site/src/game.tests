@@ -5,7 +5,7 @@ import ./tests/helpers/pointer {
   drag_over, point_at_cell, shaft_of, slide_to_cell, tap_cell, touch_cell,
 }
 import ./tests/helpers/saves { damage_save, saved_text, store_text }
-import ./tests/helpers/screen { cells, noted, rates, survey }
+import ./tests/helpers/screen { cells, noted, rates, survey, tip }
 
 with test_tabs
 
@@ -236,8 +236,8 @@ test "Undo outlasts a move in another cave, but not one in its own" {
   two.press_in("A hanging tip", "down")
   expect one.is_enabled("Undo")
   one.click("Undo")
-  expect one.attribute("B hanging tip", "aria-valuenow") == "2"
-  expect two.attribute("A hanging tip", "aria-valuenow") == "2"
+  expect tip(one, "B hanging") == "2"
+  expect tip(two, "A hanging") == "2"
   expect one.is_enabled("Undo") and one.is_enabled("Redo")
   two.visit("/?cave=1")
   two.press_in("C hanging tip", "down")
@@ -354,7 +354,7 @@ fn play_and_damage(sound: Str, damaged: Str) -> BrowserTab {
 
 test "a damaged entry in the save blanks just its own cave" {
   tab = play_and_damage(`"sketches":{`, `"sketches":{"5":[{"hanging":4}],`)
-  expect tab.attribute("A hanging tip", "aria-valuenow") == "2"
+  expect tip(tab, "A hanging") == "2"
   tab.click("A rising rate 1")
   tab.reload()
   tab.click("Caves")
@@ -367,7 +367,7 @@ test "a damaged entry in the save blanks just its own cave" {
 
 test "damaged ticks cost no sketch" {
   tab = play_and_damage(`"solved":["1"]`, `"solved":7`)
-  expect tab.attribute("A hanging tip", "aria-valuenow") == "2"
+  expect tip(tab, "A hanging") == "2"
   tab.visit("/?cave=1")
   expect tab.is_visible("Solved")
 }
@@ -381,7 +381,7 @@ test "damaged notes cost no sketch, and no other cave's notes" {
   tab.press_in("B hanging tip", "down")
   jot(tab, "Air", "B6", 1)
   damage_save(tab, `"small-7":[10501]`, `"small-7":` + each("7", "[null]", "[99]"))
-  expect tab.attribute("B hanging tip", "aria-valuenow") == "2" and noted(tab, 1) == []
+  expect tip(tab, "B hanging") == "2" and noted(tab, 1) == []
   tab.press_in("B hanging tip", "down")
   tab.visit("/?cave=1")
   expect noted(tab, 1) == ["B2, ice"]
@@ -392,7 +392,7 @@ test "a save that can't be read at all starts afresh" {
   expect tab.is_disabled("Clear")
   tab.press_in("A hanging tip", "down")
   tab.reload()
-  expect tab.attribute("A hanging tip", "aria-valuenow") == "2"
+  expect tip(tab, "A hanging") == "2"
 }
 
 test "a tip shows its length only once its rate is settled" {

@@ -5,7 +5,7 @@ import ./rules/samples { solved_work }
 import ./tests/helpers/play { solve_by_hints }
 import ./tests/helpers/pointer { middle_of, shaft_of, slide_to_cell, tap_cell, touch_cell }
 import ./tests/helpers/saves { store_work }
-import ./tests/helpers/screen { spot }
+import ./tests/helpers/screen { spot, tip }
 import ./tests/helpers/windows {
   bottom, dock_top, is_above, laptop, on_its_side, open_window, tools_top, upright,
 }
@@ -131,14 +131,14 @@ test "a finger can reach the highest and the lowest tips and rates, even with a 
     }
 
     tab.focus("{spike} tip")
-    tip = tab.bounding_box("{spike} tip")
-    expect tip.y >= 0.0 and bottom(tip) <= dock_top(tab) + 1.0
+    box = tab.bounding_box("{spike} tip")
+    expect box.y >= 0.0 and bottom(box) <= dock_top(tab) + 1.0
     column = shaft_of(spike[..1])
-    (x, y) = (tip.width / 2.0, tip.y + tip.height / 2.0 - tab.bounding_box(column).y)
+    (x, y) = (box.width / 2.0, box.y + box.height / 2.0 - tab.bounding_box(column).y)
     tab.finger_down(column, x, y)
     tab.finger_move(column, x, y + if spike == "E hanging" { 48.0 } else { -48.0 })
     tab.finger_up()
-    expect tab.attribute("{spike} tip", "aria-valuenow") == "3"
+    expect tip(tab, spike) == "3"
   }
 }
 
@@ -147,10 +147,10 @@ test "a tip's knob leaves the middle of its spike in sight, and the tip is as la
   tab = open_window(size)
   knobs = tab.bounding_boxes(css(".tip span"))
   expect knobs.size == 14
-  for at, tip in tab.bounding_boxes(css(".tip")) {
-    expect tip.width >= least_width and tip.height >= least_height
-    expect knobs[at].x > tip.x + tip.width / 2.0
-    expect knobs[at].x + knobs[at].width <= tip.x + tip.width + 0.1
+  for at, box in tab.bounding_boxes(css(".tip")) {
+    expect box.width >= least_width and box.height >= least_height
+    expect knobs[at].x > box.x + box.width / 2.0
+    expect knobs[at].x + knobs[at].width <= box.x + box.width + 0.1
   }
 }
 

@@ -1,5 +1,5 @@
 import test_tabs { css, open_tab, wait }
-import ../tests/helpers/play { solve }
+import ../tests/helpers/play { solve, solve_by_hints }
 import ../tests/helpers/saves { store_text }
 import ../tests/helpers/screen { cells }
 
@@ -58,12 +58,7 @@ test "Share names the cave even when the address doesn't" {
 test "Next cave keeps an uncharted cave's size, and goes on to large ones after the last chart" {
   set_time_limit(120s)
   tab = open_tab("/?cave=medium-7")
-  for _ in 0..100 {
-    if tab.is_visible("Solved") { break }
-    tab.click("Hint")
-    tab.click("Make that move")
-  }
-
+  solve_by_hints(tab)
   tab.click("Next cave")
   expect tab.address().starts_with("/?cave=medium-") and not tab.is_visible("Solved")
 

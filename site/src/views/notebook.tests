@@ -2,7 +2,7 @@ import test_tabs { BrowserTab, css, open_tab }
 import ../rules/cave { Cave }
 import ../rules/ice { Column, Side, Spike }
 import ../tests/helpers/pointer { point_at_cell }
-import ../tests/helpers/screen { cells }
+import ../tests/helpers/screen { cells, tip }
 
 test "when every total matches and the cave isn't solved, the advice points to the pillars" {
   expect advice(:second, [true, true, true])
@@ -92,7 +92,7 @@ fn read_hint(tab: BrowserTab, answer: [Column]) -> Text {
     expect finding.contains(" {truth.rate} ")
   } else {
     tab.click("Winter 1")
-    sketched = tab.attribute("{spike} tip", "aria-valuenow")?.to_int() else panic("it has no tip")
+    sketched = tip(tab, spike).to_int() else panic("its length is no number")
     expect true_starts(truth, sketched).has(finding)
   }
 

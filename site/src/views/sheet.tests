@@ -7,7 +7,7 @@ import ../rules/work { Work }
 import ../tests/helpers/play { jot, solve }
 import ../tests/helpers/pointer { click_cell, drag_over, slide_to_cell, touch_cell }
 import ../tests/helpers/saves { saved_work, store_work }
-import ../tests/helpers/screen { cells, noted, spot, survey }
+import ../tests/helpers/screen { cells, noted, spot, survey, tip }
 
 with test_tabs
 
@@ -231,7 +231,7 @@ test "a note is flagged while the sketch contradicts it at every remaining rate"
   flags = css(".sheet .flag")
   jot(tab, "Ice", "B2", 1)
   expect tab.count(flags) == 1 and tab.name_of(spot("B2")) == "B2, ice, against your sketch"
-  expect tab.attribute("B hanging tip", "aria-valuenow") == "1"
+  expect tip(tab, "B hanging") == "1"
   tab.press("t")
   expect tab.count(flags) == 1
   tab.press_in("B hanging tip", "down")

@@ -6,7 +6,7 @@ import ../rules/samples { work_of }
 import ../rules/work { Work }
 import ../tests/helpers/play { jot }
 import ../tests/helpers/saves { saved_text, saved_work, store_work }
-import ../tests/helpers/screen { cells, noted, rates }
+import ../tests/helpers/screen { cells, noted, rates, tip }
 import ./words { cell_name }
 
 // The cells that are lit in one way, column by column.
@@ -112,13 +112,13 @@ test "the move of a long argument about B changes only B's sketch" with test_tab
 
   tab = open_tab("/?cave=7")
   store_work(tab, :charted(7), work)
-  expect tab.attribute("A hanging tip", "aria-valuenow") == "4"
+  expect tip(tab, "A hanging") == "4"
   tab.click("Hint")
   expect tab.texts(css(".conclusion"))[0].starts_with("B's ")
   expect tab.texts(css(".walk > span")) == ["Step 1 of 23"]
   tab.click("Make that move")
   tab.press("1")
-  expect tab.attribute("A hanging tip", "aria-valuenow") == "4"
+  expect tip(tab, "A hanging") == "4"
 
   for at, draft in saved_work(tab, :charted(7)).sketch.drafts {
     expect (draft != work.sketch.drafts[at]) == (at == 1)
