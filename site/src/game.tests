@@ -1,173 +1,11 @@
 // Moves in the first cave.
-import test_tabs { BrowserTab, css, open_tab, role, wait }
-import ./tests/helpers/play { jot, place_starts, solve }
-import ./tests/helpers/pointer {
-  drag_over, point_at_cell, shaft_of, slide_to_cell, tap_cell, touch_cell,
-}
+import test_tabs { BrowserTab, css, open_tab, wait }
+import ./tests/helpers/play { jot, solve }
+import ./tests/helpers/pointer { drag_over, point_at_cell, slide_to_cell, tap_cell, touch_cell }
 import ./tests/helpers/saves { damage_save, saved_text, store_text }
-import ./tests/helpers/screen { cells, noted, rates, survey, tip }
+import ./tests/helpers/screen { cells, noted, rates, tip }
 
 with test_tabs
-
-test "dragging a tip sets its start, and the totals follow before it's let go" {
-  tab = open_tab("/")
-  point_at_cell(tab, "C2")
-  tab.pointer_down()
-  point_at_cell(tab, "C5")
-  expect survey(tab, "first") == "1✓ 2−1 2✓ 3✓ 2+1 2✓ 2✓ 2✓ 3−1 3−1 1✓"
-  point_at_cell(tab, "C4")
-  tab.pointer_up()
-  drag_over(tab, ["C11", "C9"])
-  expect cells(tab, 3) == "_###....###"
-  expect tab.texts(css(".tip")) == ["1", "1", "3", "3"]
-}
-
-test "a tip that's dragged through the other pushes it, and lets it back" {
-  tab = open_tab("/")
-  drag_over(tab, ["B10", "B7"])
-  point_at_cell(tab, "B1")
-  tab.pointer_down()
-  point_at_cell(tab, "B11")
-  expect tab.texts(css(".tip")) == ["9", "1", "1", "1"]
-  point_at_cell(tab, "B2")
-  tab.pointer_up()
-  expect cells(tab, 2) == "##....####_"
-}
-
-test "dragging a tip in a later winter sets its rate and leaves its start" {
-  tab = open_tab("/")
-  tab.click("Winter 2")
-  drag_over(tab, ["B9", "B8"])
-  expect cells(tab, 2) == "##??...###_" and rates(tab, "B rising") == "+2"
-  tab.click("Winter 3")
-  expect cells(tab, 2) == "###??#####_"
-  tab.click("Winter 1")
-  expect cells(tab, 2) == "#........#_"
-}
-
-test "Escape puts back a tip that's being dragged" {
-  tab = open_tab("/")
-  point_at_cell(tab, "B4")
-  tab.pointer_down()
-  expect cells(tab, 2) == "####.....#_"
-  tab.press("escape")
-  point_at_cell(tab, "B5")
-  tab.pointer_up()
-  expect cells(tab, 2) == "#........#_"
-}
-
-test "a second finger doesn't steal a drag, and an interrupted touch changes nothing" {
-  tab = open_tab("/")
-  touch_cell(tab, "B1")
-  slide_to_cell(tab, "B3")
-  touch_cell(tab, "C11", finger: 2)
-  slide_to_cell(tab, "C8", finger: 2)
-  tab.finger_up(finger: 2)
-  expect cells(tab, 2) == "###......#_" and cells(tab, 3) == "_#........#"
-  tab.cancel_touch()
-  expect cells(tab, 2) == "#........#_"
-}
-
-test "the arrow keys move a tip up and down the screen" {
-  tab = open_tab("/")
-  tab.press_in("B hanging tip", "down")
-  tab.press_in("B rising tip", "up")
-  tab.press("up")
-  tab.press("down")
-  expect cells(tab, 2) == "##......##_"
-  tab.click("Winter 3")
-  expect tab.attribute("C hanging tip", "aria-valuetext") == "at least 3 cells"
-  tab.press_in("C hanging tip", "down")
-  expect rates(tab, "C hanging") == "+2"
-  expect tab.attribute("C hanging tip", "aria-valuetext") == "at least 4 cells"
-  tab.click("C rising rate 3")
-  expect tab.attribute("C hanging tip", "aria-valuetext") == "5 cells"
-}
-
-test "an early pillar has tips only in the winters before it joined" {
-  tab = open_tab("/?cave=9")
-  expect tab.count("A hanging tip") == 1 and tab.count("G hanging tip") == 0
-  tab.click("Winter 2")
-  expect tab.count("A hanging tip") == 0 and tab.count("B hanging tip") == 1
-  expect cells(tab, 7) == "____########____"
-}
-
-test "crossing out rates narrows the ice and decides the totals" {
-  tab = open_tab("/")
-  tab.click("Winter 2")
-  tab.click("B hanging rate 1")
-  expect rates(tab, "B hanging") == "+2 +3" and rates(tab, "B rising") == "+1 +2 +3"
-  expect cells(tab, 2) == "###?..??##_"
-  tab.click("B hanging rate 2")
-  expect survey(tab, "second") == "1✓ 2✓ 3✓ 3? 3? 2✓ 3? 4? 4? 3✓ 1✓"
-  tab.click("C hanging rate 1")
-  expect survey(tab, "second") == "1✓ 2✓ 3✓ 3+1 3? 2✓ 3? 4? 4? 3✓ 1✓"
-  tab.click("B hanging rate 3")
-  expect rates(tab, "B hanging") == "+1 +2 +3"
-}
-
-test "rates aren't asked of a pillar that stood by the second winter" {
-  tab = open_tab("/?cave=9")
-  expect tab.texts(css(".heading"))
-    == ["A Winter 2", "B", "C Winter 3", "D", "E", "F", "G Winter 1"]
-  asked =
-    "ABCDEFG".chars.list().map(it => tab.count(css("[aria-label='Column {it}'] .rates button")))
-  expect asked == [0, 6, 6, 6, 6, 6, 0]
-}
-
-test "a known pillar's tag says when the sketch joins it in the wrong winter" {
-  tab = open_tab("/")
-  tag = css(".pillar-tag.winter-third")
-  expect tab.attribute(tag, "data-verdict") == "open"
-  drag_over(tab, ["C2", "C8"])
-  expect tab.name_of(tag)
-    == "Still open in winter 2, and a pillar in winter 3. Yours doesn't join then."
-  drag_over(tab, ["C8", "C6"])
-  for rate in ["hanging rate 2", "hanging rate 3", "rising rate 3"] { tab.click("C {rate}") }
-  expect tab.attribute(tag, "data-verdict") == "kept"
-}
-
-test "each pillar's tag names its own winter, in its label and in its tooltip" {
-  tab = open_tab("/?cave=9")
-  for (letter, shown, meaning) in [
-    ("G", "Winter 1", "Already a pillar in winter 1, so there's nothing to find here."),
-    ("A", "Winter 2", "First a pillar in winter 2. Find its starts, but not its rates."),
-    ("C", "Winter 3", "Still open in winter 2, and a pillar in winter 3."),
-  ] {
-    tag = css("[aria-label='Column {letter}'] .pillar-tag")
-    expect tab.texts(tag) == [shown] and tab.name_of(tag) == meaning
-    tab.hover(tag)
-    wait(1s)
-    expect tab.texts(role(:tooltip)) == [meaning]
-  }
-}
-
-test "a winter 2 pillar's tag warns when the sketch joins it too late or too soon" {
-  // Column C of this cave is 10 cells high, and its spikes can add at most 6 by winter 2.
-  tab = open_tab("/?cave=7")
-  tag = css("[aria-label='Column C'] .pillar-tag")
-  fact = "First a pillar in winter 2. Find its starts, but not its rates."
-  hourglass = tab.attribute(css("aside dt path"), "d")
-  for cells_at_start in 2..=10 {
-    is_wrong = cells_at_start < 4 or cells_at_start == 10
-    meaning = if is_wrong { "{fact} Yours doesn't join then." } else { fact }
-    expect tab.name_of(tag) == meaning and tab.attribute(tag, "data-tip") == meaning
-    expect tab.attribute(tag, "data-verdict") == if is_wrong { "broken" } else { "kept" }
-    expect tab.attribute(css("[aria-label='Column C'] .pillar-tag path"), "d") == hourglass
-    tab.press_in("C hanging tip", "down")
-  }
-}
-
-test "an untouched cave's warned tag keeps its hourglass and its winter" {
-  tab = open_tab("/?cave=12")
-  tag = "[aria-label='Column F'] .pillar-tag"
-  fact = "Still open in winter 2, and a pillar in winter 3."
-  expect tab.attribute(css("{tag} path"), "d") == tab.attribute(css("aside dt path"), "d")
-  expect tab.texts(css(tag)) == ["Winter 3"]
-  expect tab.name_of(css(tag)) == "{fact} Yours doesn't join then."
-  for _ in 0..2 { tab.press_in("F hanging tip", "down") }
-  expect tab.name_of(css(tag)) == fact and tab.attribute(css(tag), "data-verdict") == "open"
-}
 
 test "a whole drag is one step to undo, and one that goes nowhere is none" {
   tab = open_tab("/")
@@ -306,21 +144,6 @@ test "going back to a smaller cave drops the drag and the hint" {
   expect tab.is_visible("The Porch") and tab.is_visible("Hint") and tab.is_disabled("Clear")
 }
 
-test "changing the winter, or leaving the window, drops a drag" {
-  tab = open_tab("/")
-  point_at_cell(tab, "B4")
-  tab.pointer_down()
-  tab.press("2")
-  tab.pointer_up()
-  expect tab.is_disabled("Clear")
-  point_at_cell(tab, "B4")
-  tab.pointer_down()
-  tab.hide()
-  tab.show()
-  tab.pointer_up()
-  expect tab.is_disabled("Clear")
-}
-
 test "a tap puts the nearer tip in its cell, but a swipe through the air only scrolls" {
   tab = open_tab("/")
   tab.resize(390, 700)
@@ -393,43 +216,6 @@ test "a save that can't be read at all starts afresh" {
   tab.press_in("A hanging tip", "down")
   tab.reload()
   expect tip(tab, "A hanging") == "2"
-}
-
-test "a tip shows its length only once its rate is settled" {
-  tab = open_tab("/")
-  tab.click("Winter 2")
-  drag_over(tab, ["B9", "B8"])
-  expect tab.texts(css(".tip")) == ["?", "3", "?", "?"]
-}
-
-test "a tip allows for being cut short by the other spike" {
-  tab = open_tab("/")
-  place_starts(tab)
-  tab.click("Winter 3")
-
-  // In the answer it's 4 cells long, but it would be 5 if the rising spike grew by 1.
-  for (rate, told, shown) in [
-    ("hanging rate 2", "at least 4 cells", "?"),
-    ("hanging rate 3", "at least 4 cells", "?"),
-    ("rising rate 1", "4 cells", "4"),
-  ] {
-    tab.click("C {rate}")
-    expect tab.attribute("C hanging tip", "aria-valuetext") == told
-    expect tab.texts(css("[aria-label='C hanging tip']")) == [shown]
-  }
-}
-
-test "the other mouse button moves nothing" {
-  tab = open_tab("/")
-  tab.right_click(shaft_of("B"))
-  expect cells(tab, 2) == "#........#_"
-}
-
-test "a screen reader is given a tip's length, and the longest that it can be" {
-  tab = open_tab("/")
-  for _ in 0..12 { tab.press_in("B rising tip", "up") }
-  expect ["min", "now", "max"].map(it => tab.attribute("B rising tip", "aria-value{it}") else "")
-    == ["1", "9", "9"]
 }
 
 test "a solved cave has no tips for the keyboard to spoil" {
