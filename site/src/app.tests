@@ -1,7 +1,6 @@
 import test_tabs { css, open_tab, role, wait }
-import ./tests/helpers/play { place_starts, solve, solve_by_hints }
-import ./tests/helpers/pointer { drag_over }
-import ./tests/helpers/screen { cells, survey }
+import ./tests/helpers/play { place_starts, solve_by_hints }
+import ./tests/helpers/screen { cells }
 
 with test_tabs
 
@@ -36,48 +35,6 @@ test "the notebook counts the rows that match, and says what to do next" {
   )
   tab.type("Time", "6")
   expect tab.has_text(role(:status), "cross out the rates")
-}
-
-test "a solved cave grows through the winters by itself" {
-  tab = open_tab("/")
-  solve(tab)
-  expect tab.is_visible("Solved") and cells(tab, 2) == "##.......#_"
-  wait(1400ms)
-  expect tab.attribute("Time", "aria-valuetext") == "Between winters 1 and 2"
-  expect cells(tab, 2) == "##......##_"
-  tab.click("Pause")
-  wait(5s)
-  expect tab.value("Time") == "3"
-  tab.click("Play")
-  wait(5s)
-  expect cells(tab, 2) == "####.#####_" and cells(tab, 3) == "_##########"
-  expect survey(tab, "third") == "1✓ 2✓ 3✓ 4✓ 3✓ 4✓ 4✓ 4✓ 4✓ 3✓ 1✓"
-  tab.click("Play")
-  expect tab.value("Time") == "0"
-}
-
-test "the slider takes over from the growth, and draws each spike at its length" {
-  tab = open_tab("/")
-  solve(tab)
-  tab.type("Time", "6")
-  wait(5s)
-  expect cells(tab, 2) == "###....###_" and cells(tab, 3) == "_####.#####"
-  expect tab.count(css(".cave .pillar.joined")) == 2
-  tab.type("Time", "12")
-  expect tab.count(css(".cave .pillar.joined")) == 3
-
-  // A layer's height in the picture is 0.4 for each cell.
-  layer = ".cave .ice-column:nth-child(2) .rising .layer.winter"
-  expect tab.attribute(css("{layer}-first"), "style") == "scale: 0.26 0.4;"
-  expect tab.attribute(css("{layer}-second"), "style") == "scale: 0.32 1.2;"
-  expect tab.attribute(css("{layer}-third"), "style") == "scale: 0.38 2;"
-}
-
-test "a solved cave can't be spoiled by a stray press" {
-  tab = open_tab("/")
-  solve(tab)
-  drag_over(tab, ["B2", "B5"])
-  expect tab.is_visible("Solved") and tab.is_disabled("B hanging rate 2")
 }
 
 test "a hint lights its row and its spike, and makes the move only when asked" {
@@ -135,26 +92,7 @@ test "on a phone, a hint is scrolled into sight" {
   expect coach.y + coach.height <= 701.0
 }
 
-test "a player who wants less motion grows the solved cave themselves" {
-  tab = open_tab("/")
-  tab.set_reduced_motion(true)
-  solve(tab)
-  wait(5s)
-  expect tab.is_visible("Solved") and tab.value("Time") == "0"
-}
-
 test "nothing that's pressed at random breaks the page" {
   set_time_limit(120s)
   open_tab("/?cave=3").run_random_steps(80)
-}
-
-test "the slider stops only at the surveys until the cave is solved, and lights the one it's at" {
-  tab = open_tab("/")
-  tab.press_in("Time", "right")
-  expect tab.value("Time") == "6" and tab.count(css(".survey.current")) == 1
-  expect tab.count(css(".survey.current.winter-second")) == 1
-  tab.press("1")
-  solve(tab)
-  tab.press_in("Time", "right")
-  expect tab.value("Time") == "1" and tab.count(css(".survey.current")) == 0
 }

@@ -1,11 +1,75 @@
-// Generated sessions, in which two tabs share what's saved. They only use the keyboard, so they can
-// run in the simulated browser, which is much quicker.
+// Tabs that share what's saved. The generated sessions at the end only use the keyboard, so they
+// can run in the simulated browser, which is much quicker.
 import test_tabs { BrowserTab, open_tab, wait }
-import ./rules/samples { solved_work }
-import ./tests/helpers/play { jot }
-import ./tests/helpers/saves { store_work }
+import ../rules/samples { solved_work }
+import ./helpers/play { jot, solve }
+import ./helpers/saves { saved_text, store_text, store_work }
+import ./helpers/screen { noted, rates, tip }
 
 with test_tabs
+
+test "the page opens in the cave that was last played, though another was looked at meanwhile" {
+  tab = open_tab("/?cave=small-7")
+  open_tab("/?cave=5").close()
+  tab.click("A rising rate 1")
+  tab.close()
+  expect open_tab("/").title() == "Small cave 7 · Three Winters in the Cave"
+}
+
+test "two tabs build on each other's moves, and neither can undo the other's" {
+  (one, two) = (open_tab("/"), open_tab("/"))
+  one.click("B rising rate 1")
+  two.click("B rising rate 2")
+  expect rates(one, "B rising") == "+3" and one.is_disabled("Undo")
+  two.click("Undo")
+  expect rates(one, "B rising") == "+2 +3"
+}
+
+test "Undo outlasts a move in another cave, but not one in its own" {
+  (one, two) = (open_tab("/?cave=1"), open_tab("/?cave=2"))
+  one.press_in("B hanging tip", "down")
+  one.click("Clear")
+  two.press_in("A hanging tip", "down")
+  expect one.is_enabled("Undo")
+  one.click("Undo")
+  expect tip(one, "B hanging") == "2"
+  expect tip(two, "A hanging") == "2"
+  expect one.is_enabled("Undo") and one.is_enabled("Redo")
+  two.visit("/?cave=1")
+  two.press_in("C hanging tip", "down")
+  expect one.is_disabled("Undo") and one.is_disabled("Redo")
+}
+
+test "another tab's note ends Undo and a hint, but only if it's in the same cave" {
+  set_time_limit(120s)
+  (tab, same, other) =
+    (open_tab("/?cave=small-7"), open_tab("/?cave=small-7"), open_tab("/?cave=1"))
+  jot(tab, "Air", "B6", 1)
+  tab.press("h")
+  jot(other, "Ice", "B2", 1)
+  expect tab.is_enabled("Undo") and tab.is_visible("Make that move")
+  jot(same, "Ice", "B7", 1)
+  expect tab.is_disabled("Undo") and tab.is_visible("Hint")
+  expect noted(tab, 1) == ["B6, air", "B7, ice"]
+}
+
+test "a move keeps its Undo, and another cave's sketch that this tab hadn't heard of" {
+  (tab, other) = (open_tab("/?cave=1"), open_tab("/?cave=2", browser: "other"))
+  other.click("A rising rate 1")
+  store_text(tab, saved_text(other) else panic("nothing was saved"), is_heard: false)
+  tab.click("B rising rate 1")
+  expect tab.is_enabled("Undo")
+  tab.visit("/?cave=2")
+  expect rates(tab, "A rising") == "+2 +3"
+}
+
+test "the growth stops when another tab opens the cave again" {
+  (one, two) = (open_tab("/"), open_tab("/"))
+  solve(one)
+  two.click("Clear")
+  wait(5s)
+  expect not one.is_visible("Solved") and one.value("Time") == "0"
+}
 
 type Step = undo | redo | clear | play | slide | pause_to_think
 type Steps = List<(Bool, Step)> where it.size <= 10

@@ -1,12 +1,77 @@
-// Generated damage to a save, in which any one part is replaced by any JSON value.
+// A save that's damaged, by hand and then by putting any JSON value in any one part.
 import json { Sample }
-import test_tabs { open_tab }
-import ./rules/cave { Cave }
-import ./rules/progress { Progress }
-import ./rules/samples { ice_in, solved_work }
-import ./tests/helpers/saves { record, saved_progress, store_text }
+import test_tabs { BrowserTab, css, open_tab }
+import ../rules/cave { Cave }
+import ../rules/progress { Progress }
+import ../rules/samples { ice_in, solved_work }
+import ./helpers/play { jot, solve }
+import ./helpers/saves { damage_save, record, saved_progress, store_text }
+import ./helpers/screen { noted, tip }
 
 with test_tabs
+
+test "a damaged save is a blank cave" {
+  tab = open_tab("/")
+  store_text(tab, `{"sketches": {"1": [{"hanging": 4}]}}`)
+  tab.store(:local, "three-winters.cave", `"nowhere"`)
+  tab.reload()
+  expect tab.is_visible("The Porch") and tab.is_disabled("Clear")
+  solve(tab)
+  expect tab.is_visible("Solved")
+}
+
+// Solves cave 1, moves a tip in cave 2, and reloads after making one change to the saved text.
+fn play_and_damage(sound: Str, damaged: Str) -> BrowserTab {
+  tab = open_tab("/")
+  solve(tab)
+  tab.visit("/?cave=2")
+  tab.press_in("A hanging tip", "down")
+  damage_save(tab, sound, damaged)
+  tab
+}
+
+test "a damaged entry in the save blanks just its own cave" {
+  tab = play_and_damage(`"sketches":{`, `"sketches":{"5":[{"hanging":4}],`)
+  expect tip(tab, "A hanging") == "2"
+  tab.click("A rising rate 1")
+  tab.reload()
+  tab.click("Caves")
+  expect tab.texts(css("dialog li:has(.tick) span:first-of-type")) == ["1. The Porch"]
+  tab.click("1. The Porch solved")
+  expect tab.is_visible("Solved")
+  tab.visit("/?cave=5")
+  expect tab.is_disabled("Clear")
+}
+
+test "damaged ticks cost no sketch" {
+  tab = play_and_damage(`"solved":["1"]`, `"solved":7`)
+  expect tip(tab, "A hanging") == "2"
+  tab.visit("/?cave=1")
+  expect tab.is_visible("Solved")
+}
+
+test "damaged notes cost no sketch, and no other cave's notes" {
+  set_time_limit(120s)
+  tab = open_tab("/?cave=1")
+  jot(tab, "Ice", "B2", 1)
+  tab.visit("/?cave=small-7")
+  tab.press("t")
+  tab.press_in("B hanging tip", "down")
+  jot(tab, "Air", "B6", 1)
+  damage_save(tab, `"small-7":[10501]`, `"small-7":` + each("7", "[null]", "[99]"))
+  expect tip(tab, "B hanging") == "2" and noted(tab, 1) == []
+  tab.press_in("B hanging tip", "down")
+  tab.visit("/?cave=1")
+  expect noted(tab, 1) == ["B2, ice"]
+}
+
+test "a save that can't be read at all starts afresh" {
+  tab = play_and_damage(`"sketches":{`, `"sketches":`)
+  expect tab.is_disabled("Clear")
+  tab.press_in("A hanging tip", "down")
+  tab.reload()
+  expect tip(tab, "A hanging") == "2"
+}
 
 // Caves 2, 3 and 4 are solved, and each has a note of its own.
 fn sound_progress() -> Progress {
