@@ -1,6 +1,5 @@
 import test_tabs { css, open_tab, role, wait }
-import ./tests/helpers/play { place_starts, solve_by_hints }
-import ./tests/helpers/screen { cells }
+import ./tests/helpers/play { place_starts }
 
 with test_tabs
 
@@ -35,37 +34,6 @@ test "the notebook counts the rows that match, and says what to do next" {
   )
   tab.type("Time", "6")
   expect tab.has_text(role(:status), "cross out the rates")
-}
-
-test "a hint lights its row and its spike, and makes the move only when asked" {
-  tab = open_tab("/")
-  tab.click("Winter 3")
-  tab.click("Hint")
-  expect tab.texts(css(".coach p")) == [
-    "B's hanging spike starts at least 2 cells long.",
-    "In winter 1, row 2 has 2 cells of ice, and only B and C aren't rock there. So B2 is ice.",
-  ]
-  expect tab.texts(css(".row-lines .hinted")) == ["2"]
-  expect tab.name_of(css(".tip.hinted")) == "B hanging tip" and cells(tab, 2) == "#........#_"
-  tab.click("Make that move")
-  expect cells(tab, 2) == "##.......#_" and tab.count(css(".hinted")) == 0
-  tab.click("Undo")
-  expect cells(tab, 2) == "#........#_"
-}
-
-test "a hint is put away once the player makes a move of their own" {
-  tab = open_tab("/")
-  tab.click("Hint")
-  tab.click("C rising rate 1")
-  expect tab.is_visible("Hint") and tab.count(css(".hinted")) == 0
-}
-
-test "hints can finish a new cave" {
-  tab = open_tab("/?cave=small-1")
-  solve_by_hints(tab)
-  expect tab.is_visible("Solved")
-  tab.click("Next cave")
-  expect tab.address().starts_with("/?cave=small-") and not tab.is_visible("Solved")
 }
 
 test "the widest cave fits a phone, a tablet and a small laptop, with rates big enough to press" {

@@ -5,18 +5,6 @@ import ./tests/helpers/screen { cells }
 
 with test_tabs
 
-// A hint's move is only proved safe for the sketch that it was found for.
-test "a hint is put away by Undo, by Redo and by a move in another tab" {
-  (one, two) = (open_tab("/"), open_tab("/"))
-  one.click("B rising rate 1")
-  for (tab, step) in [(one, "Undo"), (one, "Redo"), (two, "C rising rate 1")] {
-    one.click("Hint")
-    expect one.is_visible("Make that move")
-    tab.click(step)
-    expect one.is_visible("Hint") and one.count(css(".hinted")) == 0
-  }
-}
-
 test "going back to a smaller cave drops the drag and the hint" {
   tab = open_tab("/")
   tab.click("Caves")

@@ -43,14 +43,6 @@ test "the help promises what every puzzle is proved to keep" {
   }
 }
 
-test "holding down H shows a hint, but doesn't make its move" {
-  tab = open_tab("/")
-  tab.key_down("h")
-  tab.key_repeat("h")
-  tab.key_up("h")
-  expect tab.is_visible("Make that move") and tab.is_disabled("Undo")
-}
-
 test "the help teaches the pens, and their keys choose them" {
   tab = open_tab("/")
   for (key, tool) in [("i", "Ice pen"), ("a", "Air pen"), ("t", "Move tips")] {

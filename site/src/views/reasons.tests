@@ -1,7 +1,10 @@
+import ../rules/cave { Cave }
 import ../rules/charts { charts }
 import ../rules/correction { Finding }
-import ../rules/samples { air_in, ice_in }
+import ../rules/hint { find_hint }
+import ../rules/samples { air_in, ice_in, work_of }
 import ../rules/step { Clue }
+import ../rules/work { Work }
 
 // The words for a step in the first cave, which has to be sound.
 fn words_for(clue: Clue, uses: List<Note>, outcome: Outcome) -> Text {
@@ -74,4 +77,28 @@ test "a step with no chain of limits tries both spikes, or else every pair" {
   expect explain_step(rare, [Shaft { top: 0, height: 8, known_pillar: :third }])
     == "Try each start and rate for A's two spikes against the air in A2 in winter 1, the ice in A4 in winter 2 "
       + "and its winter 3 tag. In every pair that fits, A's hanging spike grows by 1 or 3 each winter."
+}
+
+test "a step names each note that it uses from a column or another winter, and no other clues" {
+  set_time_limit(120s)
+  ids = List.filled_by(12, at => "{at + 1}") + ["small-7", "medium-8", "large-512"]
+  puzzle = Cave.parse(ids[each(0..15)])?.puzzle() else panic("it's no cave")
+  keeps_notes = each(true, false)
+  var work = Work.blank(puzzle.surveys)
+  while find_hint(puzzle, work) is some(hint) {
+    :argued(_, steps) = hint else panic("a note is false")
+    for step in steps {
+      words = explain_step(step, puzzle.surveys.shafts)
+      expect not words.contains("other clues") and not words.contains("Try each")
+      expect words.contains(" tag") == (step.clue is :column(_, true))
+      for note in step.uses {
+        if step.clue is :total(reading) and reading.winter == note.winter { continue }
+        as_owned = "winter {note.winter.number}, which means that the ice in {cell_name(note.column, note.row)} "
+        expect words.contains(note_name(note)) or words.contains(as_owned)
+      }
+    }
+
+    hint.apply(puzzle, edit work)
+    if not keeps_notes { work = work_of(work.sketch) }
+  }
 }
