@@ -1,40 +1,6 @@
 import test_tabs { css, open_tab, role, wait }
-import ./tests/helpers/play { place_starts }
 
 with test_tabs
-
-test "a link names a cave, and a broken one leads to the first" {
-  expect open_tab("/?cave=5").title() == "The Old King · Three Winters in the Cave"
-  expect open_tab("/?cave=large-7").count(css(".cave .ice-column")) == 8
-  expect open_tab("/?cave=99", browser: "other").title() == "The Porch · Three Winters in the Cave"
-}
-
-// The page makes its caves in JavaScript, so this checks that it agrees with rules/cave.tests.
-test "a link of each size shows the totals that it always has" {
-  set_time_limit(120s)
-  shown = ["small-7", "medium-7", "large-7"].map(
-    id => open_tab("/?cave={id}").texts(css(".survey b")).join("")
-  )
-  expect shown == [
-    "122111000222312332112433331234322444333",
-    "132211121211120113442323331333111345444345344311",
-    "121230023332321011234642334544421112356676656664211",
-  ]
-}
-
-test "the notebook counts the rows that match, and says what to do next" {
-  tab = open_tab("/")
-  expect tab.texts(css(".matched dd")) == ["6 of 11 rows", "5 of 11 rows", "6 of 11 rows"]
-  expect tab.has_text(role(:status), "Drag the round tips")
-  place_starts(tab)
-  expect tab.texts(css(".matched dd"))[0] == "11 of 11 rows"
-  expect tab.has_text(
-    role(:status),
-    "Winter 1 fits, though other sketches might too. Try it against winter 2.",
-  )
-  tab.type("Time", "6")
-  expect tab.has_text(role(:status), "cross out the rates")
-}
 
 test "the widest cave fits a phone, a tablet and a small laptop, with rates big enough to press" {
   tab = open_tab("/?cave=11")

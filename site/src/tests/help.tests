@@ -1,5 +1,6 @@
+// Help, and the keys that it lists.
 import test_tabs { css, open_tab }
-import ../tests/helpers/screen { cells }
+import ./helpers/screen { cells }
 
 with test_tabs
 

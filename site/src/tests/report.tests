@@ -1,9 +1,10 @@
+// The field report, as the Solved box words it.
 import test_tabs { BrowserTab, css, open_tab, role }
 import ../rules/cave { Cave }
 import ../rules/ice { Side, all_rates }
-import ../tests/helpers/play { solve_by_hints }
-import ../tests/helpers/saves { saved_text }
-import ./words { spike_name }
+import ../views/words { spike_name }
+import ./helpers/play { solve_by_hints }
+import ./helpers/saves { saved_text }
 
 with test_tabs
 

@@ -1,4 +1,4 @@
-// The list of unfinished caves, in the dialog that atlas.stet draws.
+// The list of unfinished caves, in Caves.
 import json
 import test_tabs { BrowserTab, becomes_true, css, open_tab }
 import ../rules/cave { Cave }
@@ -6,9 +6,9 @@ import ../rules/draft { Guess }
 import ../rules/progress { Progress, SavedDraft }
 import ../rules/samples { solved_work, work_of }
 import ../rules/sketch { Sketch }
-import ../tests/helpers/play { jot, solve_by_hints }
-import ../tests/helpers/saves { record, store_text }
-import ../tests/helpers/screen { noted, rates }
+import ./helpers/play { jot, solve_by_hints }
+import ./helpers/saves { record, store_text }
+import ./helpers/screen { noted, rates }
 
 with test_tabs
 

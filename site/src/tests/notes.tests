@@ -1,13 +1,14 @@
-// Notes in the first cave.
+// The pens and their notes, mostly in the first cave.
 import test_tabs { BrowserTab, css, open_tab }
 import ../rules/cave { Cave, CaveNumber }
-import ../rules/notes { Matter }
+import ../rules/notes { Matter, Note }
 import ../rules/samples { ice_in }
 import ../rules/work { Work }
-import ../tests/helpers/play { jot, solve }
-import ../tests/helpers/pointer { click_cell, drag_over, slide_to_cell, touch_cell }
-import ../tests/helpers/saves { saved_work, store_work }
-import ../tests/helpers/screen { cells, noted, spot, survey, tip }
+import ../views/words { cell_name }
+import ./helpers/play { jot, solve }
+import ./helpers/pointer { click_cell, drag_over, slide_to_cell, touch_cell }
+import ./helpers/saves { saved_work, store_work }
+import ./helpers/screen { cells, noted, spot, survey, tip }
 
 with test_tabs
 

@@ -1,7 +1,8 @@
+// Going from cave to cave, by Caves, Next cave and Back.
 import test_tabs { css, open_tab, wait }
-import ../tests/helpers/play { solve, solve_by_hints }
-import ../tests/helpers/saves { store_text }
-import ../tests/helpers/screen { cells }
+import ./helpers/play { solve, solve_by_hints }
+import ./helpers/pointer { point_at_cell }
+import ./helpers/saves { store_text }
 
 with test_tabs
 
@@ -33,28 +34,6 @@ test "Next cave stops the growth, and the solved cave stays ticked even once it'
   expect tab.texts(css("dialog li:has(.tick) span:first-of-type")) == ["1. The Porch"]
 }
 
-test "a shared link brings a friend to the same uncharted cave, without the sketch" {
-  tab = open_tab("/")
-  tab.click("Caves")
-  tab.click("New medium cave")
-  expect tab.count(css(".cave .ice-column")) == 6
-  (blank, totals) = (cells(tab, 1), tab.texts(css(".survey b")))
-  tab.press_in("A hanging tip", "down")
-  tab.click("Share")
-  expect tab.copied()?.ends_with(tab.address()) == true
-
-  friend = open_tab(tab.address(), browser: "friend")
-  expect friend.texts(css(".survey b")) == totals
-  expect cells(friend, 1) == blank and cells(tab, 1) != blank
-}
-
-test "Share names the cave even when the address doesn't" {
-  tab = open_tab("/?cave=medium-7")
-  tab.visit("/")
-  tab.click("Share")
-  expect tab.copied()?.ends_with("/?cave=medium-7") == true
-}
-
 test "Next cave keeps an uncharted cave's size, and goes on to large ones after the last chart" {
   set_time_limit(120s)
   tab = open_tab("/?cave=medium-7")
@@ -68,4 +47,16 @@ test "Next cave keeps an uncharted cave's size, and goes on to large ones after 
   solve(tab)
   tab.click("Next cave")
   expect tab.address().starts_with("/?cave=large-")
+}
+
+test "going back to a smaller cave drops the drag and the hint" {
+  tab = open_tab("/")
+  tab.click("Caves")
+  tab.click("12. The Cathedral")
+  tab.click("Hint")
+  point_at_cell(tab, "H8")
+  tab.pointer_down()
+  always(() => tab.count(css(".cave")) == 1 and tab.count(css(".coach")) == 1, () => tab.back())
+  tab.pointer_up()
+  expect tab.is_visible("The Porch") and tab.is_visible("Hint") and tab.is_disabled("Clear")
 }

@@ -1,7 +1,7 @@
-// These measure what the browser has drawn, against the numbered rows.
+// The picture, as the browser has drawn it against the numbered rows.
 import test_tabs { BoundingBox, BrowserTab, css, open_tab }
-import ../tests/helpers/play { place_starts, solve, solve_by_hints }
-import ../tests/helpers/pointer { point_at_cell }
+import ./helpers/play { place_starts, solve, solve_by_hints }
+import ./helpers/pointer { point_at_cell }
 
 with test_tabs
 
