@@ -92,12 +92,3 @@ test "the notice goes when another cave is chosen, and Back skips the wrong link
     expect tab.address() == address and tab.count(css(".toast")) == 0
   }
 }
-
-test "on a laptop, the notice doesn't cover the slider" {
-  tab = open_tab("/?cave=13")
-  tab.resize(1280, 800)
-  wait(1s)
-  for part in [".timeline", ".stops", ".board", ".tools"] {
-    expect not tab.bounding_box(css(".toast")).overlaps(tab.bounding_box(css(part)))
-  }
-}

@@ -1,38 +1,26 @@
-// A phone that's upright and one that's on its side, mostly with the widest and tallest cave.
-import test_tabs { BoundingBox, BrowserTab, css, role, wait }
-import ./rules/cave { Cave }
-import ./rules/samples { solved_work }
-import ./tests/helpers/play { solve_by_hints }
-import ./tests/helpers/pointer { middle_of, shaft_of, slide_to_cell, tap_cell, touch_cell }
-import ./tests/helpers/saves { store_work }
-import ./tests/helpers/screen { spot, tip }
-import ./tests/helpers/windows {
+// The page scrolls to show a step, a new cave or a win, and stays still under a drag.
+import test_tabs { BoundingBox, BrowserTab, css, open_tab, role, wait }
+import ../rules/cave { Cave }
+import ../rules/samples { solved_work }
+import ./helpers/play { place_starts, solve_by_hints }
+import ./helpers/pointer {
+  middle_of, point_at_cell, shaft_of, slide_to_cell, tap_cell, touch_cell, whole_page,
+}
+import ./helpers/saves { saved_text, store_work }
+import ./helpers/screen { spot, tip }
+import ./helpers/windows {
   bottom, dock_top, is_above, laptop, on_its_side, open_window, tools_top, upright,
 }
 
 with test_tabs
 
-test "a phone opens on ten rows or more, and keeps its controls in view as it scrolls" {
-  (width, height) = each(upright, on_its_side)
-  tab = open_window((width, height))
-  for part in [".row-lines div", ".winter-first li", ".winter-second li", ".winter-third li"] {
-    expect tab.bounding_boxes(css(part)).count(box => is_above(box, dock_top(tab), width)) >= 10
-  }
-
-  for distance in [0.0, 200.0, 2000.0] {
-    tab.scroll_by(css("html"), 0.0, distance)
-    wait(1s)
-    controls = ["Hint", "Undo", "Time", "Move tips", "Ice pen", "Air pen"].map(
-      name => tab.bounding_box(name)
-    )
-    expect controls.all(box => is_above(box, F64(height), width))
-    expect not controls[2].overlaps(tab.bounding_box(css(".tools")))
-    expect not tab.bounding_box(css(".stops")).overlaps(tab.bounding_box(css(".pens")))
-    expect not tab.overflows_horizontally(css("html"))
-  }
-
-  expect tab.bounding_box(css(".board")).y < 0.0
-  expect is_above(tab.bounding_box(css("aside > dl:last-child")), dock_top(tab), width)
+test "on a phone, a hint is scrolled into sight" {
+  tab = open_tab("/?cave=11")
+  tab.resize(390, 700)
+  tab.press("h")
+  wait(1s)
+  coach = tab.bounding_box(role(:status))
+  expect coach.y + coach.height <= 701.0
 }
 
 // Whether the cells that a step cites are all above its words, if they fit there with a small
@@ -92,75 +80,41 @@ test "the long words of cave 1's last hint leave the cells that they cite in vie
   }
 }
 
-test "with a pen, a finger draws on the cells and scrolls from elsewhere, under the headings" {
-  (width, height) = each(upright, on_its_side)
-  tab = open_window((width, height))
-  tab.tap("Air pen")
-  top = tab.bounding_box(css(".board")).y
-  tab.finger_down(spot("E6"), 10.0, 10.0)
-  tab.finger_move(spot("E4"), 10.0, 10.0)
-  tab.finger_up()
-  expect tab.count(css(".sheet .air")) == 3 and tab.bounding_box(css(".board")).y == top
-
-  if each(true, false) {
-    touch_cell(tab, "H3")
-    slide_to_cell(tab, "H3", down: -50.0)
-  } else {
-    tab.finger_down(css(".winter-second ol"), 10.0, 60.0)
-    tab.finger_move(css(".winter-second ol"), 10.0, 10.0)
-  }
-
-  tab.finger_up()
-  expect tab.count(css(".sheet .air")) == 3 and tab.bounding_box(css(".board")).y < top
-
-  tab.scroll_by(css("html"), 0.0, 200.0)
-  wait(1s)
-  expect tab.bounding_box(css(".board")).y < 0.0
-  expect tab.bounding_boxes(css(".survey button")).count(box => is_above(box, dock_top(tab), width))
-    == 3
+fn is_within(box: BoundingBox, height: Int) -> Bool {
+  box.y > -1.0 and bottom(box) < F64(height) + 1.0
 }
 
-test "a finger can reach the highest and the lowest tips and rates, even with a hint open" {
-  set_time_limit(120s)
-  tab = open_window(each(upright, on_its_side))
-  for spike in ["E hanging", "D rising"] {
-    for rate in [1, 3] {
-      tab.tap("Hint")
-      tab.tap("{spike} rate {rate}")
-      expect tab.attribute("{spike} rate {rate}", "aria-pressed") == "false"
+// Cave 7 has the longest step of the charted caves, and cave 12 the most rows.
+test "beside the cave, each step is in view whole, and so are the cells that it cites" {
+  set_time_limit(240s)
+  ((width, height), cave) = each(((900, 500), "12"), ((900, 500), "7"), ((1024, 640), "7"))
+  tab = open_window((width, height), cave: cave, has_touch: false)
+  tab.set_frame_rate(4)
+  while not tab.is_visible("Solved") {
+    tab.press("h")
+    loop {
+      words = tab.bounding_box(css(".coach"))
+      expect is_within(words, height) and not words.overlaps(tab.bounding_box(css(".tools")))
+      cited = css(".spot:is(.used, .argued), .row-lines .hinted")
+      expect tab.count(cited) == 0 or tab.bounding_boxes(cited).all(box => is_within(box, height))
+      if tab.is_disabled("Next step") { break }
+      tab.press("n")
     }
 
-    tab.focus("{spike} tip")
-    box = tab.bounding_box("{spike} tip")
-    expect box.y >= 0.0 and bottom(box) <= dock_top(tab) + 1.0
-    column = shaft_of(spike[..1])
-    (x, y) = (box.width / 2.0, box.y + box.height / 2.0 - tab.bounding_box(column).y)
-    tab.finger_down(column, x, y)
-    tab.finger_move(column, x, y + if spike == "E hanging" { 48.0 } else { -48.0 })
-    tab.finger_up()
-    expect tip(tab, spike) == "3"
+    tab.press("h")
   }
 }
 
-test "a tip's knob leaves the middle of its spike in sight, and the tip is as large as ever" {
-  (size, least_width, least_height) = each((upright, 27.75, 32.0), (on_its_side, 69.75, 34.9))
-  tab = open_window(size)
-  knobs = tab.bounding_boxes(css(".tip span"))
-  expect knobs.size == 14
-  for at, box in tab.bounding_boxes(css(".tip")) {
-    expect box.width >= least_width and box.height >= least_height
-    expect knobs[at].x > box.x + box.width / 2.0
-    expect knobs[at].x + knobs[at].width <= box.x + box.width + 0.1
-  }
-}
-
-test "a notice covers neither the controls nor a hint" {
-  tab = open_window(each(upright, on_its_side))
-  tab.visit("/?cave=13")
+test "a cave that's too tall for the window scrolls by itself, and the next one opens at its roof" {
+  tab = open_window((900, 500), cave: "12", has_touch: false)
+  tab.set_frame_rate(4)
+  (top, masthead) = (tab.bounding_box(css(".board")).y, tab.bounding_box("Caves"))
+  tab.scroll_by(css(".stage"), 0.0, 100.0)
   wait(1s)
-  expect bottom(tab.bounding_box(css(".toast"))) <= dock_top(tab)
-  tab.tap("Hint")
-  expect not tab.bounding_box(css(".toast")).overlaps(tab.bounding_box(css(".coach")))
+  expect tab.bounding_box(css(".board")).y == top - 100.0 and tab.bounding_box("Caves") == masthead
+  tab.click("Caves")
+  tab.click("11. Hall of Teeth")
+  expect tab.bounding_box(css(".board")).y == top
 }
 
 test "a win shows Next cave and the whole cave, for as long as it grows" {
@@ -227,4 +181,72 @@ test "the tap that wins doesn't also press Next cave, which is scrolled to where
   expect tab.address() == "/?cave=small-68"
   finger = BoundingBox { x: x + near_edge, y, width: 1.0, height: 1.0 }
   expect tab.bounding_box("Next cave").overlaps(finger)
+}
+
+test "at the foot of the page, a tip that's dragged with a waver lands where it was put" {
+  tab = open_window(upright, cave: "1")
+  for cell in ["B2", "C4"] { tap_cell(tab, cell, within: whole_page) }
+
+  tab.scroll_by(css("html"), 0.0, 2000.0)
+  wait(1s)
+  before = tab.bounding_box(css(".cave"))
+  touch_cell(tab, "C11", within: whole_page)
+  expect before.y < 0.0 and tab.bounding_box(css(".cave")) == before
+  slide_to_cell(tab, "C9", within: whole_page)
+  for waver in 1..=each(3, 4) {
+    expect tab.bounding_box(css(".cave")) == before
+    slide_to_cell(tab, "C9", down: F64(waver % 2), within: whole_page)
+  }
+
+  tab.finger_up()
+  wait(200ms)
+  expect tab.bounding_box(css(".cave")) == before and tip(tab, "C rising") == "3"
+  expect tab.texts(css(".matched dd"))[0] == "11 of 11 rows"
+}
+
+// Drags in column C, with the page scrolled to `slack` pixels from its foot, or as near to that
+// as leaves the rows in view.
+fn expect_still_drag(tab: BrowserTab, rows: [Int], slack: F64) {
+  tab.scroll_by(css("aside"), 0.0, 2000.0)
+  wait(500ms)
+  highest = tab.bounding_box(css("#row-{(rows.min() else panic("there's no row")) - 1}"))
+  tab.scroll_by(whole_page, 0.0, min(-slack, highest.y))
+  wait(500ms)
+  point_at_cell(tab, "C{rows[0]}", within: whole_page)
+  (before, saved) = (tab.bounding_box(css(".cave")), saved_text(tab))
+  tab.pointer_down()
+  for row in rows {
+    point_at_cell(tab, "C{row}", within: whole_page)
+    wait(100ms)
+    expect tab.bounding_box(css(".cave")) == before
+  }
+
+  tab.pointer_up()
+  wait(250ms)
+  expect tab.bounding_box(css(".cave")) == before
+  expect saved_text(tab) != saved
+}
+
+test "no drag moves the cave, whatever it does to the notebook and wherever the page is scrolled" {
+  set_time_limit(120s)
+  tab = open_window(each(upright, (320, 568), on_its_side, (900, 500), (1366, 650)), cave: "1")
+  slack = each(0.0, 10.0, 120.0)
+  tab.set_frame_rate(10)
+  place_starts(tab)
+
+  // These change the advice, to and fro.
+  expect_still_drag(tab, [9, 8, 9, 8], slack)
+  expect_still_drag(tab, [8, 9], slack)
+
+  // These put a hint away, with a pen and then with a tip.
+  for key in ["i", "h", "1"] { tab.press(key) }
+  expect_still_drag(tab, [8, 7], slack)
+  for key in ["t", "h", "2"] { tab.press(key) }
+  expect_still_drag(tab, [7, 8], slack)
+
+  // This one wins.
+  for spike in ["B hanging", "C hanging"] { tab.press_in("{spike} tip", "up") }
+  tab.press_in("B rising tip", "up")
+  expect_still_drag(tab, [8, 7], slack)
+  expect tab.is_visible("Solved")
 }

@@ -1,10 +1,10 @@
 // A double press on something that goes away at the first press, and uncovers the page beneath.
 import test_tabs { BrowserTab, css, open_tab, wait }
-import ./tests/helpers/play { solve_by_hints }
-import ./tests/helpers/pointer { click_cell, click_in_place, shaft_of, whole_page }
-import ./tests/helpers/saves { saved_text }
-import ./tests/helpers/screen { tip }
-import ./tests/helpers/windows { laptop, on_its_side, open_window, upright }
+import ./helpers/play { solve_by_hints }
+import ./helpers/pointer { click_cell, click_in_place, shaft_of, whole_page }
+import ./helpers/saves { saved_text }
+import ./helpers/screen { tip }
+import ./helpers/windows { laptop, on_its_side, open_window, upright }
 
 with test_tabs
 

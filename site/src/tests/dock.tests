@@ -1,8 +1,8 @@
-// A mouse that rests on Hint, and clicks again and again.
-import test_tabs { BoundingBox, BrowserTab, css, wait }
-import ./tests/helpers/pointer { click_in_place }
-import ./tests/helpers/screen { rates }
-import ./tests/helpers/windows { bottom, open_window }
+// The dock stays where it is, even under a mouse that rests on Hint, and no notice covers it.
+import test_tabs { BrowserTab, css, open_tab, wait }
+import ./helpers/pointer { click_in_place }
+import ./helpers/screen { rates }
+import ./helpers/windows { bottom, dock_top, on_its_side, open_window, upright }
 
 with test_tabs
 
@@ -71,39 +71,20 @@ test "the tools never move, whatever the page shows and wherever it's scrolled" 
   expect tab.is_visible("Fox's Larder") and tab.bounding_boxes(css(".tools button")) == tools
 }
 
-fn is_within(box: BoundingBox, height: Int) -> Bool {
-  box.y > -1.0 and bottom(box) < F64(height) + 1.0
-}
-
-// Cave 7 has the longest step of the charted caves, and cave 12 the most rows.
-test "beside the cave, each step is in view whole, and so are the cells that it cites" {
-  set_time_limit(240s)
-  ((width, height), cave) = each(((900, 500), "12"), ((900, 500), "7"), ((1024, 640), "7"))
-  tab = open_window((width, height), cave: cave, has_touch: false)
-  tab.set_frame_rate(4)
-  while not tab.is_visible("Solved") {
-    tab.press("h")
-    loop {
-      words = tab.bounding_box(css(".coach"))
-      expect is_within(words, height) and not words.overlaps(tab.bounding_box(css(".tools")))
-      cited = css(".spot:is(.used, .argued), .row-lines .hinted")
-      expect tab.count(cited) == 0 or tab.bounding_boxes(cited).all(box => is_within(box, height))
-      if tab.is_disabled("Next step") { break }
-      tab.press("n")
-    }
-
-    tab.press("h")
+test "on a laptop, the notice doesn't cover the slider" {
+  tab = open_tab("/?cave=13")
+  tab.resize(1280, 800)
+  wait(1s)
+  for part in [".timeline", ".stops", ".board", ".tools"] {
+    expect not tab.bounding_box(css(".toast")).overlaps(tab.bounding_box(css(part)))
   }
 }
 
-test "a cave that's too tall for the window scrolls by itself, and the next one opens at its roof" {
-  tab = open_window((900, 500), cave: "12", has_touch: false)
-  tab.set_frame_rate(4)
-  (top, masthead) = (tab.bounding_box(css(".board")).y, tab.bounding_box("Caves"))
-  tab.scroll_by(css(".stage"), 0.0, 100.0)
+test "a notice covers neither the controls nor a hint" {
+  tab = open_window(each(upright, on_its_side))
+  tab.visit("/?cave=13")
   wait(1s)
-  expect tab.bounding_box(css(".board")).y == top - 100.0 and tab.bounding_box("Caves") == masthead
-  tab.click("Caves")
-  tab.click("11. Hall of Teeth")
-  expect tab.bounding_box(css(".board")).y == top
+  expect bottom(tab.bounding_box(css(".toast"))) <= dock_top(tab)
+  tab.tap("Hint")
+  expect not tab.bounding_box(css(".toast")).overlaps(tab.bounding_box(css(".coach")))
 }
