@@ -26,6 +26,18 @@ test "a double click on a card just opens its cave, and a click a second later i
   expect tip(tab, "E hanging") == "3"
 }
 
+test "after a click on a card, keys and presses elsewhere work at once" {
+  tab = open_window(laptop, cave: "1", has_touch: false)
+  tab.click("Caves")
+  tab.click(css("a[href$='cave=8']"))
+  wait(100ms)
+  tab.press("2")
+  expect tab.value("Time") == "6"
+  tab.press("1")
+  click_cell(tab, "A3")
+  expect tip(tab, "A hanging") == "3" and tab.count(css(".cover")) == 1
+}
+
 // The second tap is a little off, as a finger's is.
 fn tap_twice(tab: BrowserTab, target: Str) {
   size = tab.bounding_box(target)

@@ -152,6 +152,21 @@ test "hints can finish a new cave" {
   expect tab.address().starts_with("/?cave=small-") and not tab.is_visible("Solved")
 }
 
+test "a hint stays open past either end of its steps, and through a change of pen or winter" {
+  tab = open_tab("/?cave=1")
+  for key in ["h", "b"] { tab.press(key) }
+  expect tab.is_visible("Step 1 of 2")
+  for key in ["n", "n", "n", "i", "3"] { tab.press(key) }
+  expect tab.is_visible("Step 2 of 2") and tab.is_visible("Make that move")
+
+  // The work outlasts a reload, but Undo and Redo don't.
+  for rate in [1, 2] { tab.click("B rising rate {rate}") }
+  tab.click("Undo")
+  expect tab.is_enabled("Undo") and tab.is_enabled("Redo")
+  tab.reload()
+  expect rates(tab, "B rising") == "+2 +3" and tab.is_disabled("Undo") and tab.is_disabled("Redo")
+}
+
 test "a hint is put away once the player makes a move of their own" {
   tab = open_tab("/")
   tab.click("Hint")

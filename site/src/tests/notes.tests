@@ -6,9 +6,10 @@ import ../rules/samples { ice_in }
 import ../rules/work { Work }
 import ../views/words { cell_name }
 import ./helpers/play { jot, solve }
-import ./helpers/pointer { click_cell, drag_over, slide_to_cell, touch_cell }
+import ./helpers/pointer { click_cell, drag_over, point_at_cell, slide_to_cell, touch_cell }
 import ./helpers/saves { saved_work, store_work }
 import ./helpers/screen { cells, noted, spot, survey, tip }
+import ./helpers/windows { laptop, open_window }
 
 with test_tabs
 
@@ -114,6 +115,22 @@ test "a drag does to each cell what it did to the first, even if it turns back" 
   expect noted(tab, 1) == ["B5, air", "C6, ice"]
   drag_over(tab, ["B1", "B9"])
   expect noted(tab, 1) == ["B5, air", "C6, ice"]
+}
+
+test "choosing another pen, or Escape, drops a pen's drag" {
+  tab = open_window(laptop, cave: "1", has_touch: false)
+  tab.click("Air pen")
+  for (matter, key) in [("air", "i"), ("ice", "escape")] {
+    point_at_cell(tab, "B4")
+    tab.pointer_down()
+    point_at_cell(tab, "B7")
+    expect tab.count(css(".sheet .{matter}:not(.given)")) == 4
+    tab.press(key)
+    expect tab.count(css(".sheet .sign:not(.given)")) == 0
+    tab.pointer_up()
+  }
+
+  expect noted(tab, 1) == [] and tab.is_disabled("Undo")
 }
 
 test "a finger taps and drags, and an interrupted touch notes nothing" {

@@ -1,7 +1,8 @@
 // What's saved, and what comes back.
-import test_tabs { open_tab }
-import ./helpers/play { solve }
-import ./helpers/screen { cells, rates }
+import test_tabs { css, open_blank_tab, open_tab }
+import ./helpers/play { jot, solve }
+import ./helpers/saves { saved_text, store_text }
+import ./helpers/screen { cells, noted, rates }
 
 with test_tabs
 
@@ -21,4 +22,24 @@ test "a cave can be solved even when nothing can be saved" {
   tab.set_storage_full(true)
   solve(tab)
   expect tab.is_visible("Solved")
+}
+
+test "a save has just the text that it always has, and a page that's given it shows that work" {
+  text = `{"sketches":{"1":[`
+    + `{"hanging":{"start":3,"rates":[3]},"rising":{"start":4,"rates":[3]}},`
+    + `{"hanging":{"start":2,"rates":[1,2,3]},"rising":{"start":1,"rates":[1,2,3]}},`
+    + `{"hanging":{"start":1,"rates":[1,2,3]},"rising":{"start":1,"rates":[2,3]}},`
+    + `{"hanging":{"start":3,"rates":[3]},"rising":{"start":4,"rates":[3]}}`
+    + `]},"solved":[],"moved":["1"],"notes":{"1":[10421]}}`
+  tab = open_tab("/?cave=1")
+  tab.press_in("B hanging tip", "down")
+  tab.click("C rising rate 1")
+  jot(tab, "Air", "B5", 3)
+  expect saved_text(tab) == text
+
+  other = open_blank_tab(browser: "other")
+  store_text(other, text)
+  other.visit("/?cave=1")
+  expect other.texts(css(".tip")) == ["2", "1", "1", "1"] and rates(other, "C rising") == "+2 +3"
+  expect noted(other, 3) == ["B5, air"] and noted(other, 1) == ["B5, carried air"]
 }

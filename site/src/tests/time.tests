@@ -2,8 +2,19 @@
 import test_tabs { css, open_tab, wait }
 import ./helpers/play { solve }
 import ./helpers/screen { cells, survey }
+import ./helpers/windows { laptop, open_window }
 
 with test_tabs
+
+test "the words under the slider choose a winter, and that's no move" {
+  tab = open_window(laptop, cave: "1", has_touch: false)
+  for (winter, tick) in [("Winter 3", "12"), ("Winter 2", "6")] {
+    tab.click(css(".stops span", text: winter))
+    expect tab.value("Time") == tick and tab.attribute("Time", "aria-valuetext") == winter
+  }
+
+  expect tab.is_disabled("Undo")
+}
 
 test "the slider stops only at the surveys until the cave is solved, and lights the one it's at" {
   tab = open_tab("/")

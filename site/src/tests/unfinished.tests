@@ -42,6 +42,20 @@ test "unfinished caves are listed from the last moved in, and choosing one opens
   expect listed(tab) == ["Small cave 7", "Large cave 512"]
 }
 
+test "Undo and Redo count as moves, in whichever tab they're made" {
+  set_time_limit(120s)
+  (one, two) = (open_tab("/?cave=small-7"), open_tab("/?cave=small-4"))
+  for rate in [1, 2] { one.click("A rising rate {rate}") }
+  two.click("A rising rate 1")
+  expect listed(one) == ["Small cave 4", "Small cave 7"]
+  one.click("Undo")
+  expect listed(two) == ["Small cave 7", "Small cave 4"]
+  two.click("A rising rate 2")
+  expect listed(one) == ["Small cave 4", "Small cave 7"]
+  one.click("Redo")
+  expect listed(two) == ["Small cave 7", "Small cave 4"]
+}
+
 test "clearing or solving a cave takes it off the list, and Undo puts it back" {
   set_time_limit(120s)
   tab = open_tab("/?cave=small-7")

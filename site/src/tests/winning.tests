@@ -1,9 +1,24 @@
-// A solved cave is locked.
+// Winning, which locks the cave.
 import test_tabs { css, open_tab }
 import ./helpers/play { solve }
-import ./helpers/pointer { drag_over }
+import ./helpers/pointer { click_cell, drag_over }
+import ./helpers/windows { laptop, open_window }
 
 with test_tabs
+
+// README.md gives these presses as its example.
+test "seven clicks solve the first cave" {
+  tab = open_window(laptop, cave: "1", has_touch: false)
+  for cell in ["B2", "C4", "C9"] { click_cell(tab, cell) }
+  expect tab.texts(css(".matched dd"))[0] == "11 of 11 rows"
+  tab.click("Winter 2")
+  for cell in ["B3", "B8", "C5"] { click_cell(tab, cell) }
+  expect not tab.is_visible("Solved")
+  click_cell(tab, "C7")
+  expect tab.is_visible("Solved")
+  expect tab.texts(css(".report li:last-child"))
+    == ["Gained from winter 1 to 3: 10 cells of ice, 3 from the roof and 7 from the floor."]
+}
 
 test "a solved cave can't be spoiled by a stray press" {
   tab = open_tab("/")
