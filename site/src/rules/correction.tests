@@ -48,20 +48,6 @@ test "hints alone solve every charted cave" {
   }
 }
 
-// These caves are small, and between them have every kind of pillar.
-type EarlyCave = Int where 1 <= it <= 5
-
-test "hints lead out of any muddle" (number: EarlyCave, moves: List<(u8, Side, Winter, u8)>) {
-  set_time_limit(120s)
-  puzzle = Cave.charted(number).puzzle()
-  var sketch = Sketch.blank(puzzle.surveys)
-  for (at, side, winter, length) in moves {
-    sketch.drafts[at % sketch.drafts.size].move_tip(side, winter, length % 14)
-  }
-
-  follow_hints(puzzle, sketch)
-}
-
 type Move = tip(Winter, u8) | cross_out(Rate)
 
 fn muddle(puzzle: Puzzle, moves: [(u8, Side, Move)]) -> Sketch {
