@@ -37,7 +37,8 @@ fn Search.explore(self, last: Step) -> List<Step> {
       }
     }
 
-    fewest = waiting.map(lead => lead.needs.size).min() else panic("the clues don't give the hint")
+    fewest =
+      waiting.map(lead => lead.needs.size).min() else panic("the clues don't give the correction")
     var changed = Set<Int>()
     for lead in waiting {
       if lead.needs.size > fewest { continue }

@@ -1,4 +1,4 @@
-// What a hint says about a spike's start.
+// What a correction says about a spike's start.
 
 pub type Bound = exactly(Int) | at_least(Int) | at_most(Int) | other_than(Int)
 

@@ -1,4 +1,5 @@
-// Finds the first step of the solver's reasoning that the player's sketch hasn't caught up with.
+// A correction is the first thing that the solver finds which the player's sketch hasn't caught up
+// with. hint.stet makes a hint of one, by arguing for it.
 import ./bound { Bound }
 import ./deduction { Insight, all_suit, first_options, insight, is_dead_end, narrow }
 import ./draft { Draft, Guess }
@@ -22,7 +23,7 @@ pub fn Finding.allows(self, spike: Spike) -> Bool {
 
 pub data Correction { column: Int, side: Side, finding: Finding }
 
-// Whether all that the hint says is so in this cavern.
+// Whether all that the correction says is so in this cavern.
 spec fn Correction.is_true_of(self, cavern: [Column]) -> Bool {
   0 <= @column < cavern.size and @finding.is_true_of(cavern[@column].spike(@side))
 }
@@ -52,7 +53,7 @@ pub spec fn Finding.corrects(self, draft: Draft, side: Side) -> Bool {
   }
 }
 
-// Whether the hint is true, and tells the player something that their sketch has missed.
+// Whether the correction is true, and tells the player something that their sketch has missed.
 pub spec fn Correction.is_for(self, puzzle: Puzzle, sketch: Sketch) -> Bool {
   sketch.is_of(puzzle.surveys)
     and @is_true_of(puzzle.answer)
@@ -60,9 +61,9 @@ pub spec fn Correction.is_for(self, puzzle: Puzzle, sketch: Sketch) -> Bool {
 }
 
 pub fn find_correction(puzzle: Puzzle, sketch: Sketch) -> Correction? {
-  // There's a hint for as long as the cave is unsolved.
+  // There's a correction for as long as the cave is unsolved.
   claim if sketch.is_of(puzzle.surveys) { (result is none) == is_right(sketch, puzzle.answer) }
-  claim if sketch.is_of(puzzle.surveys) and result is some(hint) { hint.is_for(puzzle, sketch) }
+  claim if sketch.is_of(puzzle.surveys) and result is some(found) { found.is_for(puzzle, sketch) }
 
   var options = first_options(puzzle.surveys)
   loop {
@@ -72,7 +73,7 @@ pub fn find_correction(puzzle: Puzzle, sketch: Sketch) -> Correction? {
       return Correction { column, side, finding }
     }
 
-    (reading, _) = next_step(options, puzzle.surveys.readings) else {
+    reading = next_reading(options, puzzle.surveys.readings) else {
       proof dead_end_is_right(puzzle, sketch, options)
       return none
     }
@@ -100,9 +101,9 @@ proof fn dead_end_is_right(puzzle: Puzzle, sketch: Sketch, options: List<List<Co
 
 // A person works on the earliest winter that they can, and notes where ice can't be before asking
 // where it must be.
-fn next_step(options: [List<Column>], readings: [Reading]) -> (Reading, Insight)? {
-  claim if result is some((reading, seen)) {
-    readings.has(reading) and insight(options, reading) == seen
+fn next_reading(options: [List<Column>], readings: [Reading]) -> Reading? {
+  claim if result is some(reading) {
+    readings.has(reading) and insight(options, reading) is not none
   }
 
   claim if result is none {
@@ -112,7 +113,7 @@ fn next_step(options: [List<Column>], readings: [Reading]) -> (Reading, Insight)
   for winter in Winter.all {
     for wanted in [Insight.full, Insight.stretched] {
       found = readings.first_where(it => it.winter == winter and insight(options, it) == wanted)
-      if found is some(reading) { return (reading, wanted) }
+      if found is some(reading) { return reading }
     }
   }
 
@@ -215,7 +216,8 @@ pub spec fn keeps_what_is_right(before: Sketch, after: Sketch, answer: [Column])
   }
 }
 
-// Whether the spike gets just the rates that the hint names, if its true one had been crossed out.
+// Whether the spike gets just the rates that the correction names, if its true one had been crossed
+// out.
 pub spec fn Correction.restores_named_rates(
   self,
   before: Sketch,
@@ -229,8 +231,8 @@ pub spec fn Correction.restores_named_rates(
     }
 }
 
-// Whether a change does no more than the hint says. It keeps to the hint's column, and changes
-// either starts or that one spike's rates, of which it crosses out none that the hint names.
+// Whether a change does no more than the correction says. It keeps to that column, and changes
+// either starts or that one spike's rates, of which it crosses out none that are named.
 pub spec fn Correction.changes_no_more(self, before: Sketch, after: Sketch) -> Bool {
   keeps_to_column = every at, draft in before.drafts { at == @column or after.drafts[at] == draft }
   keeps_to_column and every side: Side {
@@ -248,8 +250,8 @@ pub spec fn Correction.changes_no_more(self, before: Sketch, after: Sketch) -> B
   }
 }
 
-// Brings the sketch into line with the hint, and keeps each true start and rate that the player
-// had. It has to be the sketch that the hint was found for.
+// Brings the sketch into line with the correction, and keeps each true start and rate that the
+// player had. It has to be the sketch that the correction was found for.
 pub fn Correction.apply(self, puzzle: Puzzle, edit sketch: Sketch) {
   spec is_due = @is_for(puzzle, old sketch)
   claim if is_due {

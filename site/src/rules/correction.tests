@@ -3,7 +3,7 @@ import ./charts { charted_count, column }
 import ./generator { CaveSize }
 import ./samples { two_columns }
 
-test "the first hint is the first row that the sketch falls short of" {
+test "the first correction is the first row that the sketch falls short of" {
   puzzle = Puzzle.of(two_columns()) else panic("the sample is unfair")
   expect find_correction(puzzle, Sketch.blank(puzzle.surveys))
     == Correction { column: 0, side: :hanging, finding: :starts([2], :exactly(2)) }
@@ -11,26 +11,26 @@ test "the first hint is the first row that the sketch falls short of" {
 
 test "a known pillar can rule out a rate before any row is read" {
   puzzle = Puzzle.of([column(0, 6, (1, 1), (1, 1), known_pillar: :third)]) else panic("unfair")
-  hint = find_correction(puzzle, Sketch.blank(puzzle.surveys))
-  expect hint?.finding == :rates([1, 2])
+  correction = find_correction(puzzle, Sketch.blank(puzzle.surveys))
+  expect correction?.finding == :rates([1, 2])
 }
 
-// Follows hints to the end. Each has to be true, and to keep whatever was right before it.
-fn follow_hints(puzzle: Puzzle, take sketch: Sketch) {
+// Follows corrections to the end. Each has to be true, and to keep whatever was right before it.
+fn follow_corrections(puzzle: Puzzle, take sketch: Sketch) {
   for _ in 0..300 {
-    hint = find_correction(puzzle, sketch) else break
-    truth = puzzle.answer[hint.column].spike(hint.side)
-    match hint.finding {
+    correction = find_correction(puzzle, sketch) else break
+    truth = puzzle.answer[correction.column].spike(correction.side)
+    match correction.finding {
       :starts(starts, _) => expect starts.has(truth.start)
       :rates(rates) => expect rates.has(truth.rate)
     }
 
-    before = copy sketch.drafts[hint.column]
-    hint.apply(puzzle, edit sketch)
-    expect sketch.drafts[hint.column] != before
+    before = copy sketch.drafts[correction.column]
+    correction.apply(puzzle, edit sketch)
+    expect sketch.drafts[correction.column] != before
     for side in Side.all {
-      (spike, was) = (puzzle.answer[hint.column].spike(side), before.guess(side))
-      now = sketch.drafts[hint.column].guess(side)
+      (spike, was) = (puzzle.answer[correction.column].spike(side), before.guess(side))
+      now = sketch.drafts[correction.column].guess(side)
       expect was.start != spike.start or now.start == spike.start
       expect not was.rates.has(spike.rate)
         or (now.rates.has(spike.rate) and now.rates.all(rate => was.rates.has(rate)))
@@ -40,11 +40,11 @@ fn follow_hints(puzzle: Puzzle, take sketch: Sketch) {
   expect sketch.solves(puzzle)
 }
 
-test "hints alone solve every charted cave" {
+test "corrections alone solve every charted cave" {
   set_time_limit(120s)
   for number in 1..=charted_count {
     puzzle = Cave.charted(number).puzzle()
-    follow_hints(puzzle, Sketch.blank(puzzle.surveys))
+    follow_corrections(puzzle, Sketch.blank(puzzle.surveys))
   }
 }
 
@@ -63,26 +63,26 @@ fn muddle(puzzle: Puzzle, moves: [(u8, Side, Move)]) -> Sketch {
   sketch
 }
 
-test "hints lead out of moved tips and crossed-out rates in any charted cave" (
+test "corrections lead out of moved tips and crossed-out rates in any charted cave" (
   number: CaveNumber,
   moves: List<(u8, Side, Move)>,
 ) {
   set_time_limit(120s)
   puzzle = Cave.charted(number).puzzle()
-  follow_hints(puzzle, muddle(puzzle, moves))
+  follow_corrections(puzzle, muddle(puzzle, moves))
 }
 
-test "hints lead out of a muddle in a new cave" (
+test "corrections lead out of a muddle in a new cave" (
   size: CaveSize,
   seed: Seed,
   moves: List<(u8, Side, Move)>,
 ) {
   set_time_limit(120s)
   puzzle = Cave.uncharted(size, seed).puzzle()
-  follow_hints(puzzle, muddle(puzzle, moves))
+  follow_corrections(puzzle, muddle(puzzle, moves))
 }
 
-test "hints finish every charted cave in which each spike has one rate crossed out" {
+test "corrections finish every charted cave in which each spike has one rate crossed out" {
   set_time_limit(120s)
   for number in 1..=charted_count {
     puzzle = Cave.charted(number).puzzle()
@@ -92,26 +92,26 @@ test "hints finish every charted cave in which each spike has one rate crossed o
         for side in Side.all { draft.toggle_rate(side, rate) }
       }
 
-      follow_hints(puzzle, sketch)
+      follow_corrections(puzzle, sketch)
     }
   }
 }
 
-// The hanging spike grows by 1, and the first hint only says that it grows by 1 or 2.
-fn rates_after_hint(left: [Rate]) -> List<Rate> {
+// The hanging spike grows by 1, and the first correction only says that it grows by 1 or 2.
+fn rates_after_correction(left: [Rate]) -> List<Rate> {
   puzzle = Puzzle.of([column(0, 6, (1, 1), (1, 1), known_pillar: :third)]) else panic("unfair")
   var sketch = Sketch.blank(puzzle.surveys)
   sketch.drafts[0].set_rates(:hanging, left)
-  hint = find_correction(puzzle, sketch) else panic("there's no hint")
-  hint.apply(puzzle, edit sketch)
+  correction = find_correction(puzzle, sketch) else panic("there's no correction")
+  correction.apply(puzzle, edit sketch)
   sketch.drafts[0].hanging.rates
 }
 
-test "a hint keeps a crossed-out rate out, unless the true one was crossed out" {
-  expect rates_after_hint([1, 2, 3]) == [1, 2]
-  expect rates_after_hint([1, 3]) == [1]
+test "a correction keeps a crossed-out rate out, unless the true one was crossed out" {
+  expect rates_after_correction([1, 2, 3]) == [1, 2]
+  expect rates_after_correction([1, 3]) == [1]
 
-  // Then the spike gets just the rates that the hint names.
-  expect rates_after_hint([2, 3]) == [1, 2]
-  expect rates_after_hint([3]) == [1, 2]
+  // Then the spike gets just the rates that the correction names.
+  expect rates_after_correction([2, 3]) == [1, 2]
+  expect rates_after_correction([3]) == [1, 2]
 }

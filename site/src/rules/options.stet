@@ -1,5 +1,5 @@
-// A cavern that's only partly known is a list of options for each of its columns. The solver's
-// notes and the player's sketch are both read in this way.
+// A cavern that's only partly known is a list of options for each of its columns. What the solver
+// has yet to rule out and what the player's sketch allows are both read in this way.
 import ./ice { Column, Winter }
 
 // Whether the cavern can be made by picking one option for each column.

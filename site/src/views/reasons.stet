@@ -5,7 +5,7 @@ import ../rules/ice { Shaft, Side, Winter, all_rates }
 import ../rules/notes { Note, is_given }
 import ../rules/step { Outcome, Step }
 import ../rules/surveys { Reading }
-import ./words { cell_name, cells, explain_finding, letter, list }
+import ./words { cell_name, cells, explain_correction, letter, list }
 
 const growth_rule = "A spike starts at least 1 cell long, and grows by a steady 1, 2 or 3."
 
@@ -27,7 +27,7 @@ fn state(outcome: Outcome) -> Text {
   match outcome {
     :cells([note]) => "{place(note)} is {note.matter.name}"
     :cells(notes) => "{list(notes.map(it => place(it)), "and")} are {notes[0].matter.name}"
-    :conclusion(said) => explain_finding(said)
+    :conclusion(said) => explain_correction(said)
   }
 }
 

@@ -3,7 +3,7 @@ import icons { Icon }
 import ../game
 import ../rules/hint { Hint }
 import ./reasons { explain_step, note_name }
-import ./words { explain_finding }
+import ./words { explain_correction }
 
 pub view Walkthrough(hint: Hint) {
   match hint {
@@ -11,7 +11,7 @@ pub view Walkthrough(hint: Hint) {
     :argued(correction, steps) => {
       step = steps.get(game.steps_walked) else return
       <div class="argument">
-        <p class="conclusion">"{explain_finding(correction)}."</p>
+        <p class="conclusion">"{explain_correction(correction)}."</p>
         <div class="walk">
           <button
             aria-label="Previous step"

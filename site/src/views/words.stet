@@ -21,13 +21,13 @@ pub fn name_spikes(spikes: [(Int, Side)]) -> Text {
   "{list(names, "and")} {if spikes.size == 1 { "spike" } else { "spikes" }}"
 }
 
-pub fn explain_finding(hint: Correction) -> Text {
-  conclusion = match hint.finding {
+pub fn explain_correction(correction: Correction) -> Text {
+  conclusion = match correction.finding {
     :starts(_, said) => explain_start(said)
     :rates(rates) => "grows by {list(rates.map(rate => "{rate}"), "or")} each winter"
   }
 
-  "{name_spikes([(hint.column, hint.side)])} {conclusion}"
+  "{name_spikes([(correction.column, correction.side)])} {conclusion}"
 }
 
 fn explain_start(bound: Bound) -> Text {
