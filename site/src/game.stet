@@ -8,7 +8,7 @@ import ./rules/cave { Cave, seed_count }
 import ./rules/generator { CaveSize }
 import ./rules/grip { Grip, nudge }
 import ./rules/correction { Correction }
-import ./rules/growth { winter_of }
+import ./rules/reasoning { winter_of }
 import ./rules/hint { Hint, find_hint }
 import ./rules/ice { Column, Rate, Side, Tick, Winter, last_tick, ticks_per_winter }
 import ./rules/notes { Matter, Note }

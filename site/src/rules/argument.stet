@@ -1,24 +1,24 @@
 // Finds a short argument for a correction. It only proposes one, and hint.stet checks it.
 import ./correction { Correction }
-import ./growth { reason_out }
+import ./reasoning { reason_out }
 import ./ice { Column, Winter }
 import ./notes { Matter, Note, Notes }
 import ./reckoning { reckon, row_entries }
-import ./step { Step, all_growths, keeps_tag }
+import ./step { Step, all_pairs, keeps_tag }
 import ./surveys { Reading, Surveys }
 
 // The notes have to be true. The sketch isn't passed, since its tips and rates may be guesses.
 pub fn argue(surveys: Surveys, board: Notes, correction: Correction) -> List<Step> {
-  growths = surveys.shafts.map(
-    shaft => all_growths(shaft).filter(column => keeps_tag(shaft.known_pillar, column))
+  pairs = surveys.shafts.map(
+    shaft => all_pairs(shaft).filter(column => keeps_tag(shaft.known_pillar, column))
   )
-  search = Search { readings: surveys.readings, growths, board }
+  search = Search { readings: surveys.readings, pairs, board }
   last = Step { clue: :column(correction.column, true), uses: [], outcome: :conclusion(correction) }
   search.cite_all(search.trim(search.explore(last)))
 }
 
-// `growths` has, for each column, every pair of spikes that keeps to its tag.
-data Search { readings: List<Reading>, growths: List<List<Column>>, board: Notes }
+// `pairs` has, for each column, every pair of spikes that keeps to its tag.
+data Search { readings: List<Reading>, pairs: List<List<Column>>, board: Notes }
 
 // A step that could be taken, and the positions of all the earlier ones that it rests on.
 data Lead { step: Step, needs: Set<Int> }
@@ -27,7 +27,7 @@ data Lead { step: Step, needs: Set<Int> }
 // that it rests on. Each cites the notes that were known soonest, as they're the cheapest.
 fn Search.explore(self, last: Step) -> List<Step> {
   var known = copy @board, taken = List<Lead>(), waiting = List<Lead>(), offered = Set<Note>()
-  var fresh = @column_steps(known, List.filled_by(@growths.size, at => at), edit offered)
+  var fresh = @column_steps(known, List.filled_by(@pairs.size, at => at), edit offered)
   while not @gives(known, last) {
     for step in fresh + @readings.filter_map(reading => row_step(known, reading)) {
       if not waiting.any(
@@ -120,16 +120,16 @@ fn Search.column_steps(self, known: Notes, columns: [Int], edit offered: Set<Not
   })
 }
 
-// The blank cells that are the same in every growth that agrees with the notes.
+// The blank cells that are the same in every pair that agrees with the notes.
 fn Search.sure_cells(self, known: Notes, column: Int) -> List<Note> {
   notes = known.written.filter(note => note.column == column)
-  left = @growths[column].filter(growth => notes.all(note => note.fits(growth)))
+  left = @pairs[column].filter(pair => notes.all(note => note.fits(pair)))
   var sure = List<Note>()
   for winter in Winter.all {
     for row in known.shafts[column].top..known.shafts[column].bottom() {
       for matter in Matter.all {
         note = Note { column, row, winter, matter }
-        if left.all(growth => note.fits(growth)) and is_blank(known, note) { sure.push(note) }
+        if left.all(pair => note.fits(pair)) and is_blank(known, note) { sure.push(note) }
       }
     }
   }
@@ -151,15 +151,15 @@ fn column_notes(known: Notes, step: Step) -> List<Note> {
   known.written.filter(note => note.column == column_of(step))
 }
 
-// The growths that a column's step has to rule out.
+// The pairs that a column's step has to rule out.
 fn Search.rivals(self, step: Step) -> List<Column> {
   at = column_of(step)
-  @growths[at].filter(growth => not step.outcome.fits(at, growth))
+  @pairs[at].filter(pair => not step.outcome.fits(at, pair))
 }
 
 fn Search.gives(self, known: Notes, step: Step) -> Bool {
   (at, notes) = (column_of(step), column_notes(known, step))
-  @growths[at].all(growth => step.outcome.fits(at, growth) or notes.any(it => not it.fits(growth)))
+  @pairs[at].all(pair => step.outcome.fits(at, pair) or notes.any(it => not it.fits(pair)))
 }
 
 // Picks notes that rule out all the rivals, with none to spare, from as early in the list as it

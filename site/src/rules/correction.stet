@@ -4,7 +4,7 @@ import ./bound { Bound }
 import ./deduction { Insight, all_suit, first_options, insight, is_dead_end, narrow }
 import ./draft { Draft, Guess }
 import ./ice { Column, Length, Rate, Side, Spike, Winter, all_rates }
-import ./options { covers }
+import ./options { can_pick }
 import ./puzzle { Puzzle, answers_alike }
 import ./sketch { Sketch, is_right }
 import ./surveys { Reading, asks_for_rates, asks_for_starts }
@@ -67,7 +67,7 @@ pub fn find_correction(puzzle: Puzzle, sketch: Sketch) -> Correction? {
 
   var options = first_options(puzzle.surveys)
   loop {
-    invariant covers(options, puzzle.answer) and all_suit(puzzle.surveys, options)
+    invariant can_pick(options, puzzle.answer) and all_suit(puzzle.surveys, options)
 
     if first_finding(options, sketch) is some((column, side, finding)) {
       return Correction { column, side, finding }

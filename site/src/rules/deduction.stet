@@ -2,7 +2,7 @@
 // out a cavern that fits the surveys, so whatever it settles is the only answer.
 import ./ice { Column, Length, Shaft, Spike, max_rate }
 import ./options {
-  covers, is_within, may_have_ice, must_have_ice, tally, tally_bounds, tally_narrows,
+  can_pick, is_within, may_have_ice, must_have_ice, tally, tally_bounds, tally_narrows,
 }
 import ./surveys { Reading, Surveys, fits, suits }
 
@@ -57,7 +57,7 @@ pub spec fn all_suit(surveys: Surveys, options: [List<Column>]) -> Bool {
 // What's possible before any total has been read.
 pub fn first_options(surveys: Surveys) -> List<List<Column>> {
   claim every cavern: List<Column> {
-    if fits(surveys, cavern) { covers(result, cavern) }
+    if fits(surveys, cavern) { can_pick(result, cavern) }
   }
 
   claim all_suit(surveys, result)
@@ -89,16 +89,16 @@ pub spec fn agree_on(reading: Reading, a: Column, b: Column) -> Bool {
 pub spec fn is_dead_end(surveys: Surveys, options: [List<Column>], cavern: [Column]) -> Bool {
   fits(surveys, cavern)
     and all_suit(surveys, options)
-    and covers(options, cavern)
+    and can_pick(options, cavern)
     and every reading in surveys.readings { insight(options, reading) is none }
 }
 
 // Drops the options that one reading rules out, and returns whether there were any.
 pub fn narrow(edit options: List<List<Column>>, reading: Reading) -> Bool {
   claim every cavern: List<Column> {
-    if covers(old options, cavern)
+    if can_pick(old options, cavern)
         and cavern.count(column => column.has_ice(reading.winter, reading.row)) == reading.total {
-      covers(options, cavern)
+      can_pick(options, cavern)
     }
   }
 
@@ -160,7 +160,7 @@ proof fn dead_end_agrees(
 // Reads the surveys over and over, until they rule out nothing more.
 pub fn deduce(surveys: Surveys) -> List<List<Column>> {
   claim every cavern: List<Column> {
-    if fits(surveys, cavern) { covers(result, cavern) }
+    if fits(surveys, cavern) { can_pick(result, cavern) }
   }
 
   // Reading the rows in any other order rules out at least as much.

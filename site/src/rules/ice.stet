@@ -85,7 +85,7 @@ pub fn Column.length(self, side: Side, tick: Tick) -> Int {
 }
 
 // Whether there's ice to draw in a row of the shaft.
-pub fn Column.covers(self, tick: Tick, row: Int) -> Bool {
+pub fn Column.shows_ice(self, tick: Tick, row: Int) -> Bool {
   row < @shaft.top + @length(:hanging, tick) or row >= @shaft.bottom() - @length(:rising, tick)
 }
 

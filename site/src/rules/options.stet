@@ -3,7 +3,7 @@
 import ./ice { Column, Winter }
 
 // Whether the cavern can be made by picking one option for each column.
-pub spec fn covers(options: [List<Column>], cavern: [Column]) -> Bool {
+pub spec fn can_pick(options: [List<Column>], cavern: [Column]) -> Bool {
   options.size == cavern.size and every at in 0..cavern.size { options[at].has(cavern[at]) }
 }
 
@@ -35,7 +35,7 @@ pub fn tally(options: [List<Column>], winter: Winter, row: Int) -> Tally {
 // Whichever options are picked, a row's ice is within its tally. It's only at one end of the tally
 // if every column is.
 pub proof fn tally_bounds(options: [List<Column>], cavern: [Column], winter: Winter, row: Int) {
-  require covers(options, cavern)
+  require can_pick(options, cavern)
 
   spec total = cavern.count(column => column.has_ice(winter, row))
   spec least = options.count(choices => must_have_ice(choices, winter, row))
@@ -74,7 +74,7 @@ pub proof fn tally_narrows(inner: [List<Column>], outer: [List<Column>], winter:
 // Whether some pick of the options has just this much ice in the row.
 pub spec fn can_hold(options: [List<Column>], winter: Winter, row: Int, amount: Int) -> Bool {
   any cavern: List<Column> {
-    covers(options, cavern) and cavern.count(column => column.has_ice(winter, row)) == amount
+    can_pick(options, cavern) and cavern.count(column => column.has_ice(winter, row)) == amount
   }
 }
 
@@ -90,7 +90,7 @@ pub proof fn tally_is_tight(options: [List<Column>], winter: Winter, row: Int) {
   if every choices in options { choices.size > 0 } {
     prove every amount in least..=most { can_hold(options, winter, row, amount) } by {
       spec cavern = pick(options, winter, row, amount)
-      prove covers(options, cavern)
+      prove can_pick(options, cavern)
         and cavern.count(column => column.has_ice(winter, row)) == amount
     }
   }
@@ -102,7 +102,7 @@ spec fn pick(options: [List<Column>], winter: Winter, row: Int, amount: Int) -> 
   require options.count(choices => must_have_ice(choices, winter, row)) <= amount
   require amount <= options.count(choices => may_have_ice(choices, winter, row))
 
-  claim covers(options, result)
+  claim can_pick(options, result)
   claim result.count(column => column.has_ice(winter, row)) == amount
 
   last = options.last() else return []

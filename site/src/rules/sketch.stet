@@ -1,7 +1,7 @@
 // The player's sketch of the whole cave, and how it compares with the surveys.
 import ./draft { Draft }
 import ./ice { Column, Winter }
-import ./options { can_hold, covers, tally, tally_bounds, tally_is_tight }
+import ./options { can_hold, can_pick, tally, tally_bounds, tally_is_tight }
 import ./puzzle { Puzzle, answers_alike }
 import ./surveys { Reading, Surveys, fits, joins_as_known, suits }
 
@@ -25,7 +25,7 @@ pub fn Sketch.of(cavern: [Column]) -> Sketch { Sketch { drafts: cavern.map(it =>
 pub fn Sketch.options(self) -> List<List<Column>> {
   // Rows are judged by just the caverns that the sketch allows, and there's always one.
   claim every cavern: List<Column> {
-    covers(result, cavern)
+    can_pick(result, cavern)
       == (cavern.size == @drafts.size and every at, draft in @drafts { draft.allows(cavern[at]) })
   }
 
@@ -42,7 +42,7 @@ pub fn judge_row(options: [List<Column>], reading: Reading) -> Verdict {
   // The verdict holds whichever of the remaining rates the player goes on to pick.
   claim every cavern: List<Column> {
     ice = cavern.count(column => column.has_ice(reading.winter, reading.row))
-    if covers(options, cavern) {
+    if can_pick(options, cavern) {
       match result {
         :matched => ice == reading.total
         :open => true

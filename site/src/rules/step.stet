@@ -107,26 +107,26 @@ fn Step.follows_by_counting(self, shafts: [Shaft], reading: Reading) -> Bool {
 }
 
 // Every pair of spikes that has room in the shaft, whatever its tag says.
-pub fn all_growths(shaft: Shaft) -> List<Column> {
+pub fn all_pairs(shaft: Shaft) -> List<Column> {
   claim every column: Column {
     if column.shaft == shaft {
-      any growth in result {
-        growth.hanging == column.hanging and growth.rising == column.rising
+      any pair in result {
+        pair.hanging == column.hanging and pair.rising == column.rising
       }
     }
   }
 
-  claim every growth in result {
-    growth.shaft.top == shaft.top and growth.shaft.height == shaft.height
+  claim every pair in result {
+    pair.shaft.top == shaft.top and pair.shaft.height == shaft.height
   }
 
   untagged = Shaft { ..shaft, known_pillar: none }
-  growths = all_columns(untagged)
+  pairs = all_columns(untagged)
   prove every column: Column {
-    if column.shaft == shaft { growths.has(Column { ..column, shaft: untagged }) }
+    if column.shaft == shaft { pairs.has(Column { ..column, shaft: untagged }) }
   }
 
-  growths
+  pairs
 }
 
 // Whether the outcome is about just this column, and is so of it.
@@ -141,7 +141,7 @@ fn Step.follows_by_growth(self, shafts: [Shaft], at: Int, uses_tag: Bool) -> Boo
   proved require @clue == :column(at, uses_tag) and 0 <= at < shafts.size
   claim if result { @follows(shafts) }
 
-  all_growths(shafts[at]).all(
+  all_pairs(shafts[at]).all(
     column => @outcome.fits(at, column)
       or (uses_tag and not keeps_tag(shafts[at].known_pillar, column))
       or @uses.any(note => note.column == at and not note.fits(column))

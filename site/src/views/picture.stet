@@ -77,11 +77,11 @@ view Glitter(shafts: List<Shaft>) {
 // The cells are tinted, since a tapering spike is hard to count by eye.
 view Cells(draft: Draft, tick: Tick) {
   for row in draft.shaft.top..draft.shaft.bottom() {
-    is_ice = draft.slowest().covers(tick, row)
+    is_ice = draft.slowest().shows_ice(tick, row)
     <rect
       class="cell"
       class.ice={is_ice}
-      class.maybe={not is_ice and draft.fastest().covers(tick, row)}
+      class.maybe={not is_ice and draft.fastest().shows_ice(tick, row)}
       data-row={row + 1}
       x={2 - cell_width / 2}
       y={row * cell_height + 2}

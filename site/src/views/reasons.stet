@@ -1,6 +1,6 @@
 // Says why each step of a hint holds.
 import ../rules/correction { Correction }
-import ../rules/growth { Chain, Limit, opposite, reason_out }
+import ../rules/reasoning { Chain, Limit, opposite, reason_out }
 import ../rules/ice { Shaft, Side, Winter, all_rates }
 import ../rules/notes { Note, is_given }
 import ../rules/step { Outcome, Step }

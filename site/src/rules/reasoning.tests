@@ -1,5 +1,5 @@
 import ./samples { air_in, ice_in }
-import ./step { all_growths, keeps_tag }
+import ./step { all_pairs, keeps_tag }
 
 const untagged = Shaft { top: 0, height: 10 }
 
@@ -28,9 +28,8 @@ test "every limit is true of each column that agrees with the notes" (
   is_tagged: Bool,
   sightings: Sightings,
 ) {
-  growths =
-    all_growths(Shaft { top: 2, height: 6 + height % 8 }).filter(it => not it.is_pillar(:first))
-  truth = growths[pick % growths.size]
+  pairs = all_pairs(Shaft { top: 2, height: 6 + height % 8 }).filter(it => not it.is_pillar(:first))
+  truth = pairs[pick % pairs.size]
   tag = if is_tagged or truth.is_pillar(:second) { truth.joins_in() } else { none }
   var notes = List<Note>()
   for (depth, winter) in sightings {
@@ -45,7 +44,7 @@ test "every limit is true of each column that agrees with the notes" (
 
   (settled, uses) = (notes[0], notes[1..])
   reasoning = reason_out(Shaft { ..truth.shaft, known_pillar: tag }, uses, :cells([settled]))
-  for column in growths {
+  for column in pairs {
     if uses.any(it => not it.fits(column))
         or (reasoning.uses_tag() and not keeps_tag(tag, column)) {
       continue
