@@ -2,7 +2,7 @@ import site
 import widgets/toasts
 import widgets/tooltips
 import ./commands
-import ./game
+import ./state/game
 import ./views/board { Board }
 import ./views/cover { Cover }
 import ./views/masthead { Masthead }

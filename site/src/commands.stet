@@ -1,8 +1,8 @@
 // The keyboard shortcuts.
 import widgets/shortcuts { Command }
-import ./game
 import ./rules/ice { Winter }
 import ./rules/notes { Matter }
+import ./state/game
 
 pub type Order = show(Winter) | choose(Matter?) | hint | walk(Int) | undo | redo
 

@@ -2,7 +2,6 @@
 import browser
 import icons { Icon }
 import widgets/dialog { Dialog }
-import ../game
 import ../rules/cave { Cave, CaveNumber }
 import ../rules/charts { charted_count }
 import ../rules/generator { CaveSize }
@@ -10,6 +9,9 @@ import ../rules/ice { last_tick }
 import ../rules/sketch { Sketch }
 import ../rules/surveys { Surveys }
 import ../rules/unfinished { list_caves }
+import ../state/game
+import ../state/links
+import ../state/saves
 import ./cover
 import ./picture { Picture }
 
@@ -23,7 +25,7 @@ pub view Atlas(on.close) {
     <header>
       <hgroup>
         <h2>"Charted caves"</h2>
-        <p>"{game.progress.count_charted_solved()} of {charted_count} solved"</p>
+        <p>"{saves.progress.count_charted_solved()} of {charted_count} solved"</p>
       </hgroup>
       <button class="ghost icon" aria-label="Close" on.click={on.close()}>
         <Icon name={icons.x}/>
@@ -37,7 +39,7 @@ pub view Atlas(on.close) {
       for size in CaveSize.all {
         <button
           on.click={
-            game.explore(size)
+            links.explore(size)
             on.close()
           }
         >
@@ -52,13 +54,13 @@ pub view Atlas(on.close) {
 view Card(number: CaveNumber, on.choose) {
   live cave = Cave.charted(number)
   live puzzle = @cave.puzzle()
-  live sketch = game.progress.sketch(@cave, @puzzle.surveys)
+  live sketch = saves.progress.sketch(@cave, @puzzle.surveys)
 
   <li>
     <a href="?cave={number}" aria-current={if @cave == game.cave { "page" }} on.click={on.choose()}>
       <Thumbnail sketch={@sketch} id={number} is_lit={@sketch.solves(@puzzle)}/>
       <span>"{number}. {@cave.name()}"</span>
-      if game.progress.has_solved(@cave) {
+      if saves.progress.has_solved(@cave) {
         <span class="tick" role="img" aria-label="solved">"✓"</span>
       }
     </a>
@@ -66,15 +68,15 @@ view Card(number: CaveNumber, on.choose) {
 }
 
 view Unfinished(on.choose) {
-  live caves = list_caves(game.progress, game.answers, :unfinished)
-  live doubtful = list_caves(game.progress, game.answers, :in_doubt)
+  live caves = list_caves(saves.progress, saves.answers, :unfinished)
+  live doubtful = list_caves(saves.progress, saves.answers, :in_doubt)
 
   // A cave with a tick is most likely solved, so those can wait.
   task settle_doubts {
     run while not @doubtful.is_empty()
 
-    while @doubtful.min_by(it => game.progress.has_solved(it)) is some(cave) {
-      await game.recover_answer(cave)
+    while @doubtful.min_by(it => saves.progress.has_solved(it)) is some(cave) {
+      await saves.recover_answer(cave)
     }
   }
 
@@ -102,7 +104,7 @@ view UnfinishedCard(cave: Cave, at: Size, on.choose) {
   task find_picture {
     run while @wants_picture
 
-    await game.recover_answer(cave)
+    await saves.recover_answer(cave)
   }
 
   <li on.mount={watch(element)}>
@@ -111,8 +113,8 @@ view UnfinishedCard(cave: Cave, at: Size, on.choose) {
       aria-current={if cave == game.cave { "page" }}
       on.click={on.choose()}
     >
-      if @wants_picture and game.answers.get(cave) is some(answer) {
-        <Thumbnail sketch={game.progress.sketch(cave, Surveys.of(answer))} id={1000 + at}/>
+      if @wants_picture and saves.answers.get(cave) is some(answer) {
+        <Thumbnail sketch={saves.progress.sketch(cave, Surveys.of(answer))} id={1000 + at}/>
       } else {
         <div class="thumbnail"></div>
       }

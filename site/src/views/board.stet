@@ -1,6 +1,6 @@
 // The cave, with its row numbers on one side and the surveys on the other.
-import ../game
 import ../rules/surveys { count_rows }
+import ../state/game
 import ./controls { ColumnControls }
 import ./picture { Picture }
 import ./sheet { Sheet }

@@ -1,11 +1,11 @@
 // What can be pressed in one column. It's HTML, laid over the picture.
 import icons { Icon }
-import ../game
 import ../rules/draft { Draft }
 import ../rules/grip { tip_depth }
 import ../rules/ice { Side, Winter, all_rates }
 import ../rules/sketch { PillarVerdict, judge_pillar }
 import ../rules/surveys { asks_for_rates }
+import ../state/game
 import ./touch_pad { TouchPad }
 import ./words { cells, letter, spike_name }
 

@@ -1,6 +1,6 @@
 // A reminder of what the marks on the board mean.
 import icons { Icon }
-import ../game
+import ../state/game
 import ./marks { Flag, Mark }
 
 pub view Legend() {

@@ -2,8 +2,8 @@
 import browser
 import icons { Icon }
 import widgets/toasts
-import ../game
 import ../rules/charts { charted_count }
+import ../state/game
 import ./atlas { Atlas }
 import ./help { Help }
 

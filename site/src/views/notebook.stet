@@ -1,11 +1,12 @@
 // The panel beside the cave, which says what to do next and how far the player has got.
 import icons { Icon }
 import page
-import ../game
 import ../rules/ice { Winter }
 import ../rules/report { Report }
 import ../rules/sketch { judge_row }
 import ../rules/surveys { count_rows }
+import ../state/game
+import ../state/links
 import ./cover
 import ./field_report { FieldReport }
 import ./legend { Legend }
@@ -71,7 +72,7 @@ pub view Notebook() {
             class="primary"
             on.click={
               cover.put_over(event)
-              game.visit_next()
+              links.visit_next()
             }
           >
             "Next cave"<Icon name={icons.arrow_right}/>

@@ -1,6 +1,6 @@
 // The choice of what a press on the cave does.
 import icons { Icon }
-import ../game
+import ../state/game
 import ./marks { Mark }
 
 pub view Pens() {

@@ -1,9 +1,9 @@
 // The player's notes, laid over the picture. With a pen chosen, each cell is a button.
-import ../game
 import ../rules/notes { Entry, Note, is_given }
 import ../rules/reckoning { is_flagged }
 import ../rules/stroke { Point }
 import ../rules/surveys { count_rows }
+import ../state/game
 import ./marks { Flag, Mark }
 import ./touch_pad { TouchPad }
 import ./words { cell_name }

@@ -1,9 +1,9 @@
 // The time slider. It stops only at the surveys until the cave is solved, and then shows the growth
 // between them.
 import icons { Icon }
-import ../game
 import ../rules/ice { Winter, last_tick, ticks_per_winter }
 import ../rules/made_up { has_made_up_growth }
+import ../state/game
 
 pub view Timeline() {
   live number = game.winter.number

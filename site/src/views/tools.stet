@@ -1,6 +1,6 @@
 // The buttons that act on the whole sketch.
 import icons { Icon }
-import ../game
+import ../state/game
 
 pub view Tools() {
   <div class="tools">

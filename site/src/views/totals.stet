@@ -1,9 +1,9 @@
 // The three surveys' totals, beside the rows that they count. They're marked against the sketch,
 // or against the notes if a pen is chosen.
-import ../game
 import ../rules/ice { Winter }
 import ../rules/reckoning { Reckoning, reckon, row_entries }
 import ../rules/sketch { Verdict, judge_row }
+import ../state/game
 
 pub view Totals() {
   live options = game.sketch.options()

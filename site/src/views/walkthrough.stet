@@ -1,7 +1,7 @@
 // An open hint: its conclusion, and one step of its argument at a time.
 import icons { Icon }
-import ../game
 import ../rules/hint { Hint }
+import ../state/game
 import ./reasons { explain_step, note_name }
 import ./words { explain_correction }
 

@@ -1,45 +1,22 @@
 // The cave that's being played, and what the player has made of it.
-import router
-import storage
-import worker
 import extra/undo { History }
-import widgets/toasts
-import ./rules/cave { Cave, seed_count }
-import ./rules/generator { CaveSize }
-import ./rules/grip { Grip, nudge }
-import ./rules/correction { Correction }
-import ./rules/reasoning { winter_of }
-import ./rules/hint { Hint, find_hint }
-import ./rules/ice { Column, Rate, Side, Tick, Winter, last_tick, ticks_per_winter }
-import ./rules/notes { Matter, Note }
-import ./rules/progress { Progress }
-import ./rules/step { Step }
-import ./rules/stroke { Point, Stroke }
-import ./rules/unfinished { Answers }
-import ./rules/work { Work }
+import ../rules/cave { Cave }
+import ../rules/correction { Correction }
+import ../rules/grip { Grip, nudge }
+import ../rules/hint { Hint, find_hint }
+import ../rules/ice { Rate, Side, Tick, Winter, last_tick, ticks_per_winter }
+import ../rules/notes { Matter, Note }
+import ../rules/reasoning { winter_of }
+import ../rules/step { Step }
+import ../rules/stroke { Point, Stroke }
+import ../rules/work { Work }
+import ./links
+import ./saves
 
-live saved = storage.slot(
-  "three-winters.progress",
-  Progress {},
-  from_text: Progress.parse,
-  on.outside_change: heed_other_tab(),
-)
-
-live last_visited = storage.slot("three-winters.cave", "")
-
-// The answers have a slot of their own, so that saving one can't race with another tab's move.
-live generated = storage.slot("three-winters.answers", Answers {}, shows_notice: false)
-
-pub live progress = @saved.value
-pub live answers = @generated.value
-
-// An address that names no cave leads to wherever the player was when the page opened.
-var resumed = Cave.parse(@last_visited.value) else Cave.charted(1)
-
-pub live cave = Cave.parse(router.query("cave") else "") else @resumed
+pub live cave = links.open_cave
 pub live puzzle = @cave.puzzle()
 
-live kept = @progress.work(@cave, @puzzle.surveys)
+live kept = saves.progress.work(@cave, @puzzle.surveys)
 pub live is_blank = @kept == Work.blank(@puzzle.surveys)
 pub var history = History<Work>.new()
 
@@ -93,36 +70,9 @@ pub live winter = Winter.all[@tick / ticks_per_winter]
 task enter_cave {
   restart on @cave
 
-  @last_visited.set(@cave.id())
+  saves.set_last_cave(@cave)
   forget_moves()
   show_time(0)
-}
-
-// Two friends might otherwise think that they share a cave. The notice goes when the task restarts.
-task report_wrong_link {
-  restart on @cave
-
-  linked = router.query("cave") else return
-  if linked.is_empty() or Cave.parse(linked) is not none { return }
-  router.replace("?cave={@cave.id()}")
-  notice = "That link names no cave, so {@cave.name()} was opened instead."
-  _ = await toasts.show_with_button(notice, "OK", kind: :warning, duration: 0s)
-}
-
-fn visit(destination: Cave) { router.push("?cave={destination.id()}") }
-
-pub fn explore(size: CaveSize) { visit(:uncharted(size, Random.below(seed_count))) }
-
-// After the last charted cave come large uncharted ones.
-pub fn visit_next() {
-  match @cave {
-    :charted(number) => if @progress.next_charted(number) is some(next) {
-      visit(:charted(next))
-    } else {
-      explore(:large)
-    }
-    :uncharted(size, _) => explore(size)
-  }
 }
 
 fn forget_moves() {
@@ -133,7 +83,7 @@ fn forget_moves() {
 }
 
 // Undo would erase what another tab has done to this cave, but can't harm any other.
-fn heed_other_tab() {
+pub fn heed_other_tab() {
   if @known != @kept { forget_moves() }
 }
 
@@ -292,22 +242,12 @@ fn save(changed: Work) {
   cancel_drag()
   grow.stop()
   @hinted = none
-  (here, has_won) = (@cave, changed.sketch.solves(@puzzle))
-  @saved.change(it => it.record(here, changed, has_won))
+  has_won = changed.sketch.solves(@puzzle)
+  saves.record_work(@cave, changed, has_won)
   @known = changed
-  if here is :uncharted(_, _) { keep_answer(here, @puzzle.answer) }
+  if @cave is :uncharted(_, _) { saves.record_answer(@cave, @puzzle.answer) }
 
   // Another tab may have been to another cave since this one was opened.
-  if @last_visited.value != here.id() { @last_visited.set(here.id()) }
+  if saves.last_cave != @cave { saves.set_last_cave(@cave) }
   if has_won and not Window.matches_media("(prefers-reduced-motion: reduce)") { grow(0) }
-}
-
-fn keep_answer(of: Cave, answer: List<Column>) {
-  if @answers.get(of) != answer { @generated.change(it => it.by_id[of.id()] = copy answer) }
-}
-
-// A cave from an older save has to be generated again, which a worker does if there is one.
-pub fn recover_answer(of: Cave) {
-  if @answers.get(of) is not none { return }
-  keep_answer(of, await worker.run(() => of.puzzle().answer) else of.puzzle().answer)
 }
