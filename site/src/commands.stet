@@ -3,6 +3,8 @@ import widgets/shortcuts { Command }
 import ./rules/ice { Winter }
 import ./rules/notes { Matter }
 import ./state/game
+import ./state/hints
+import ./state/time
 
 pub type Order = show(Winter) | choose(Matter?) | hint | walk(Int) | undo | redo
 
@@ -26,10 +28,10 @@ pub fn press(key: KeyEvent) {
   if key.key == "Escape" { game.cancel_drag() }
   order = @listener.press(key, all) else return
   match order {
-    :show(winter) => game.show_time(winter.tick)
+    :show(winter) => time.show(winter.tick)
     :choose(pen) => game.choose_pen(pen)
-    :hint => if not key.repeat { game.ask_for_help() }
-    :walk(distance) => game.walk(distance)
+    :hint => if not key.repeat { hints.show_or_apply() }
+    :walk(distance) => hints.walk(distance)
     :undo => game.undo_move()
     :redo => game.redo_move()
   }

@@ -21,7 +21,7 @@ test "choosing a cave starts it in the first winter, with nothing left from the 
   expect tab.is_visible("The Porch")
 }
 
-test "Next cave stops the growth, and the solved cave stays ticked even once it's cleared" {
+test "Next cave stops the playback, and the solved cave stays ticked even once it's cleared" {
   tab = open_tab("/")
   solve(tab)
   tab.click("Next cave")

@@ -63,7 +63,7 @@ test "a move keeps its Undo, and another cave's sketch that this tab hadn't hear
   expect rates(tab, "A rising") == "+2 +3"
 }
 
-test "the growth stops when another tab opens the cave again" {
+test "the playback stops when another tab opens the cave again" {
   (one, two) = (open_tab("/"), open_tab("/"))
   solve(one)
   two.click("Clear")

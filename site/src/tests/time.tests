@@ -45,7 +45,7 @@ test "a solved cave grows through the winters by itself" {
   expect tab.value("Time") == "0"
 }
 
-test "the slider takes over from the growth, and draws each spike at its length" {
+test "the slider takes over from the playback, and draws each spike at its length" {
   tab = open_tab("/")
   solve(tab)
   tab.type("Time", "6")

@@ -17,7 +17,7 @@ test "a whole drag is one step to undo, and one that goes nowhere is none" {
   expect cells(tab, 2) == "####.....#_" and tab.is_disabled("Redo")
 }
 
-test "undoing the winning move stops the growth at a survey" {
+test "undoing the winning move stops the playback at a survey" {
   tab = open_tab("/")
   solve(tab)
   wait(1400ms)

@@ -1,6 +1,8 @@
 // The cave, with its row numbers on one side and the surveys on the other.
 import ../rules/surveys { count_rows }
 import ../state/game
+import ../state/hints
+import ../state/time
 import ./controls { ColumnControls }
 import ./picture { Picture }
 import ./sheet { Sheet }
@@ -9,7 +11,7 @@ import ./totals { Totals }
 pub view Board() {
   live shafts = game.puzzle.surveys.shafts
   live rows = count_rows(@shafts)
-  live hinted_row = if game.step?.clue is some(:total(reading)) { some(reading.row) } else { none }
+  live hinted_row = if hints.step?.clue is some(:total(reading)) { some(reading.row) } else { none }
 
   var pointed_row: Int? = none
 
@@ -38,7 +40,7 @@ pub view Board() {
       style.--pressed-top={if @pressed_top is some(top) { "{top}px" }}
       on.pointerdown={@pressed_top = event.client_y - event.y}
     >
-      <Picture sketch={game.sketch} tick={game.tick} id={0} is_lit={game.is_solved}/>
+      <Picture sketch={game.sketch} tick={time.tick} id={0} is_lit={game.is_solved}/>
       if not game.is_solved { <Sheet/> }
       for at, draft in game.sketch.drafts key at { <ColumnControls at={at} draft={draft}/> }
     </div>

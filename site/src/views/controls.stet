@@ -6,17 +6,19 @@ import ../rules/ice { Side, Winter, all_rates }
 import ../rules/sketch { PillarVerdict, judge_pillar }
 import ../rules/surveys { asks_for_rates }
 import ../state/game
+import ../state/hints
+import ../state/time
 import ./touch_pad { TouchPad }
 import ./words { cells, letter, spike_name }
 
 pub view ColumnControls(at: Int, draft: Draft) {
-  live can_move = draft.can_move(game.winter) and not game.is_solved
+  live can_move = draft.can_move(time.winter) and not game.is_solved
 
   fn depth(event: PointerEvent) -> F64 { event.y / event.height * F64(draft.shaft.height) }
 
   <div
     class="column"
-    class.cited={game.step?.clue is some(:column(cited, _)) and cited == at}
+    class.cited={hints.step?.clue is some(:column(cited, _)) and cited == at}
     class.under-pen={game.pen is not none}
     role="group"
     aria-label="Column {letter(at)}"
@@ -81,7 +83,7 @@ view Rates(at: Int, draft: Draft, side: Side) {
   <div
     class="rates"
     class.settled={guess.is_settled()}
-    class.hinted={is_hinted(at, side) and game.correction?.finding is some(:rates(_))}
+    class.hinted={is_hinted(at, side) and hints.correction?.finding is some(:rates(_))}
   >
     for rate in all_rates {
       <button
@@ -98,12 +100,12 @@ view Rates(at: Int, draft: Draft, side: Side) {
 }
 
 view Tip(at: Int, draft: Draft, side: Side) {
-  live length = draft.shortest(side, game.tick)
-  live is_sure = game.winter == :first
-    or (draft.guess(side).is_settled() and @length == draft.longest(side, game.tick))
+  live length = draft.shortest(side, time.tick)
+  live is_sure = time.winter == :first
+    or (draft.guess(side).is_settled() and @length == draft.longest(side, time.tick))
 
   <div
-    class="tip winter-{game.winter.name}"
+    class="tip winter-{time.winter.name}"
     class.hinted={is_hinted(at, side)}
     role="slider"
     tabindex={if game.pen is none { 0 } else { -1 }}
@@ -114,7 +116,7 @@ view Tip(at: Int, draft: Draft, side: Side) {
     aria-valuemax={draft.shaft.height - 1}
     aria-valuenow={@length}
     aria-valuetext="{if @is_sure { "" } else { "at least " }}{cells(@length)}"
-    style.--depth={tip_depth(draft, side, game.winter)}
+    style.--depth={tip_depth(draft, side, time.winter)}
     on.keydown.up.prevent={game.nudge_tip(at, side, -1)}
     on.keydown.down.prevent={game.nudge_tip(at, side, 1)}
   >
@@ -125,5 +127,5 @@ view Tip(at: Int, draft: Draft, side: Side) {
 }
 
 fn is_hinted(at: Int, side: Side) -> Bool {
-  game.correction is some(made) and made.column == at and made.side == side
+  hints.correction is some(made) and made.column == at and made.side == side
 }

@@ -6,7 +6,9 @@ import ../rules/report { Report }
 import ../rules/sketch { judge_row }
 import ../rules/surveys { count_rows }
 import ../state/game
+import ../state/hints
 import ../state/links
+import ../state/time
 import ./cover
 import ./field_report { FieldReport }
 import ./legend { Legend }
@@ -25,8 +27,8 @@ pub view Notebook() {
   live matched = Winter.all.map(winter => count_matched(winter))
 
   task reveal_hint {
-    run while game.hint is not none
-    restart on game.hint, game.steps_walked
+    run while hints.open is not none
+    restart on hints.open, hints.steps_walked
 
     loop {
       await reveal_step()
@@ -62,7 +64,7 @@ pub view Notebook() {
       id="coach"
       class="coach"
       class.solved={game.is_solved}
-      class.hint={game.hint is not none}
+      class.hint={hints.open is not none}
       role="status"
     >
       if game.is_solved {
@@ -80,14 +82,14 @@ pub view Notebook() {
         </div>
         <FieldReport report={Report.of(game.puzzle)}/>
         <p>"Your cavern fits all three surveys. Slide through time to watch it grow."</p>
-      } else if game.hint is some(hint) {
+      } else if hints.open is some(hint) {
         <Walkthrough hint={hint}/>
       } else if game.pen is some(matter) {
         <p>
           "Press or drag over the cells that must be {matter.name}. Press a note again to rub it out."
         </p>
       } else {
-        <p>{advice(game.winter, @matched.map(count => count == @rows))}</p>
+        <p>{advice(time.winter, @matched.map(count => count == @rows))}</p>
       }
     </section>
     <dl class="matched" aria-label="Rows that match">
@@ -110,9 +112,11 @@ fn reveal_step() {
   @hint_room = if words is some(box) { box.height + 8.0 } else { 0.0 }
 
   await next_draw()
-  for note in game.used + game.settled { Window.scroll_into_view("cell-{note.column}-{note.row}") }
+  for note in hints.used + hints.settled {
+    Window.scroll_into_view("cell-{note.column}-{note.row}")
+  }
 
-  if game.step?.clue is some(:total(reading)) { Window.scroll_into_view("row-{reading.row}") }
+  if hints.step?.clue is some(:total(reading)) { Window.scroll_into_view("row-{reading.row}") }
   Window.scroll_into_view("coach")
 }
 

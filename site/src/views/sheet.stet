@@ -4,6 +4,8 @@ import ../rules/reckoning { is_flagged }
 import ../rules/stroke { Point }
 import ../rules/surveys { count_rows }
 import ../state/game
+import ../state/hints
+import ../state/time
 import ./marks { Flag, Mark }
 import ./touch_pad { TouchPad }
 import ./words { cell_name }
@@ -36,7 +38,7 @@ pub view Sheet() {
     class="sheet"
     class.has-pen={game.pen is not none}
     role="group"
-    aria-label="Notes in winter {game.winter.number}"
+    aria-label="Notes in winter {time.winter.number}"
     on.pointerdown={if event.button == 0 { game.start_stroke(event.id, point(event)) }}
     on.pointermove={game.move_stroke(event.id, point(event))}
     on.pointerup={game.finish_drag(event.id)}
@@ -62,14 +64,14 @@ pub view Sheet() {
 }
 
 view Spot(column: Int, row: Int, has_cursor: Bool, on.reach) {
-  live entry = game.notes.entry(column, row, game.winter)
+  live entry = game.notes.entry(column, row, time.winter)
   live has_flag = @entry is :written(matter) | :carried(matter)
-    and is_flagged(Note { column, row, winter: game.winter, matter }, game.sketch.drafts[column])
+    and is_flagged(Note { column, row, winter: time.winter, matter }, game.sketch.drafts[column])
 
-  live used = game.used.filter(note => note.column == column and note.row == row)
-  live settled = game.settled.filter(note => note.column == column and note.row == row)
+  live used = hints.used.filter(note => note.column == column and note.row == row)
+  live settled = hints.settled.filter(note => note.column == column and note.row == row)
   live cited = @used + @settled
-  live is_counted = game.step?.clue is some(:total(reading))
+  live is_counted = hints.step?.clue is some(:total(reading))
     and reading.row == row
     and is_given(game.puzzle.surveys.shafts[column], row, reading.winter)
 
@@ -111,11 +113,11 @@ view Spot(column: Int, row: Int, has_cursor: Bool, on.reach) {
     <Mark entry={@entry}/>
     if @has_flag { <Flag/> }
     if @entry == :blank
-        and @cited.first_where(it => it.reaches(column, row, game.winter)) is some(note) {
+        and @cited.first_where(it => it.reaches(column, row, time.winter)) is some(note) {
       <Mark entry={:written(note.matter)} is_proposed={true}/>
     }
     <span class="from" aria-hidden="true">
-      for note in @cited if note.winter != game.winter key note.winter {
+      for note in @cited if note.winter != time.winter key note.winter {
         <b class="winter-{note.winter.name}">"{note.winter.number}"</b>
       }
     </span>

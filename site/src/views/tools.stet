@@ -1,12 +1,13 @@
 // The buttons that act on the whole sketch.
 import icons { Icon }
 import ../state/game
+import ../state/hints
 
 pub view Tools() {
   <div class="tools">
-    <button class="hint" disabled={game.is_solved} on.click={game.ask_for_help()}>
+    <button class="hint" disabled={game.is_solved} on.click={hints.show_or_apply()}>
       <Icon name={icons.lightbulb}/>
-      if game.hint is none { "Hint" } else { "Make that move" }
+      if hints.open is none { "Hint" } else { "Make that move" }
     </button>
     <button disabled={not game.history.can_undo()} on.click={game.undo_move()}>
       <Icon name={icons.undo_2}/>"Undo"

@@ -4,17 +4,18 @@ import ../rules/ice { Winter }
 import ../rules/reckoning { Reckoning, reckon, row_entries }
 import ../rules/sketch { Verdict, judge_row }
 import ../state/game
+import ../state/time
 
 pub view Totals() {
   live options = game.sketch.options()
 
   for winter in Winter.all {
-    <section class="survey winter-{winter.name}" class.current={winter.tick == game.tick}>
+    <section class="survey winter-{winter.name}" class.current={winter.tick == time.tick}>
       <button
         class="plain"
         aria-label="Winter {winter.number}"
-        aria-pressed={winter.tick == game.tick}
-        on.click={game.show_time(winter.tick)}
+        aria-pressed={winter.tick == time.tick}
+        on.click={time.show(winter.tick)}
       >
         <small>"Winter"</small>
         "{winter.number}"
