@@ -2,8 +2,10 @@
 import widgets/shortcuts { Command }
 import ./rules/ice { Winter }
 import ./rules/notes { Matter }
+import ./state/drags
 import ./state/game
 import ./state/hints
+import ./state/moves
 import ./state/time
 
 pub type Order = show(Winter) | choose(Matter?) | hint | walk(Int) | undo | redo
@@ -25,14 +27,14 @@ pub const all: List<Command<Order>> = [
 var listener = shortcuts.Listener()
 
 pub fn press(key: KeyEvent) {
-  if key.key == "Escape" { game.cancel_drag() }
+  if key.key == "Escape" { drags.cancel() }
   order = @listener.press(key, all) else return
   match order {
     :show(winter) => time.show(winter.tick)
     :choose(pen) => game.choose_pen(pen)
     :hint => if not key.repeat { hints.show_or_apply() }
     :walk(distance) => hints.walk(distance)
-    :undo => game.undo_move()
-    :redo => game.redo_move()
+    :undo => moves.undo_last()
+    :redo => moves.redo_last()
   }
 }

@@ -6,6 +6,7 @@ import ../rules/notes { Note }
 import ../rules/reasoning { winter_of }
 import ../rules/step { Step }
 import ./game
+import ./moves
 import ./time
 
 var asked: (Cave, Hint)? = none
@@ -54,7 +55,7 @@ pub fn walk(distance: Int) {
 fn apply(shown: Hint) {
   var changed = game.saved_work
   shown.apply(game.puzzle, edit changed)
-  game.commit(changed)
+  moves.make(changed)
 }
 
 // A hint is about one sketch and its notes, so any change to them has to call this.

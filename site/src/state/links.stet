@@ -1,4 +1,4 @@
-// The page's address, which says what cave is open.
+// The page's address, which says which cave is open.
 import router
 import widgets/toasts
 import ../rules/cave { Cave, seed_count }

@@ -6,13 +6,13 @@ import ../rules/ice { Column }
 import ../rules/progress { Progress }
 import ../rules/unfinished { Answers }
 import ../rules/work { Work }
-import ./game
+import ./moves
 
 live progress_slot = storage.slot(
   "three-winters.progress",
   Progress {},
   from_text: Progress.parse,
-  on.outside_change: game.heed_other_tab(),
+  on.outside_change: moves.heed_other_tab(),
 )
 
 live last_cave_slot = storage.slot("three-winters.cave", "")

@@ -1,6 +1,7 @@
 // The moment that the cave is shown at, and the playback that runs a solved one through its
 // winters.
 import ../rules/ice { Tick, Winter, last_tick, ticks_per_winter }
+import ./drags
 import ./game
 
 var chosen: Tick = 0
@@ -14,7 +15,7 @@ pub live winter = Winter.all[@tick / ticks_per_winter]
 pub live is_playing = play.running
 
 pub fn show(moment: Tick) {
-  game.cancel_drag()
+  drags.cancel()
   pause()
   @chosen = moment
 }

@@ -5,8 +5,10 @@ import ../rules/grip { tip_depth }
 import ../rules/ice { Side, Winter, all_rates }
 import ../rules/sketch { PillarVerdict, judge_pillar }
 import ../rules/surveys { asks_for_rates }
+import ../state/drags
 import ../state/game
 import ../state/hints
+import ../state/moves
 import ../state/time
 import ./touch_pad { TouchPad }
 import ./words { cells, letter, spike_name }
@@ -38,10 +40,10 @@ pub view ColumnControls(at: Int, draft: Draft) {
     <div
       class="shaft"
       class.movable={@can_move}
-      on.pointerdown={if event.button == 0 { game.start_drag(event.id, at, depth(event)) }}
-      on.pointermove={game.move_drag(event.id, depth(event))}
-      on.pointerup={game.finish_drag(event.id)}
-      on.pointercancel={game.cancel_drag()}
+      on.pointerdown={if event.button == 0 { drags.start_tip(event.id, at, depth(event)) }}
+      on.pointermove={drags.move_tip(event.id, depth(event))}
+      on.pointerup={drags.finish(event.id)}
+      on.pointercancel={drags.cancel()}
       on.contextmenu.prevent={}
     >
       <TouchPad/>
@@ -91,7 +93,7 @@ view Rates(at: Int, draft: Draft, side: Side) {
         aria-label="{spike_name(at, side)} rate {rate}"
         aria-pressed={guess.rates.has(rate)}
         disabled={game.is_solved}
-        on.click={game.toggle_rate(at, side, rate)}
+        on.click={moves.toggle_rate(at, side, rate)}
       >
         "+{rate}"
       </button>
@@ -117,8 +119,8 @@ view Tip(at: Int, draft: Draft, side: Side) {
     aria-valuenow={@length}
     aria-valuetext="{if @is_sure { "" } else { "at least " }}{cells(@length)}"
     style.--depth={tip_depth(draft, side, time.winter)}
-    on.keydown.up.prevent={game.nudge_tip(at, side, -1)}
-    on.keydown.down.prevent={game.nudge_tip(at, side, 1)}
+    on.keydown.up.prevent={moves.nudge_tip(at, side, -1)}
+    on.keydown.down.prevent={moves.nudge_tip(at, side, 1)}
   >
     <span class.unsure={not @is_sure}>
       if @is_sure { "{@length}" } else { "?" }

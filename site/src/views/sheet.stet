@@ -3,6 +3,7 @@ import ../rules/notes { Entry, Note, is_given }
 import ../rules/reckoning { is_flagged }
 import ../rules/stroke { Point }
 import ../rules/surveys { count_rows }
+import ../state/drags
 import ../state/game
 import ../state/hints
 import ../state/time
@@ -24,7 +25,7 @@ pub view Sheet() {
     row = (@cursor.1 + down).clamp(@shafts[column].top, @shafts[column].bottom() - 1)
     @cursor = (column, row)
     Window.focus("cell-{column}-{row}")
-    game.jump_stroke(keyboard, column, row)
+    drags.jump_pen(keyboard, column, row)
   }
 
   fn point(event: PointerEvent) -> Point {
@@ -39,10 +40,10 @@ pub view Sheet() {
     class.has-pen={game.pen is not none}
     role="group"
     aria-label="Notes in winter {time.winter.number}"
-    on.pointerdown={if event.button == 0 { game.start_stroke(event.id, point(event)) }}
-    on.pointermove={game.move_stroke(event.id, point(event))}
-    on.pointerup={game.finish_drag(event.id)}
-    on.pointercancel={game.cancel_drag()}
+    on.pointerdown={if event.button == 0 { drags.start_pen(event.id, point(event)) }}
+    on.pointermove={drags.move_pen(event.id, point(event))}
+    on.pointerup={drags.finish(event.id)}
+    on.pointercancel={drags.cancel()}
     on.contextmenu.prevent={}
     on.keydown.left.prevent={step(-1, 0)}
     on.keydown.right.prevent={step(1, 0)}
@@ -75,7 +76,7 @@ view Spot(column: Int, row: Int, has_cursor: Bool, on.reach) {
     and reading.row == row
     and is_given(game.puzzle.surveys.shafts[column], row, reading.winter)
 
-  fn lower_pen() { game.start_stroke(keyboard, Point.middle_of(column, row)) }
+  fn lower_pen() { drags.start_pen(keyboard, Point.middle_of(column, row)) }
 
   if game.pen is none and @entry is :given | :blank and @cited.is_empty() and not @is_counted {
     return
@@ -94,19 +95,19 @@ view Spot(column: Int, row: Int, has_cursor: Bool, on.reach) {
     style.--at={column}
     style.--row={row}
     on.focus={on.reach()}
-    on.blur={if has_cursor { game.finish_drag(keyboard) }}
+    on.blur={if has_cursor { drags.finish(keyboard) }}
     on.keydown.space.prevent={if not event.repeat { lower_pen() }}
     on.keyup={
       if event.key == " " {
         event.prevent_default()
-        game.finish_drag(keyboard)
+        drags.finish(keyboard)
       }
     }
     on.click={
       // Enter and a screen reader click without a pointer.
       if event.click_count == 0 {
         lower_pen()
-        game.finish_drag(keyboard)
+        drags.finish(keyboard)
       }
     }
   >

@@ -2,6 +2,7 @@
 import icons { Icon }
 import ../state/game
 import ../state/hints
+import ../state/moves
 
 pub view Tools() {
   <div class="tools">
@@ -9,13 +10,13 @@ pub view Tools() {
       <Icon name={icons.lightbulb}/>
       if hints.open is none { "Hint" } else { "Make that move" }
     </button>
-    <button disabled={not game.history.can_undo()} on.click={game.undo_move()}>
+    <button disabled={not moves.can_undo} on.click={moves.undo_last()}>
       <Icon name={icons.undo_2}/>"Undo"
     </button>
-    <button disabled={not game.history.can_redo()} on.click={game.redo_move()}>
+    <button disabled={not moves.can_redo} on.click={moves.redo_last()}>
       <Icon name={icons.redo_2}/>"Redo"
     </button>
-    <button disabled={game.is_blank} on.click={game.start_over()}>
+    <button disabled={game.is_blank} on.click={moves.clear()}>
       <Icon name={icons.eraser}/>"Clear"
     </button>
   </div>
