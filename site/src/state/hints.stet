@@ -5,6 +5,7 @@ import ../rules/hint { Hint, find_hint }
 import ../rules/notes { Note }
 import ../rules/reasoning { winter_of }
 import ../rules/step { Step }
+import ../rules/surveys { Reading }
 import ./game
 import ./moves
 import ./time
@@ -21,7 +22,11 @@ pub live open: Hint? = if @asked is some((cave, found)) and cave == game.cave {
 pub var steps_walked = 0
 
 pub live correction: Correction? = if @open is some(:argued(made, _)) { made } else { none }
-pub live step: Step? = if @open is some(:argued(_, steps)) { steps[@steps_walked] } else { none }
+live step: Step? = if @open is some(:argued(_, steps)) { steps[@steps_walked] } else { none }
+
+// The open step cites either one total or one column.
+pub live cited_total: Reading? = if @step?.clue is some(:total(reading)) { reading } else { none }
+pub live cited_column: Int? = if @step?.clue is some(:column(at, _)) { at } else { none }
 
 // The notes that the open step uses, and those that it settles or the hint points out.
 pub live used: List<Note> = @step?.uses else []

@@ -4,6 +4,7 @@ import ../state/game
 import ../state/hints
 import ../state/time
 import ./controls { ColumnControls }
+import ./ids { row_id }
 import ./picture { Picture }
 import ./sheet { Sheet }
 import ./totals { Totals }
@@ -11,7 +12,7 @@ import ./totals { Totals }
 pub view Board() {
   live shafts = game.puzzle.surveys.shafts
   live rows = count_rows(@shafts)
-  live hinted_row = if hints.step?.clue is some(:total(reading)) { some(reading.row) } else { none }
+  live cited_row = hints.cited_total?.row
 
   var pointed_row: Int? = none
 
@@ -29,7 +30,7 @@ pub view Board() {
   >
     <div class="row-lines" aria-hidden="true">
       for row in 0..@rows {
-        <div id="row-{row}" class.pointed={@pointed_row == row} class.hinted={@hinted_row == row}>
+        <div id={row_id(row)} class.pointed={@pointed_row == row} class.hinted={@cited_row == row}>
           "{row + 1}"
         </div>
       }

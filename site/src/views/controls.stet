@@ -20,7 +20,7 @@ pub view ColumnControls(at: Int, draft: Draft) {
 
   <div
     class="column"
-    class.cited={hints.step?.clue is some(:column(cited, _)) and cited == at}
+    class.cited={hints.cited_column == at}
     class.under-pen={game.pen is not none}
     role="group"
     aria-label="Column {letter(at)}"

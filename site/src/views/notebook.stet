@@ -11,6 +11,7 @@ import ../state/links
 import ../state/time
 import ./cover
 import ./field_report { FieldReport }
+import ./ids { cell_id, row_id }
 import ./legend { Legend }
 import ./pens { Pens }
 import ./tools { Tools }
@@ -112,11 +113,9 @@ fn reveal_step() {
   @hint_room = if words is some(box) { box.height + 8.0 } else { 0.0 }
 
   await next_draw()
-  for note in hints.used + hints.settled {
-    Window.scroll_into_view("cell-{note.column}-{note.row}")
-  }
+  for note in hints.used + hints.settled { Window.scroll_into_view(cell_id(note.column, note.row)) }
 
-  if hints.step?.clue is some(:total(reading)) { Window.scroll_into_view("row-{reading.row}") }
+  if hints.cited_total is some(reading) { Window.scroll_into_view(row_id(reading.row)) }
   Window.scroll_into_view("coach")
 }
 

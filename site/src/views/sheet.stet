@@ -7,6 +7,7 @@ import ../state/drags
 import ../state/game
 import ../state/hints
 import ../state/time
+import ./ids { cell_id }
 import ./marks { Flag, Mark }
 import ./touch_pad { TouchPad }
 import ./words { cell_name }
@@ -24,7 +25,7 @@ pub view Sheet() {
     column = (@cursor.0 + across).clamp(0, @shafts.size - 1)
     row = (@cursor.1 + down).clamp(@shafts[column].top, @shafts[column].bottom() - 1)
     @cursor = (column, row)
-    Window.focus("cell-{column}-{row}")
+    Window.focus(cell_id(column, row))
     drags.jump_pen(keyboard, column, row)
   }
 
@@ -72,7 +73,7 @@ view Spot(column: Int, row: Int, has_cursor: Bool, on.reach) {
   live used = hints.used.filter(note => note.column == column and note.row == row)
   live settled = hints.settled.filter(note => note.column == column and note.row == row)
   live cited = @used + @settled
-  live is_counted = hints.step?.clue is some(:total(reading))
+  live is_counted = hints.cited_total is some(reading)
     and reading.row == row
     and is_given(game.puzzle.surveys.shafts[column], row, reading.winter)
 
@@ -83,7 +84,7 @@ view Spot(column: Int, row: Int, has_cursor: Bool, on.reach) {
   }
 
   <button
-    id="cell-{column}-{row}"
+    id={cell_id(column, row)}
     class="plain spot"
     class.used={@is_counted or not @used.is_empty()}
     class.argued={not @settled.is_empty()}
