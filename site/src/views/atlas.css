@@ -1,5 +1,4 @@
-.atlas { width: min(820px, 100vw - 20px); max-width: none }
-header { display: flex; justify-content: space-between; align-items: start }
+.atlas { --close-button-align: start; width: min(820px, 100vw - 20px); max-width: none }
 h2, p { margin: 0 }
 p { color: #9aa7c2 }
 .row, .looking { margin-top: 10px }

@@ -1,7 +1,6 @@
 // The dialog in which to choose a cave. Each is shown as the player has left it.
 import browser
 import icons { Icon }
-import widgets/dialog { Dialog }
 import ../rules/cave { Cave, CaveNumber }
 import ../rules/charts { charted_count }
 import ../rules/generator { CaveSize }
@@ -12,25 +11,17 @@ import ../rules/unfinished { list_caves }
 import ../state/game
 import ../state/links
 import ../state/saves
-import ./cover
+import ./modal { Modal }
 import ./picture { Picture }
 
 pub view Atlas(on.close) {
-  <Dialog
-    class="atlas"
-    aria-label="Choose a cave"
-    on.close={on.close()}
-    on.click={cover.put_over(event)}
-  >
-    <header>
+  <Modal class="atlas" aria-label="Choose a cave" on.close={on.close()}>
+    view heading() {
       <hgroup>
         <h2>"Charted caves"</h2>
         <p>"{saves.progress.count_charted_solved()} of {charted_count} solved"</p>
       </hgroup>
-      <button class="ghost icon" aria-label="Close" on.click={on.close()}>
-        <Icon name={icons.x}/>
-      </button>
-    </header>
+    }
     <ol>
       for number in 1..=charted_count { <Card number={number} on.choose={on.close()}/> }
     </ol>
@@ -48,7 +39,7 @@ pub view Atlas(on.close) {
       }
     </div>
     <Unfinished on.choose={on.close()}/>
-  </Dialog>
+  </Modal>
 }
 
 view Card(number: CaveNumber, on.choose) {

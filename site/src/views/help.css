@@ -1,5 +1,4 @@
 .help { width: min(640px, 100vw - 20px); max-width: none }
-header { display: flex; justify-content: space-between; align-items: center }
 h2 { margin: 0 }
 p, .steps, details { margin: 10px 0 0 }
 .steps { display: grid; gap: 6px; padding-left: 1.3em }

@@ -1,31 +1,19 @@
 // The rules, with a small cave to show them.
-import icons { Icon }
-import widgets/dialog { Dialog }
 import widgets/shortcuts
 import ../commands
 import ../rules/charts { column }
 import ../rules/ice { Column, Winter }
 import ../rules/sketch { Sketch }
 import ../rules/surveys { Surveys }
-import ./cover
 import ./marks { Mark }
+import ./modal { Modal }
 import ./picture { Picture }
 
 const example: List<Column> = [column(0, 8, (1, 1), (2, 1)), column(1, 7, (1, 2), (1, 1))]
 
 pub view Help(on.close) {
-  <Dialog
-    class="help"
-    aria-label="How to play"
-    on.close={on.close()}
-    on.click={cover.put_over(event)}
-  >
-    <header>
-      <h2>"How to play"</h2>
-      <button class="ghost icon" aria-label="Close" on.click={on.close()}>
-        <Icon name={icons.x}/>
-      </button>
-    </header>
+  <Modal class="help" aria-label="How to play" on.close={on.close()}>
+    view heading() { <h2>"How to play"</h2> }
     <p>
       "In every column, one spike of ice hangs from the roof and one rises from the floor. Each "
       "starts at least one cell long, and grows by its own 1, 2 or 3 cells a winter until they join "
@@ -75,7 +63,7 @@ pub view Help(on.close) {
       </p>
       <shortcuts.Sheet commands={commands.all}/>
     </details>
-  </Dialog>
+  </Modal>
 }
 
 view Example(winter: Winter) {

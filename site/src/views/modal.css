@@ -1,0 +1,1 @@
+header { display: flex; justify-content: space-between; align-items: var(--close-button-align, center) }
