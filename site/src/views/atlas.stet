@@ -11,6 +11,7 @@ import ../rules/unfinished { list_caves }
 import ../state/game
 import ../state/links
 import ../state/saves
+import ./ids { Place }
 import ./modal { Modal }
 import ./picture { Picture }
 
@@ -49,7 +50,7 @@ view Card(number: CaveNumber, on.choose) {
 
   <li>
     <a href="?cave={number}" aria-current={if @cave == game.cave { "page" }} on.click={on.choose()}>
-      <Thumbnail sketch={@sketch} id={number} is_lit={@sketch.solves(@puzzle)}/>
+      <Thumbnail sketch={@sketch} place={:charted_card(number)} is_lit={@sketch.solves(@puzzle)}/>
       <span>"{number}. {@cave.name()}"</span>
       if saves.progress.has_solved(@cave) {
         <span class="tick" role="img" aria-label="solved">"✓"</span>
@@ -105,7 +106,10 @@ view UnfinishedCard(cave: Cave, at: Size, on.choose) {
       on.click={on.choose()}
     >
       if @wants_picture and saves.answers.get(cave) is some(answer) {
-        <Thumbnail sketch={saves.progress.sketch(cave, Surveys.of(answer))} id={1000 + at}/>
+        <Thumbnail
+          sketch={saves.progress.sketch(cave, Surveys.of(answer))}
+          place={:unfinished_card(at)}
+        />
       } else {
         <div class="thumbnail"></div>
       }
@@ -114,14 +118,13 @@ view UnfinishedCard(cave: Cave, at: Size, on.choose) {
   </li>
 }
 
-view Thumbnail(sketch: Sketch, id: Size, is_lit: Bool = false) {
+view Thumbnail(sketch: Sketch, place: Place, is_lit: Bool = false) {
   <div class="thumbnail" style.--columns={sketch.drafts.size}>
     <Picture
       sketch={sketch}
       tick={if is_lit { last_tick } else { 0 }}
+      place={place}
       is_lit={is_lit}
-      id={id}
-      is_thumbnail={true}
     />
   </div>
 }

@@ -41,7 +41,7 @@ pub view Board() {
       style.--pressed-top={if @pressed_top is some(top) { "{top}px" }}
       on.pointerdown={@pressed_top = event.client_y - event.y}
     >
-      <Picture sketch={game.sketch} tick={time.tick} id={0} is_lit={game.is_solved}/>
+      <Picture sketch={game.sketch} tick={time.tick} place={:board} is_lit={game.is_solved}/>
       if not game.is_solved { <Sheet/> }
       for at, draft in game.sketch.drafts key at { <ColumnControls at={at} draft={draft}/> }
     </div>

@@ -69,7 +69,7 @@ pub view Help(on.close) {
 view Example(winter: Winter) {
   <figure class="winter-{winter.name}">
     <div class="small-cave">
-      <Picture sketch={Sketch.of(example)} tick={winter.tick} id={100 + winter.number}/>
+      <Picture sketch={Sketch.of(example)} tick={winter.tick} place={:example(winter)}/>
     </div>
     <div class="totals">
       for reading in Surveys.of(example).readings if reading.winter == winter key reading.row {

@@ -4,17 +4,13 @@ import ../rules/ice { Column, Shaft, Side, Tick, Winter }
 import ../rules/made_up { is_made_up }
 import ../rules/sketch { Sketch }
 import ../rules/surveys { count_rows }
+import ./ids { Place }
 import ./shapes { cell_height, cell_width }
 
-// Each picture on the page needs its own `id`, which is 0 for the board and a charted cave's number
-// for its card. A thumbnail leaves out the fine detail.
-pub view Picture(
-  sketch: Sketch,
-  tick: Tick,
-  id: Size,
-  is_lit: Bool = false,
-  is_thumbnail: Bool = false,
-) {
+// A card's picture leaves out the fine detail.
+pub view Picture(sketch: Sketch, tick: Tick, place: Place, is_lit: Bool = false) {
+  live id = place.number()
+  live has_detail = place is :board | :example(_)
   live shafts = sketch.drafts.map(draft => draft.shaft)
   live hollow = shapes.hollow(@shafts)
 
@@ -26,13 +22,13 @@ pub view Picture(
     aria-hidden="true"
   >
     <defs>
-      <clipPath id="hollow-{id}"><path d={@hollow}/></clipPath>
-      <radialGradient id="air-{id}" r="0.7">
+      <clipPath id="hollow-{@id}"><path d={@hollow}/></clipPath>
+      <radialGradient id="air-{@id}" r="0.7">
         <stop class="air-middle" offset="0"/>
         <stop class="air-edge" offset="1"/>
       </radialGradient>
       <pattern
-        id="stripes-{id}"
+        id="stripes-{@id}"
         width="20"
         height="20"
         patternUnits="userSpaceOnUse"
@@ -45,16 +41,18 @@ pub view Picture(
     <path class="stratum outer" d={@hollow}/>
     <path class="stratum middle" d={@hollow}/>
     <path class="stratum inner" d={@hollow}/>
-    <path fill="url(#air-{id})" d={@hollow}/>
-    <g clip-path="url(#hollow-{id})">
+    <path fill="url(#air-{@id})" d={@hollow}/>
+    <g clip-path="url(#hollow-{@id})">
       for at, draft in sketch.drafts key at {
         <g class="ice-column" transform="translate({at * cell_width + cell_width / 2} 0)">
-          if not is_thumbnail { <Cells draft={draft} tick={tick}/> }
+          if @has_detail { <Cells draft={draft} tick={tick}/> }
           <Ice draft={draft} tick={tick} seed={at}/>
-          if not is_thumbnail { <MadeUp column={draft.slowest()} tick={tick} id={id}/> }
+          if @has_detail {
+            <MadeUp column={draft.slowest()} tick={tick} id={@id}/>
+          }
         </g>
       }
-      if is_lit and not is_thumbnail { <Glitter shafts={@shafts}/> }
+      if is_lit and @has_detail { <Glitter shafts={@shafts}/> }
     </g>
   </svg>
 }
@@ -93,7 +91,7 @@ view Cells(draft: Draft, tick: Tick) {
 }
 
 // Stripes are laid over the ice that's only a guess.
-view MadeUp(column: Column, tick: Tick, id: Size) {
+view MadeUp(column: Column, tick: Tick, id: Int) {
   for row in column.shaft.top..column.shaft.bottom() if is_made_up(column, tick, row) {
     <rect
       class="made-up"
