@@ -1,4 +1,5 @@
 @import "stet/look";
+@import "./styles/layers.css";
 
 @palette { color: #6fd3f5; gray: cool }
 
@@ -27,7 +28,7 @@ main {
 }
 
 /* The page scrolls under a dock, which keeps the tools still under a pointer. */
-main::after { content: ""; position: fixed; z-index: 4; inset: auto 0 0; width: var(--notebook); height: var(--dock); background: #10131e; box-shadow: 0 -1px #2c3550 }
+main::after { content: ""; position: fixed; z-index: var(--layer-dock-backing); inset: auto 0 0; width: var(--notebook); height: var(--dock); background: #10131e; box-shadow: 0 -1px #2c3550 }
 
 .stage {
   /* The cave stays put when the notebook beside it grows or scrolls, even in the middle of a drag.

@@ -20,7 +20,7 @@
 }
 .cave { position: relative; flex: 1; margin-right: var(--gutter); scroll-margin: var(--rim) }
 
-.row-lines { position: absolute; inset: 0; z-index: 1; display: grid; grid-template-rows: repeat(var(--rows), minmax(0, 1fr)); pointer-events: none }
+.row-lines { position: absolute; inset: 0; z-index: var(--layer-labels); display: grid; grid-template-rows: repeat(var(--rows), minmax(0, 1fr)); pointer-events: none }
 .row-lines div { display: flex; align-items: center; padding-left: 4px; color: #7f8aa6; font-size: 0.72rem; border-bottom: 1px solid #ffffff09 }
 .row-lines .pointed { background: #ffffff0d; color: #fff; border-radius: 6px }
 .solved .row-lines div { border-color: transparent }

@@ -4,15 +4,14 @@
   top: calc(100% * var(--top) / var(--rows)); height: calc(100% * var(--height) / var(--rows));
 }
 
-/* A tag can be wider than its column, so these lie under the next column's cells. */
-.above, .below { position: absolute; z-index: 1 }
+.above, .below { position: absolute; z-index: var(--layer-labels) }
 .above { inset: auto 0 calc(100% + var(--chip-gap)); display: flex; flex-direction: column; gap: 3px; align-items: center }
 .below { inset: calc(100% + var(--chip-gap)) 0 auto; display: grid; justify-items: center }
 .heading { display: flex; flex-direction: var(--rate-flow, row); gap: 0 6px; align-items: center }
 .letter { color: #b9c6e0; font: 600 1rem/1.2 var(--font-heading) }
 
 /* A finger on the open air may still scroll the page, but one on a tip always drags it. */
-.shaft { position: absolute; inset: 0; z-index: 2; touch-action: manipulation }
+.shaft { position: absolute; inset: 0; z-index: var(--layer-controls); touch-action: manipulation }
 .shaft.movable { cursor: pointer }
 
 /* A pen reaches through the tips to the cells beneath. */

@@ -1,2 +1,2 @@
 /* It's wide enough for a finger that lands a little off. */
-.cover { position: fixed; z-index: 6; width: 120px; height: 120px; translate: -50% -50% }
+.cover { position: fixed; z-index: var(--layer-cover); width: 120px; height: 120px; translate: -50% -50% }

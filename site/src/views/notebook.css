@@ -30,7 +30,7 @@ aside { grid-area: notebook; display: flex; flex-direction: column; gap: 16px; p
   .coach.solved { gap: 4px; margin: -10px -6px 0; padding: 6px 10px; font-size: 0.82rem; line-height: 1.3 }
   .outcome button { height: 36px; min-height: 0 }
   .coach.hint {
-    position: fixed; z-index: 5; inset: auto 6px calc(var(--dock) + 4px); gap: 2px; padding: 6px 10px;
+    position: fixed; z-index: var(--layer-dock); inset: auto 6px calc(var(--dock) + 4px); gap: 2px; padding: 6px 10px;
     font-size: 0.82rem; line-height: 1.3;
   }
 

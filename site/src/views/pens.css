@@ -5,7 +5,7 @@ button[aria-pressed=true] { background: #1f3a55; border-color: #6fd3f5; box-shad
 /* On a phone, the pens are docked beside the slider. A solved cave has its Play button there. */
 @media (width < 900px), (height < 500px) {
   .pens {
-    position: fixed; z-index: 5; inset: auto auto calc(var(--bar) + 3px) max(12px, 50% - 260px);
+    position: fixed; z-index: var(--layer-dock); inset: auto auto calc(var(--bar) + 3px) max(12px, 50% - 260px);
     width: var(--pens); height: 42px; gap: 3px;
   }
   .pens:disabled { display: none }

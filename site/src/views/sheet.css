@@ -3,7 +3,7 @@
 
 /* A sign keeps to the left of its cell, clear of the spike and of its tip's knob. */
 .spot {
-  position: absolute; z-index: 2; display: grid; grid-template-columns: max(34%, 17px); place-items: center; justify-content: start;
+  position: absolute; z-index: var(--layer-controls); display: grid; grid-template-columns: max(34%, 17px); place-items: center; justify-content: start;
   left: calc(100% * var(--at) / var(--columns)); width: calc(100% / var(--columns)); min-width: 0;
   top: calc(100% * var(--row) / var(--rows)); height: calc(100% / var(--rows)); min-height: 0;
   padding: 0; border-radius: 5px; opacity: 1; cursor: default;

@@ -3,7 +3,7 @@ button { position: absolute; right: calc(100% + 12px); top: -2px; border-radius:
 
 /* It's out of the flow, so that the slider stays under the pointer as it comes and goes. */
 .guess {
-  position: absolute; z-index: 3; inset: auto -48px calc(100% - 1px); width: fit-content; margin: 0 auto; padding: 0 10px;
+  position: absolute; z-index: var(--layer-guess); inset: auto -48px calc(100% - 1px); width: fit-content; margin: 0 auto; padding: 0 10px;
   border: 1px dashed var(--lamp); border-radius: 8px; background: #10131e; color: var(--lamp);
   font-size: 0.8rem; line-height: 1.3; text-align: center; pointer-events: none;
 }
@@ -19,7 +19,7 @@ input::-moz-range-thumb { box-sizing: border-box; width: 24px; height: 24px; bor
 .stops .now { color: var(--winter); font-weight: 650 }
 
 @media (width < 900px), (height < 500px) {
-  .timeline { position: fixed; z-index: 5; inset: auto 0 var(--bar) }
+  .timeline { position: fixed; z-index: var(--layer-dock); inset: auto 0 var(--bar) }
   .timeline.beside-pens { inset-inline: calc(var(--pens) + 32px) 24px; width: auto; max-width: 356px }
   .beside-pens .stops { margin-inline: -16px }
   .beside-pens .stops span { width: 56px; white-space: nowrap }

@@ -1,6 +1,6 @@
 /* A button's place depends only on the window, so a pointer that rests on Hint stays on it. */
 .tools {
-  position: fixed; z-index: 5; inset: auto auto 12px 24px; width: calc(var(--notebook) - 48px);
+  position: fixed; z-index: var(--layer-dock); inset: auto auto 12px 24px; width: calc(var(--notebook) - 48px);
   display: grid; grid-template-columns: repeat(3, minmax(0, 1fr)); gap: 8px;
 }
 button { padding-inline: 0 }

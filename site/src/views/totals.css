@@ -3,7 +3,7 @@
 .survey.current { background: color-mix(in srgb, var(--winter) 13%, transparent) }
 
 button {
-  position: sticky; top: 0; z-index: 2; display: grid; gap: 0; justify-items: center;
+  position: sticky; top: 0; z-index: var(--layer-controls); display: grid; gap: 0; justify-items: center;
   width: 100%; height: var(--heading); padding: 6px 0 4px; border-radius: 8px 8px 0 0; background: var(--rock);
   color: var(--winter); font: 600 1.25rem/1.1 var(--font-heading);
   border-bottom: 2px solid var(--winter);
