@@ -1,5 +1,6 @@
 @import "stet/look";
 @import "./styles/layers.css";
+@import "./styles/dock.css";
 
 @palette { color: #6fd3f5; gray: cool }
 
@@ -10,7 +11,6 @@
   --good: #6fe3b0;
   --bad: #ff8a8a;
   --notebook: 330px;
-  --dock: calc(2 * var(--control-height) + 32px);
   scroll-padding-bottom: var(--dock);
 }
 
@@ -27,9 +27,6 @@ main {
   grid-template: "masthead stage" auto "notebook stage" 1fr / var(--notebook) minmax(0, 1fr);
 }
 
-/* The page scrolls under a dock, which keeps the tools still under a pointer. */
-main::after { content: ""; position: fixed; z-index: var(--layer-dock-backing); inset: auto 0 0; width: var(--notebook); height: var(--dock); background: #10131e; box-shadow: 0 -1px #2c3550 }
-
 .stage {
   /* The cave stays put when the notebook beside it grows or scrolls, even in the middle of a drag.
      One that's too tall for the window scrolls by itself. */
@@ -41,9 +38,6 @@ main::after { content: ""; position: fixed; z-index: var(--layer-dock-backing); 
 
 .frame { container-type: inline-size }
 
-/* A notice goes over the foot of the notebook, clear of the slider and the tools. */
-.toasts { --toasts-inset: auto auto calc(var(--dock) + 12px) 12px }
-
 /* The look's grays are tinted to match the rock. */
 main.dark { --background: #10131e; --card: #141827; --popover: #141827; --secondary: #222a40; --muted: #222a40; --accent: #2c3550; --border: #2c3550 }
 
@@ -52,19 +46,17 @@ main.dark { --background: #10131e; --card: #141827; --popover: #141827; --second
 .winter-second { --winter: #6fd3f5 }
 .winter-third { --winter: #a59bff }
 
-/* On a phone, the notebook is below the cave, and the dock has the pens and the slider too. */
+/* On a phone, the notebook is below the cave.
+
+   This query is the test for a phone, and `(width >= 560px) and (height < 500px)` is the test for
+   one on its side. A query can't use a variable, Stet's build doesn't expand @custom-media, and Stet
+   code can't read a sheet. So each sheet that has rules for a phone repeats them, and
+   views/notebook.stet repeats the first. To change one, search site/ for "height < 500px". */
 @media (width < 900px), (height < 500px) {
-  :root { --notebook: 100%; --bar: 48px; --dock: 100px; --pens: 132px }
+  :root { --notebook: 100% }
   main { grid-template: "masthead" auto "stage" auto "notebook" 1fr / minmax(0, 1fr) }
   .stage { position: static; height: auto; overflow: visible; padding: 0 4px 8px; box-shadow: none }
   .frame { margin: 0 -4px; padding: 0 4px; overflow-x: clip }
-  .toasts { --toasts-inset: auto 8px var(--dock) auto }
-  main:has(.coach.hint) .toasts { --toasts-inset: auto 8px calc(var(--dock) + var(--hint-room)) auto }
-}
-
-/* On its side, a phone has them in one row. */
-@media (width >= 560px) and (height < 500px) {
-  :root { --bar: 42px; --dock: 42px; --tools: clamp(230px, 100vw - 400px, 340px) }
 }
 
 @media (prefers-reduced-motion: reduce) {

@@ -17,19 +17,3 @@ input::-moz-range-thumb { box-sizing: border-box; width: 24px; height: 24px; bor
 .stops { display: flex; justify-content: space-between; margin: 0 -28px }
 .stops span { width: 80px; padding: 2px 0; text-align: center; color: #8b98b3; font-size: 0.82rem; cursor: pointer }
 .stops .now { color: var(--winter); font-weight: 650 }
-
-@media (width < 900px), (height < 500px) {
-  .timeline { position: fixed; z-index: var(--layer-dock); inset: auto 0 var(--bar) }
-  .timeline.beside-pens { inset-inline: calc(var(--pens) + 32px) 24px; width: auto; max-width: 356px }
-  .beside-pens .stops { margin-inline: -16px }
-  .beside-pens .stops span { width: 56px; white-space: nowrap }
-  button { top: 3px; width: 36px; height: 36px; min-width: 0; min-height: 0; padding: 0 }
-  .guess { bottom: calc(100% + 6px) }
-}
-
-@media (width >= 560px) and (height < 500px) {
-  .timeline { inset: auto calc(var(--tools) + 40px) 0 52px; width: auto; height: var(--bar) }
-  .timeline.beside-pens { right: calc(var(--tools) + 32px) }
-  .stops { margin-top: -3px }
-  .stops span { padding: 0; font-size: 0.72rem; line-height: 1.3 }
-}
