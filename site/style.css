@@ -11,14 +11,7 @@
   --good: #6fe3b0;
   --bad: #ff8a8a;
   --notebook: 330px;
-  scroll-padding-bottom: var(--dock);
 }
-
-/* The browser would otherwise move the cave, to keep the notebook still as its words change. */
-html { overflow-anchor: none }
-
-/* Nothing shifts sideways when the page grows long enough for a scroll bar. A dialog locks the page. */
-html:not(:has(dialog)) { overflow-y: scroll }
 
 html, body, main.dark { background: #10131e; color: #e9f1fb }
 
@@ -51,7 +44,7 @@ main.dark { --background: #10131e; --card: #141827; --popover: #141827; --second
    This query is the test for a phone, and `(width >= 560px) and (height < 500px)` is the test for
    one on its side. A query can't use a variable, Stet's build doesn't expand @custom-media, and Stet
    code can't read a sheet. So each sheet that has rules for a phone repeats them, and
-   views/notebook.stet repeats the first. To change one, search site/ for "height < 500px". */
+   views/scrolling.stet repeats the first. To change one, search site/ for "height < 500px". */
 @media (width < 900px), (height < 500px) {
   :root { --notebook: 100% }
   main { grid-template: "masthead" auto "stage" auto "notebook" 1fr / minmax(0, 1fr) }

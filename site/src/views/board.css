@@ -18,13 +18,13 @@
   width: min(100% - var(--numbers-width), var(--columns) * 116px + 3 * var(--survey-width) + var(--gutter));
   margin: var(--room-above) auto var(--room-below); padding-left: var(--numbers-width);
 }
-.cave { position: relative; flex: 1; margin-right: var(--gutter); scroll-margin: var(--rim) }
+.cave { position: relative; flex: 1; margin-right: var(--gutter) }
 
 .row-lines { position: absolute; inset: 0; z-index: var(--layer-labels); display: grid; grid-template-rows: repeat(var(--rows), minmax(0, 1fr)); pointer-events: none }
 .row-lines div { display: flex; align-items: center; padding-left: 4px; color: #7f8aa6; font-size: 0.72rem; border-bottom: 1px solid #ffffff09 }
 .row-lines .pointed { background: #ffffff0d; color: #fff; border-radius: 6px }
 .solved .row-lines div { border-color: transparent }
-.row-lines .hinted { background: #ffc46b1c; color: var(--lamp); border-radius: 6px; box-shadow: 0 0 0 1.5px var(--lamp); scroll-margin: calc(var(--heading) + 2px) 0 var(--hint-room, 0) }
+.row-lines .hinted { background: #ffc46b1c; color: var(--lamp); border-radius: 6px; box-shadow: 0 0 0 1.5px var(--lamp) }
 
 /* Where the columns are too narrow for three rates side by side, the rates are stacked. */
 @container (width < 820px) {
@@ -42,10 +42,6 @@
 
 @media (width < 900px), (height < 500px) {
   .board { --other-height: 210px }
-
-  /* A drag can shorten the notebook below, and a page that's too short is scrolled back. So this
-     props the page open, down to where the window ended at the last press. */
-  .cave::after { content: ""; position: absolute; top: 0; width: 1px; height: calc(100dvh - var(--pressed-top)); pointer-events: none }
 }
 
 /* A phone on its side has no height to spare, so its rates stay side by side where they can. */

@@ -6,6 +6,7 @@ import ../state/time
 import ./controls { ColumnControls }
 import ./ids { row_id }
 import ./picture { Picture }
+import ./scrolling { StillBox }
 import ./sheet { Sheet }
 import ./totals { Totals }
 
@@ -15,9 +16,6 @@ pub view Board() {
   live cited_row = hints.cited_total?.row
 
   var pointed_row: Int? = none
-
-  // How far down the window the cave was when it was last pressed.
-  var pressed_top: F64? = none
 
   <div
     class="board"
@@ -35,16 +33,11 @@ pub view Board() {
         </div>
       }
     </div>
-    <div
-      id="cave"
-      class="cave"
-      style.--pressed-top={if @pressed_top is some(top) { "{top}px" }}
-      on.pointerdown={@pressed_top = event.client_y - event.y}
-    >
+    <StillBox id="cave" class="cave">
       <Picture sketch={game.sketch} tick={time.tick} place={:board} is_lit={game.is_solved}/>
       if not game.is_solved { <Sheet/> }
       for at, draft in game.sketch.drafts key at { <ColumnControls at={at} draft={draft}/> }
-    </div>
+    </StillBox>
     <Totals/>
   </div>
 }

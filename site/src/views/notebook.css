@@ -1,6 +1,6 @@
 aside { grid-area: notebook; display: flex; flex-direction: column; gap: 16px; padding: 16px 0 20px; margin: 0 24px; border-top: 1px solid #262d44 }
 
-.coach { display: grid; gap: 8px; align-content: start; padding: 14px 16px; border-radius: 12px; background: #1d2438; border: 1px solid #2c3550; scroll-margin: 4px }
+.coach { display: grid; gap: 8px; align-content: start; padding: 14px 16px; border-radius: 12px; background: #1d2438; border: 1px solid #2c3550 }
 .coach p, .coach h3 { margin: 0 }
 .coach h3 { font-size: 1.2rem }
 .coach.solved { border-color: #6fe3b080; background: linear-gradient(140deg, #123a42, #1d2450) }
@@ -29,7 +29,4 @@ aside { grid-area: notebook; display: flex; flex-direction: column; gap: 16px; p
   aside { width: min(100% - 24px, 520px); margin: 0 auto; padding-top: 10px; gap: 12px; border: 0 }
   .coach.solved { gap: 4px; margin: -10px -6px 0; padding: 6px 10px; font-size: 0.82rem; line-height: 1.3 }
   .outcome button { height: 36px; min-height: 0 }
-
-  /* The page has to be long enough to scroll the lowest row clear of the longest hint. */
-  aside:has(.coach.hint) { min-height: var(--hint-room) }
 }

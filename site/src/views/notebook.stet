@@ -1,6 +1,5 @@
 // The panel beside the cave, which says what to do next and how far the player has got.
 import icons { Icon }
-import page
 import ../rules/ice { Winter }
 import ../rules/report { Report }
 import ../rules/sketch { judge_row }
@@ -11,52 +10,14 @@ import ../state/links
 import ../state/time
 import ./cover
 import ./field_report { FieldReport }
-import ./ids { cell_id, row_id }
 import ./legend { Legend }
 import ./pens { Pens }
 import ./tools { Tools }
 import ./walkthrough { Walkthrough }
 
-// This is the style sheets' test for a phone.
-const phone = "(width < 900px), (height < 500px)"
-
-// How many pixels an open hint takes above a phone's dock, with a gap on each side.
-pub var hint_room = 0.0
-
 pub view Notebook() {
   live rows = count_rows(game.puzzle.surveys.shafts)
   live matched = Winter.all.map(winter => count_matched(winter))
-
-  task reveal_hint {
-    run while hints.open is not none
-    restart on hints.open, hints.steps_walked
-
-    loop {
-      await reveal_step()
-
-      // The words wrap anew if the phone is turned. Its height also changes as the player scrolls.
-      (width, _) = Window.size()
-      while Window.size().0 == width { await Window.wait_for(["resize"]) }
-    }
-  }
-
-  // On a phone, the Solved box is below the cave. If there's no room for both, the cave stays in
-  // view.
-  task reveal_win {
-    restart on game.cave
-
-    loop {
-      await until not game.is_solved
-      await until game.is_solved
-
-      // A tap's click comes after its move, and would land on whatever had scrolled under the
-      // finger.
-      await sleep(300ms)
-      if not game.is_solved { continue }
-      Window.scroll_into_view("coach")
-      Window.scroll_into_view("cave")
-    }
-  }
 
   <aside>
     <Pens/>
@@ -104,19 +65,6 @@ pub view Notebook() {
     </dl>
     <Legend/>
   </aside>
-}
-
-// On a phone, the hint's words lie over the cave, and might hide the cells that they cite.
-fn reveal_step() {
-  await next_draw()
-  words = if Window.matches_media(phone) { page.rect("#coach") } else { none }
-  @hint_room = if words is some(box) { box.height + 8.0 } else { 0.0 }
-
-  await next_draw()
-  for note in hints.used + hints.settled { Window.scroll_into_view(cell_id(note.column, note.row)) }
-
-  if hints.cited_total is some(reading) { Window.scroll_into_view(row_id(reading.row)) }
-  Window.scroll_into_view("coach")
 }
 
 fn count_matched(winter: Winter) -> Int {

@@ -15,7 +15,6 @@
 
 /* A hint's step has a broken line round the cells that it uses, and a full one round those that it
    settles. One from another winter has that winter's number. */
-.used, .argued { scroll-margin: 8px 0 var(--hint-room, 0) }
 :is(.used, .argued)::before { content: ""; position: absolute; inset: 1px; border: 2px dashed var(--lamp); border-radius: inherit }
 .spot.argued::before { border-style: solid; background: #ffc46b40 }
 .from { position: absolute; left: -3px; bottom: -2px; display: flex; gap: 1px }
